@@ -1,0 +1,16 @@
+# Notes
+
+## Open questions about the spec
+- **Is a deal that is signed, but hasn't started, "current"?** We say yes, since its rights are sold. An exclusive deal holds its rights until its last day has passed.
+- **Does an old deal for `WORLD` or `ALL` cover a code that was added later?** We say yes, since the other answer could sell a right twice. Every other name keeps the members that it had at signing.
+- **Who holds a country that split from another after signing?** Only the contract can say, so the program doesn't guess. An old deal for `SD` covers `SS` only if the history defines `SD = SD SS` for its signing date.
+- **Does a non-exclusive deal make a right unavailable?** We say no, and it never clashes.
+
+## Rules that must always hold
+1. A right covered by a current exclusive deal is never listed as available.
+2. A right that no such deal covers is always listed, so no sale is missed.
+3. Editing today's region list never changes an older deal.
+4. Every reported clash names a specific country, language, edition and date that both deals cover.
+5. No clash between two exclusive deals goes unreported.
+6. A deal whose regions haven't changed since signing reads just as it did in the old reader.
+7. A line that can't be understood stops the report. It is never skipped or guessed at.
