@@ -14,3 +14,7 @@
 5. No clash between two exclusive deals goes unreported.
 6. A deal whose regions haven't changed since signing reads just as it did in the old reader.
 7. A line that can't be understood stops the report. It is never skipped or guessed at.
+
+## Other rules
+- Names are case-sensitive, and are made of ASCII letters, digits, `-` and `_`.
+- Shorthand nests at most 200 levels deep. An exception that removes nothing is allowed.
