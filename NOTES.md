@@ -18,3 +18,5 @@
 ## Other rules
 - Names are case-sensitive, and are made of ASCII letters, digits, `-` and `_`.
 - Shorthand nests at most 200 levels deep. An exception that removes nothing is allowed.
+- The history's lines may be in any order. Of two for one region and date, the later line counts.
+- A deal may name any code that the history has ever listed, but only a region that was defined on its signing date.

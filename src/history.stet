@@ -1,0 +1,88 @@
+// The dated record of what each region has meant. Deals are read with this alone.
+import time { Date }
+import ./lines
+import ./regions { Kind, Region }
+import ./scope { Scope }
+
+// A region's members from a date on. A definition with no members retires the region.
+pub data Definition { since: Date, region: Region }
+
+// The definitions may be in any order. Of two for one region and date, the later one counts.
+pub data History { definitions: List<Definition> }
+
+pub fn History.parse(text: Str) -> History {
+  entries = lines.entries(text)
+  var history = History { definitions: [] }
+  for line in entries {
+    date = line.text.words().first() else panic("an entry isn't blank")
+    since = line.date(date)
+    region = regions.parse_region(line, line.text[date.size..])
+    history.definitions.push(Definition { since, region })
+  }
+
+  codes = Kind.all.map(kind => history.codes(kind))
+  for index, definition in history.definitions {
+    definition.region.check_members(entries[index], codes[Int(definition.region.kind)])
+  }
+
+  history
+}
+
+// Returns every code that was ever listed. A deal may name one that was listed after it was signed.
+pub fn History.codes(self, kind: Kind) -> Set<Text> {
+  var codes = Set<Text>()
+  for definition in @definitions {
+    if definition.defines(kind, kind.everything) { codes.add_all(definition.region.members) }
+  }
+
+  codes
+}
+
+fn Definition.defines(self, kind: Kind, name: Str) -> Bool {
+  @region.kind == kind and @region.name == name
+}
+
+fn History.is_code(self, kind: Kind, name: Str) -> Bool {
+  @definitions.any(each => each.defines(kind, kind.everything) and each.region.members.has(name))
+}
+
+// Returns the position of the definition that's in force on `date`.
+fn History.find_in_force(self, kind: Kind, name: Str, date: Date) -> Int? {
+  claim (result is none)
+    == every each in @definitions { not (each.defines(kind, name) and each.since <= date) }
+  claim if result is some(at) {
+    0 <= at < @definitions.size
+      and @definitions[at].defines(kind, name)
+      and @definitions[at].since <= date
+  }
+
+  claim if result is some(at) {
+    every index, other in @definitions {
+      if other.defines(kind, name) and other.since <= date {
+        other.since < @definitions[at].since
+          or (other.since == @definitions[at].since and index <= at)
+      }
+    }
+  }
+
+  var latest: Int? = none
+  for index, definition in @definitions {
+    if not definition.defines(kind, name) or definition.since > date { continue }
+    if latest is some(at) and @definitions[at].since > definition.since { continue }
+    latest = index
+  }
+
+  latest
+}
+
+// Returns what `name` stood for on `date`. A region comes before a code of the same name, so that
+// the history can say that `SD` once took in `SS`.
+pub fn History.meaning(self, kind: Kind, name: Str, date: Date) -> Scope? {
+  if name == kind.everything { return scope.everything() }
+  if @find_in_force(kind, name, date) is some(at) {
+    members = @definitions[at].region.members
+    if not members.is_empty() { return :only(members) }
+  }
+
+  if @is_code(kind, name) { :only(Set.of([name])) } else { none }
+}
