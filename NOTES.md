@@ -20,3 +20,4 @@
 - Shorthand nests at most 200 levels deep. An exception that removes nothing is allowed.
 - The history's lines may be in any order. Of two for one region and date, the later line counts.
 - A deal may name any code that the history has ever listed, but only a region that was defined on its signing date.
+- Each deal's ID is used once. A deal whose exceptions leave nothing is accepted, and `expand` shows `nothing`.

@@ -3,6 +3,7 @@ import time { Date }
 import ./lines
 import ./regions { Kind, Region }
 import ./scope { Scope }
+import ./shorthand { Meanings, UnknownName }
 
 // A region's members from a date on. A definition with no members retires the region.
 pub data Definition { since: Date, region: Region }
@@ -85,4 +86,14 @@ pub fn History.meaning(self, kind: Kind, name: Str, date: Date) -> Scope? {
   }
 
   if @is_code(kind, name) { :only(Set.of([name])) } else { none }
+}
+
+// Returns what each of `names` stood for on `date`.
+pub fn History.meanings(self, kind: Kind, names: [Text], date: Date) -> Meanings {
+  var meanings: Meanings = Map()
+  for name in names {
+    meanings[name] = @meaning(kind, name, date) else fail UnknownName { name }
+  }
+
+  meanings
 }

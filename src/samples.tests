@@ -22,3 +22,9 @@ pub const history_text = """
   """
 
 pub fn day(text: Str) -> Date { Date.parse(text) else panic("a test's date is valid") }
+
+pub const deals_text = """
+  D1 | Salt | Ash | 2012-03-01 | 2012-06-01..2030-05-31 | exclusive | en | WORLD ex (EU ex (IE), US) | PRINT
+  D2 | Salt | Birke | 2021-05-01 | 2021-05-01.. | exclusive | de | DACH | ALL
+  D3 | Tides | Cedar | 2015-01-01 | 2015-01-01..2024-12-31 | non-exclusive | ALL ex (fr) | EU | ebook
+  """

@@ -63,6 +63,17 @@ pub fn write(terms: [Term]) -> Text {
     .join(", ")
 }
 
+// Returns every name that's used, at any depth.
+pub fn names_in(terms: [Term]) -> List<Text> {
+  var names = List<Text>()
+  for term in terms {
+    names.push(term.name)
+    names.append(names_in(term.exceptions))
+  }
+
+  names
+}
+
 // What shorthand means: a term covers a code if its name does and its exceptions don't.
 pub spec fn covers(terms: [Term], meanings: Meanings, code: Text) -> Bool {
   any term in terms {

@@ -1,0 +1,138 @@
+// Reads deals, with the definitions that were in force when each was signed.
+import time { Date }
+import ./history { History }
+import ./lines { BadInput, Line }
+import ./regions { Kind }
+import ./scope { Scope }
+import ./shorthand { Term }
+
+// Both days are included. A period with no last day never ends.
+pub data Period { first: Date, last: Date? }
+
+pub fn Period.has(self, day: Date) -> Bool { @first <= day and not @ends_before(day) }
+pub fn Period.ends_before(self, day: Date) -> Bool { @last is some(last) and last < day }
+
+Period is Shown {
+  fn text(self) -> Text {
+    if @last is some(last) { "{@first}..{last}" } else { "{@first}.." }
+  }
+}
+
+// The fields of a deal that aren't shorthand.
+pub data Contract {
+  id: Text,
+  title: Text,
+  buyer: Text,
+  signed: Date,
+  period: Period,
+  is_exclusive: Bool,
+}
+
+// A deal as it's written.
+pub data Entry {
+  line_number: Int,
+  contract: Contract,
+  languages: List<Term>,
+  countries: List<Term>,
+  editions: List<Term>,
+}
+
+// A deal with its shorthand expanded.
+pub data Deal { contract: Contract, languages: Scope, countries: Scope, editions: Scope }
+
+fn parse_period(line: Line, text: Str) -> Period {
+  (first, some(last)) = text.cut_text("..") else fail line.error("expected FIRST..LAST or FIRST..")
+  period = Period {
+    first: line.date(first),
+    last: if last.is_empty() { none } else { line.date(last) },
+  }
+
+  if period.ends_before(period.first) { fail line.error("the deal ends before it starts") }
+  period
+}
+
+fn parse_terms(line: Line, kind: Kind, text: Str) -> List<Term> {
+  shorthand.parse(text) catch e { fail line.error("{kind.name}: {e.message}") }
+}
+
+pub fn Entry.parse(line: Line) -> Entry {
+  fields = line.text.split('|').map(field => field.trim())
+  [id, title, buyer, signed, period, exclusivity, languages, countries, editions] =
+    fields else fail line.error("expected 9 fields, but found {fields.size}")
+  if fields.find_where(field => field.is_empty()) is some(at) {
+    fail line.error("field {at + 1} is empty")
+  }
+
+  is_exclusive = match exclusivity {
+    "exclusive" => true
+    "non-exclusive" => false
+    else => fail line.error("\"{exclusivity}\" isn't exclusive or non-exclusive")
+  }
+
+  Entry {
+    line_number: line.number,
+    contract: Contract {
+      id,
+      title,
+      buyer,
+      signed: line.date(signed),
+      period: parse_period(line, period),
+      is_exclusive,
+    },
+    languages: parse_terms(line, :languages, languages),
+    countries: parse_terms(line, :countries, countries),
+    editions: parse_terms(line, :editions, editions),
+  }
+}
+
+pub fn parse_entries(text: Str) -> List<Entry> {
+  var entries = List<Entry>(), ids = Set<Text>()
+  for line in lines.entries(text) {
+    entry = Entry.parse(line)
+    if not ids.add(entry.contract.id) {
+      fail line.error("the ID {entry.contract.id} is used twice")
+    }
+
+    entries.push(entry)
+  }
+
+  entries
+}
+
+pub fn Entry.terms(self, kind: Kind) -> [Term] {
+  match kind {
+    :languages => @languages
+    :countries => @countries
+    :editions => @editions
+  }
+}
+
+fn Entry.scope(self, kind: Kind, history: History) -> Scope {
+  terms = @terms(kind)
+  signed = @contract.signed
+  shorthand.expand(terms, history.meanings(kind, shorthand.names_in(terms), signed)) catch e {
+    message = "{kind.name}: the history doesn't say what {e.name} meant on {signed}"
+    fail BadInput { line: @line_number, message }
+  }
+}
+
+pub fn Entry.expand(self, history: History) -> Deal {
+  Deal {
+    contract: @contract,
+    languages: @scope(:languages, history),
+    countries: @scope(:countries, history),
+    editions: @scope(:editions, history),
+  }
+}
+
+pub fn Deal.scope(self, kind: Kind) -> read Scope {
+  match kind {
+    :languages => @languages
+    :countries => @countries
+    :editions => @editions
+  }
+}
+
+pub fn read_all(text: Str, history: History) -> List<Deal> {
+  parse_entries(text).map(entry => entry.expand(history))
+}

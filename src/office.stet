@@ -1,0 +1,29 @@
+// The folder that holds an office's files. No other module touches them.
+import io
+import ./deals { Deal }
+import ./history { History }
+import ./lines { BadInput }
+
+pub data BadFile { name: Text, problem: BadInput }
+
+BadFile is Shown {
+  fn text(self) -> Text {
+    place = if @problem.line is some(line) { "{@name}:{line}" } else { @name }
+    "{place}: {@problem.message}"
+  }
+}
+
+// Adds the file's name to a complaint about its contents.
+fn in_file<T>(name: Str, parse: fn() -> T fails BadInput) -> T {
+  parse() catch problem { fail BadFile { name, problem } }
+}
+
+pub fn read_history(folder: Path) -> History {
+  text = io.read_text("{folder}/history.txt")
+  in_file("history.txt", () => History.parse(text))
+}
+
+pub fn read_deals(folder: Path, history: History) -> List<Deal> {
+  text = io.read_text("{folder}/deals.txt")
+  in_file("deals.txt", () => deals.read_all(text, history))
+}
