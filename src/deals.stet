@@ -28,8 +28,16 @@ pub data Contract {
   is_exclusive: Bool,
 }
 
+Contract is Shown {
+  fn text(self) -> Text {
+    exclusivity = if @is_exclusive { "exclusive" } else { "non-exclusive" }
+    "{@id} | {@title} | {@buyer} | {@signed} | {@period} | {exclusivity}"
+  }
+}
+
 // A deal as it's written.
 pub data Entry {
+  line: Text,
   line_number: Int,
   contract: Contract,
   languages: List<Term>,
@@ -70,6 +78,7 @@ pub fn Entry.parse(line: Line) -> Entry {
   }
 
   Entry {
+    line: line.text,
     line_number: line.number,
     contract: Contract {
       id,

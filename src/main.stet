@@ -10,7 +10,8 @@ import ./reports
 data Options { command: Command }
 
 type Command =
-  | expand(folder: cli.File)  // print each deal with its regions spelled out
+  | expand(folder: cli.File)   // print each deal with its regions spelled out
+  | compare(folder: cli.File)  // check each deal against the old Python reader
 
 Options is cli.Cli { command as "COMMAND" }
 
@@ -21,9 +22,16 @@ fn expand(folder: Path) -> Outcome {
   Outcome { lines: deals.map(deal => reports.expanded(deal)) }
 }
 
+fn compare(folder: Path) -> Outcome {
+  findings = office.compare_readers(folder)
+  exit_code: u8 = if findings.any(finding => finding.is_disagreement()) { 1 } else { 0 }
+  Outcome { lines: reports.comparison(findings), exit_code }
+}
+
 fn run(command: Command) -> Outcome {
   match command {
     :expand(folder) => expand(folder.path())
+    :compare(folder) => compare(folder.path())
   }
 }
 

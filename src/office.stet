@@ -1,8 +1,10 @@
 // The folder that holds an office's files. No other module touches them.
 import io
+import ./comparison { Finding }
 import ./deals { Deal }
 import ./history { History }
 import ./lines { BadInput }
+import ./regions { RegionList }
 
 pub data BadFile { name: Text, problem: BadInput }
 
@@ -26,4 +28,19 @@ pub fn read_history(folder: Path) -> History {
 pub fn read_deals(folder: Path, history: History) -> List<Deal> {
   text = io.read_text("{folder}/deals.txt")
   in_file("deals.txt", () => deals.read_all(text, history))
+}
+
+pub fn compare_readers(folder: Path) -> List<Finding> {
+  history = read_history(folder)
+  today_text = io.read_text("{folder}/regions.txt")
+  today = in_file("regions.txt", () => RegionList.parse(today_text))
+  text = io.read_text("{folder}/deals.txt")
+  comparison.compare(
+    deals.parse_entries(text),
+    history,
+    today,
+    today_text,
+  ) catch BadInput(problem) {
+    fail BadFile { name: "deals.txt", problem }
+  }
 }

@@ -1,4 +1,5 @@
 // Turns results into the lines that people read.
+import ./comparison { Difference, Finding }
 import ./deals { Deal }
 import ./regions { Kind }
 import ./scope { Scope }
@@ -16,9 +17,39 @@ fn spelled_out(covered: Scope, kind: Kind) -> Text {
 
 // Returns the deal's line with its regions and nested exceptions spelled out.
 pub fn expanded(deal: Deal) -> Text {
-  contract = deal.contract
-  exclusivity = if contract.is_exclusive { "exclusive" } else { "non-exclusive" }
-  scopes = Kind.all.map(kind => spelled_out(deal.scope(kind), kind)).join(" | ")
-  "{contract.id} | {contract.title} | {contract.buyer} | {contract.signed} | {contract.period}"
-    + " | {exclusivity} | {scopes}"
+  scopes = Kind.all.map(kind => spelled_out(deal.scope(kind), kind))
+  "{deal.contract} | {scopes.join(" | ")}"
+}
+
+fn describe(difference: Difference) -> Text {
+  match difference {
+    :refuses(reason) => "refuses it ({reason})"
+    :misreads(contract) => "reads it as {contract}"
+    :misses(kind, codes) => "misses the {kind.name} {codes.join(", ")}"
+    :adds(kind, codes) => "adds the {kind.name} {codes.join(", ")}"
+  }
+}
+
+fn finding_line(finding: Finding) -> Text {
+  cause = if finding.is_disagreement() {
+    "DISAGREEMENT"
+  } else {
+    "{finding.changed_names.join(", ")} changed after signing"
+  }
+
+  effect = if finding.differences.is_empty() {
+    "still agrees"
+  } else {
+    finding.differences.map(describe).join(" and ")
+  }
+
+  "{finding.id}: {cause}. The old reader {effect}."
+}
+
+pub fn comparison(findings: [Finding]) -> List<Text> {
+  notable = findings.filter(finding => finding.is_affected() or finding.is_disagreement())
+  disagreements = notable.count(finding => finding.is_disagreement())
+  summary = "Unaffected and the same: {findings.size - notable.size}."
+    + " Affected by region changes: {notable.size - disagreements}. Disagreements: {disagreements}."
+  notable.map(finding_line) + [summary]
 }

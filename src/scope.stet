@@ -13,6 +13,14 @@ pub fn Scope.has(self, code: Str) -> Bool {
   }
 }
 
+// Returns the covered codes, taking "everything" to be `listed`.
+pub fn Scope.spell_out(self, listed: [Text]) -> Set<Text> {
+  match self {
+    :only(codes) => codes
+    :all_but(codes) => Set.of(listed).difference(codes)
+  }
+}
+
 pub fn Scope.union(take self, other: Scope) -> Scope {
   claim every code: Text {
     result.has(code) == ((old self).has(code) or other.has(code))

@@ -23,6 +23,9 @@ example=$(dirname "$0")/../example
 expect_exit 0 "$PROGRAM" expand "$example"
 expect_text out 'W2 | Winter Tides | Granit | 2026-10-09 | 2027-09-01..2035-08-31 | exclusive | da, fi, no, sv | WORLD | audio, ebook'
 
+expect_exit 0 "$PROGRAM" compare "$example"
+expect_text out 'S1: EU changed after signing. The old reader misses the countries GB and adds the countries HR.'
+
 expect_exit 2 "$PROGRAM" expand missing
 expect_text err 'no such file or folder'
 

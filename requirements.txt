@@ -1,0 +1,1 @@
+# files: legacy/rights_codes.py
