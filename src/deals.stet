@@ -48,6 +48,19 @@ pub data Entry {
 // A deal with its shorthand expanded.
 pub data Deal { contract: Contract, languages: Scope, countries: Scope, editions: Scope }
 
+pub data Right { language: Text, country: Text, edition: Text }
+
+pub fn Deal.covers(self, right: Right) -> Bool {
+  @languages.has(right.language) and @countries.has(right.country) and @editions.has(right.edition)
+}
+
+// Every combination of these languages, countries and editions.
+pub data Rights { languages: List<Text>, countries: List<Text>, editions: List<Text> }
+
+pub fn Rights.has(self, right: Right) -> Bool {
+  @languages.has(right.language) and @countries.has(right.country) and @editions.has(right.edition)
+}
+
 fn parse_period(line: Line, text: Str) -> Period {
   (first, some(last)) = text.cut_text("..") else fail line.error("expected FIRST..LAST or FIRST..")
   period = Period {
