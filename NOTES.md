@@ -21,3 +21,6 @@
 - The history's lines may be in any order. Of two for one region and date, the later line counts.
 - A deal may name any code that the history has ever listed, but only a region that was defined on its signing date.
 - Each deal's ID is used once. A deal whose exceptions leave nothing is accepted, and `expand` shows `nothing`.
+- Titles that differ only in case, spacing, the encoding of an accent or the kind of apostrophe are one book. `--title` refuses a title that has no deal, since it may be a typo.
+- "Today" is the date in the machine's time zone. With `--on` in the past, deals that were signed later still hold their rights.
+- Under each book, `available` notes the non-exclusive deals that haven't ended, and any held code that has left today's list.

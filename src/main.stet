@@ -3,19 +3,58 @@ import cli
 import io
 import printf
 import system
+import time { Date }
+import zone
+import ./books
 import ./office
 import ./reports
+import ./rights_list { Market }
 
 // Reads the publishing deals in FOLDER, with the regions that were in force when each was signed.
 data Options { command: Command }
 
 type Command =
-  | expand(folder: cli.File)   // print each deal with its regions spelled out
-  | compare(folder: cli.File)  // check each deal against the old Python reader
+  | available(folder: cli.File, Available)  // list the rights that are still for sale
+  | expand(folder: cli.File)                // print each deal with its regions spelled out
+  | compare(folder: cli.File)               // check each deal against the old Python reader
+
+data Available {
+  title: Text?,  // list just this book
+  on: Date?,     // treat deals that end before this date as over (default: today)
+}
 
 Options is cli.Cli { command as "COMMAND" }
+Available is cli.Cli { title as "--title TITLE", on as "--on DATE" }
+
+data UnknownTitle { title: Text }
+
+UnknownTitle is Shown {
+  fn text(self) -> Text { "no deal has the title \"{@title}\"" }
+}
 
 data Outcome { lines: List<Text>, exit_code: u8 = 0 }
+
+fn local_date() -> Date { zone.local(system.time_zone()).to_local(Clock.now()).date }
+
+fn available(folder: Path, options: Available) -> Outcome {
+  today = options.on else local_date()
+  market = Market(office.read_regions(folder))
+  var chosen = books.gather(office.read_deals(folder, office.read_history(folder)))
+
+  // A mistyped title has no deals, so all of its rights would look unsold.
+  if options.title is some(title) {
+    chosen.retain(book => books.title_key(book.title) == books.title_key(title))
+    if chosen.is_empty() { fail UnknownTitle { title } }
+  }
+
+  var lines: List<Text> = ["Available from {today}, as languages | countries | editions"]
+  for book in chosen {
+    lines.push("")
+    lines.append(market.list(book, today))
+  }
+
+  Outcome { lines }
+}
 
 fn expand(folder: Path) -> Outcome {
   deals = office.read_deals(folder, office.read_history(folder))
@@ -30,6 +69,7 @@ fn compare(folder: Path) -> Outcome {
 
 fn run(command: Command) -> Outcome {
   match command {
+    :available(folder, options) => available(folder.path(), options)
     :expand(folder) => expand(folder.path())
     :compare(folder) => compare(folder.path())
   }

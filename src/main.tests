@@ -75,3 +75,55 @@ test "compare exits with 1 if the readers disagree about an unaffected deal" wit
     expect run_command("compare office") == CommandResult { exit_code: 1, stdout: expected }
   })
 }
+
+fn listing(date: Str, lines: [Text]) -> CommandResult {
+  heading = "Available from {date}, as languages | countries | editions"
+  CommandResult { stdout: "{heading}\n\n{lines.join("\n")}\n" }
+}
+
+test "available lists each book's unsold rights" with scenarios {
+  in_office(() => {
+    expect run_command("available office") == listing("2027-03-01", [
+      "Salt",
+      "  de | WORLD ex (DACH) | ALL",
+      "  en | WORLD ex (CH, HR, IE) | PRINT",
+      "  en | WORLD | ebook",
+      "  fr | WORLD | ALL",
+      "",
+      "Tides",
+      "  ALL | WORLD | ALL",
+    ])
+  })
+}
+
+test "available takes a title and a date, and notes a non-exclusive deal" with scenarios {
+  in_office(() => {
+    expect run_command("available office --title TIDES --on 2024-12-31") == listing("2024-12-31", [
+      "Tides",
+      "  ALL | WORLD | ALL",
+      "  note: D3 is non-exclusive, and runs 2015-01-01..2024-12-31",
+    ])
+    expect run_command("available office --title Tide")
+      == CommandResult { exit_code: 2, stderr: "rights: no deal has the title \"Tide\"\n" }
+  })
+}
+
+test "a deal counts however its title is spelled" with scenarios {
+  in_office(() => {
+    write_file(
+      "office/deals.txt",
+      "{deals_text}\nD4 | SALT | B | 2021-01-01 | 2021-01-01.. | exclusive | ALL | WORLD | ALL",
+    )
+    expect run_command("available office --title salt")
+      == listing("2027-03-01", ["Salt", "  nothing is available"])
+  })
+}
+
+test "available points out a sold code that has left today's list" with scenarios {
+  in_office(() => {
+    write_file("office/regions.txt", regions_text.replace("paperback", "softback"))
+    expect run_command("available office").stdout.contains(
+      "  note: D1 holds paperback, no longer listed. Check any successor before you sell it\n"
+    )
+  })
+}

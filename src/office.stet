@@ -25,6 +25,11 @@ pub fn read_history(folder: Path) -> History {
   in_file("history.txt", () => History.parse(text))
 }
 
+pub fn read_regions(folder: Path) -> RegionList {
+  text = io.read_text("{folder}/regions.txt")
+  in_file("regions.txt", () => RegionList.parse(text))
+}
+
 pub fn read_deals(folder: Path, history: History) -> List<Deal> {
   text = io.read_text("{folder}/deals.txt")
   in_file("deals.txt", () => deals.read_all(text, history))

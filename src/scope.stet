@@ -21,6 +21,12 @@ pub fn Scope.spell_out(self, listed: [Text]) -> Set<Text> {
   }
 }
 
+// Returns the codes that are covered by name, but aren't in `listed`.
+pub fn Scope.named_outside(self, listed: [Text]) -> List<Text> {
+  :only(codes) = self else return []
+  codes.keys().filter(code => not listed.has(code))
+}
+
 pub fn Scope.union(take self, other: Scope) -> Scope {
   claim every code: Text {
     result.has(code) == ((old self).has(code) or other.has(code))

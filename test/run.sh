@@ -26,6 +26,9 @@ expect_text out 'W2 | Winter Tides | Granit | 2026-10-09 | 2027-09-01..2035-08-3
 expect_exit 0 "$PROGRAM" compare "$example"
 expect_text out 'S1: EU changed after signing. The old reader misses the countries GB and adds the countries HR.'
 
+expect_exit 0 "$PROGRAM" available "$example" --on 2027-01-09
+expect_text out '  es, pt | WORLD ex (LATAM ex (BR)) | ALL'
+
 expect_exit 2 "$PROGRAM" expand missing
 expect_text err 'no such file or folder'
 
