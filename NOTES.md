@@ -24,3 +24,4 @@
 - Titles that differ only in case, spacing, the encoding of an accent or the kind of apostrophe are one book. `--title` refuses a title that has no deal, since it may be a typo.
 - "Today" is the date in the machine's time zone. With `--on` in the past, deals that were signed later still hold their rights.
 - Under each book, `available` notes the non-exclusive deals that haven't ended, and any held code that has left today's list.
+- Each pair of clashing deals gets one line, with their first shared day and the first shared codes in the history's order. Clashes that are wholly in the past are reported too.

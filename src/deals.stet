@@ -61,6 +61,15 @@ pub fn Rights.has(self, right: Right) -> Bool {
   @languages.has(right.language) and @countries.has(right.country) and @editions.has(right.edition)
 }
 
+// Every combination of the codes that the history has ever listed.
+pub fn known_rights(history: History) -> Rights {
+  Rights {
+    languages: history.codes(:languages).keys(),
+    countries: history.codes(:countries).keys(),
+    editions: history.codes(:editions).keys(),
+  }
+}
+
 fn parse_period(line: Line, text: Str) -> Period {
   (first, some(last)) = text.cut_text("..") else fail line.error("expected FIRST..LAST or FIRST..")
   period = Period {

@@ -6,6 +6,8 @@ import system
 import time { Date }
 import zone
 import ./books
+import ./clashes
+import ./deals
 import ./office
 import ./reports
 import ./rights_list { Market }
@@ -15,6 +17,7 @@ data Options { command: Command }
 
 type Command =
   | available(folder: cli.File, Available)  // list the rights that are still for sale
+  | clashes(folder: cli.File)               // list exclusive deals that sell the same right
   | expand(folder: cli.File)                // print each deal with its regions spelled out
   | compare(folder: cli.File)               // check each deal against the old Python reader
 
@@ -56,9 +59,23 @@ fn available(folder: Path, options: Available) -> Outcome {
   Outcome { lines }
 }
 
+fn list_clashes(folder: Path) -> Outcome {
+  history = office.read_history(folder)
+  known = deals.known_rights(history)
+  lines = books.gather(office.read_deals(folder, history)).flat_map(book => {
+    clashes.find(book.deals, known).map(clash => reports.clash_line(book, clash))
+  })
+
+  if lines.is_empty() {
+    Outcome { lines: ["No clashes."] }
+  } else {
+    Outcome { lines, exit_code: 1 }
+  }
+}
+
 fn expand(folder: Path) -> Outcome {
-  deals = office.read_deals(folder, office.read_history(folder))
-  Outcome { lines: deals.map(deal => reports.expanded(deal)) }
+  all_deals = office.read_deals(folder, office.read_history(folder))
+  Outcome { lines: all_deals.map(deal => reports.expanded(deal)) }
 }
 
 fn compare(folder: Path) -> Outcome {
@@ -70,6 +87,7 @@ fn compare(folder: Path) -> Outcome {
 fn run(command: Command) -> Outcome {
   match command {
     :available(folder, options) => available(folder.path(), options)
+    :clashes(folder) => list_clashes(folder.path())
     :expand(folder) => expand(folder.path())
     :compare(folder) => compare(folder.path())
   }

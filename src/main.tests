@@ -127,3 +127,18 @@ test "available points out a sold code that has left today's list" with scenario
     )
   })
 }
+
+test "clashes names a right and a day for each pair in one book" with scenarios {
+  ending = "Dune | 2022-01-01 | 2022-02-01.. | exclusive | ALL | CH, US | paperback"
+  expected = """
+    Salt: D1 (Ash) and D4 (Dune) both hold en | CH | paperback on 2022-02-01
+    Salt: D2 (Birke) and D4 (Dune) both hold de | CH | paperback on 2022-02-01
+
+    """
+  in_office(() => {
+    write_file("office/deals.txt", "{deals_text}\nD4 | Tides | {ending}")
+    expect run_command("clashes office") == CommandResult { stdout: "No clashes.\n" }
+    write_file("office/deals.txt", "{deals_text}\nD4 | salt | {ending}")
+    expect run_command("clashes office") == CommandResult { exit_code: 1, stdout: expected }
+  })
+}

@@ -1,4 +1,6 @@
 // Turns results into the lines that people read.
+import ./books { Book }
+import ./clashes { Clash }
 import ./comparison { Difference, Finding }
 import ./deals { Deal }
 import ./regions { Kind }
@@ -19,6 +21,14 @@ fn spelled_out(covered: Scope, kind: Kind) -> Text {
 pub fn expanded(deal: Deal) -> Text {
   scopes = Kind.all.map(kind => spelled_out(deal.scope(kind), kind))
   "{deal.contract} | {scopes.join(" | ")}"
+}
+
+pub fn clash_line(book: Book, clash: Clash) -> Text {
+  first = book.deals[clash.first].contract
+  second = book.deals[clash.second].contract
+  right = clash.overlap.right
+  "{book.title}: {first.id} ({first.buyer}) and {second.id} ({second.buyer}) both hold"
+    + " {right.language} | {right.country} | {right.edition} on {clash.overlap.day}"
 }
 
 fn describe(difference: Difference) -> Text {

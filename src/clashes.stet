@@ -1,0 +1,99 @@
+// Finds pairs of exclusive deals that sell the same right in one book.
+import time { Date }
+import ./deals { Deal, Right, Rights }
+import ./scope { Scope }
+
+// A right and a day that two deals both cover.
+pub data Overlap { right: Right, day: Date }
+
+// `first` and `second` are positions in the book's deals.
+pub data Clash { first: Int, second: Int, overlap: Overlap }
+
+pub spec fn holds_exclusively(deal: Deal, right: Right, day: Date) -> Bool {
+  deal.contract.is_exclusive
+    and deal.languages.has(right.language)
+    and deal.countries.has(right.country)
+    and deal.editions.has(right.edition)
+    and deal.contract.period.first <= day <= (deal.contract.period.last else day)
+}
+
+fn shared_code(codes: [Text], ours: Scope, theirs: Scope) -> read Text? {
+  codes.first_where(code => ours.has(code) and theirs.has(code))
+}
+
+// Returns the first day on which both deals hold some right in `known`, and one such right.
+fn overlap(ours: Deal, theirs: Deal, known: Rights) -> Overlap? {
+  claim if result is some(found) {
+    known.has(found.right)
+      and holds_exclusively(ours, found.right, found.day)
+      and holds_exclusively(theirs, found.right, found.day)
+  }
+
+  claim every right: Right, day: Date {
+    if known.has(right)
+        and holds_exclusively(ours, right, day)
+        and holds_exclusively(theirs, right, day) {
+      result is some(found) and found.day <= day
+    }
+  }
+
+  if not (ours.contract.is_exclusive and theirs.contract.is_exclusive) { return none }
+  day = max(ours.contract.period.first, theirs.contract.period.first)
+  if not (ours.contract.period.has(day) and theirs.contract.period.has(day)) { return none }
+
+  language = try shared_code(known.languages, ours.languages, theirs.languages)
+  edition = try shared_code(known.editions, ours.editions, theirs.editions)
+  country = try shared_code(known.countries, ours.countries, theirs.countries)
+  Overlap { right: Right { language, country, edition }, day }
+}
+
+pub spec fn is_real(clash: Clash, deals: [Deal], known: Rights) -> Bool {
+  0 <= clash.first < clash.second < deals.size
+    and known.has(clash.overlap.right)
+    and holds_exclusively(deals[clash.first], clash.overlap.right, clash.overlap.day)
+    and holds_exclusively(deals[clash.second], clash.overlap.right, clash.overlap.day)
+}
+
+// Whether `clashes` has every clash between the deal at `second` and the first `count` deals.
+pub spec fn is_checked(
+  clashes: [Clash],
+  deals: [Deal],
+  known: Rights,
+  second: Int,
+  count: Int,
+) -> Bool {
+  every first in 0..count {
+    every right: Right, day: Date {
+      if known.has(right)
+          and holds_exclusively(deals[first], right, day)
+          and holds_exclusively(deals[second], right, day) {
+        any clash in clashes { clash.first == first and clash.second == second }
+      }
+    }
+  }
+}
+
+// `known` has the codes that a clash may name, since WORLD and ALL name none themselves.
+pub fn find(deals: [Deal], known: Rights) -> List<Clash> {
+  // Every clash names a country, language, edition and date that both deals cover.
+  claim every clash in result { is_real(clash, deals, known) }
+
+  // No right is sold twice without a report.
+  claim every second in 0..deals.size { is_checked(result, deals, known, second, second) }
+
+  var found = List<Clash>()
+  for second in 0..deals.size {
+    invariant every earlier in 0..second { is_checked(found, deals, known, earlier, earlier) }
+
+    for first in 0..second {
+      invariant every earlier in 0..second { is_checked(found, deals, known, earlier, earlier) }
+      invariant is_checked(found, deals, known, second, first)
+
+      if overlap(deals[first], deals[second], known) is some(shared) {
+        found.push(Clash { first, second, overlap: shared })
+      }
+    }
+  }
+
+  found
+}
