@@ -25,3 +25,5 @@
 - "Today" is the date in the machine's time zone. With `--on` in the past, deals that were signed later still hold their rights.
 - Under each book, `available` notes the non-exclusive deals that haven't ended, and any held code that has left today's list.
 - Each pair of clashing deals gets one line, with their first shared day and the first shared codes in the history's order. Clashes that are wholly in the past are reported too.
+- `record` treats a region that has left today's list as retired, so later deals can't name it. It refuses a date before the latest definition of a region that it would change.
+- While today's list has edits that aren't recorded, `available` says so at the top.

@@ -76,6 +76,16 @@ fn History.find_in_force(self, kind: Kind, name: Str, date: Date) -> Int? {
   latest
 }
 
+// Returns each region as it was last defined, unless it's retired.
+pub fn History.latest_regions(self) -> List<Region> {
+  var latest = Map<(Kind, Text), Region>()
+  for definition in @definitions.sorted_by(each => each.since) {
+    latest[(definition.region.kind, definition.region.name)] = definition.region
+  }
+
+  latest.values().filter(region => not region.members.is_empty())
+}
+
 // Returns what `name` stood for on `date`. A region comes before a code of the same name, so that
 // the history can say that `SD` once took in `SS`.
 pub fn History.meaning(self, kind: Kind, name: Str, date: Date) -> Scope? {

@@ -9,6 +9,7 @@ import ./books
 import ./clashes
 import ./deals
 import ./office
+import ./recording
 import ./reports
 import ./rights_list { Market }
 
@@ -20,14 +21,20 @@ type Command =
   | clashes(folder: cli.File)               // list exclusive deals that sell the same right
   | expand(folder: cli.File)                // print each deal with its regions spelled out
   | compare(folder: cli.File)               // check each deal against the old Python reader
+  | record(folder: cli.File, Record)        // add the edits in today's region list to the history
 
 data Available {
   title: Text?,  // list just this book
   on: Date?,     // treat deals that end before this date as over (default: today)
 }
 
+data Record {
+  since: Date?,  // the first signing date that the edits apply to (default: today)
+}
+
 Options is cli.Cli { command as "COMMAND" }
 Available is cli.Cli { title as "--title TITLE", on as "--on DATE" }
+Record is cli.Cli { since as "--from DATE" }
 
 data UnknownTitle { title: Text }
 
@@ -41,8 +48,9 @@ fn local_date() -> Date { zone.local(system.time_zone()).to_local(Clock.now()).d
 
 fn available(folder: Path, options: Available) -> Outcome {
   today = options.on else local_date()
-  market = Market(office.read_regions(folder))
-  var chosen = books.gather(office.read_deals(folder, office.read_history(folder)))
+  regions = office.read_regions(folder)
+  history = office.read_history(folder)
+  var chosen = books.gather(office.read_deals(folder, history))
 
   // A mistyped title has no deals, so all of its rights would look unsold.
   if options.title is some(title) {
@@ -51,6 +59,14 @@ fn available(folder: Path, options: Available) -> Outcome {
   }
 
   var lines: List<Text> = ["Available from {today}, as languages | countries | editions"]
+  unrecorded = recording.unrecorded(history, regions).map(region => region.name)
+  if not unrecorded.is_empty() {
+    lines.push(
+      "note: no deal follows the edits to {unrecorded.join(", ")} until you run `rights record`"
+    )
+  }
+
+  market = Market(regions)
   for book in chosen {
     lines.push("")
     lines.append(market.list(book, today))
@@ -84,12 +100,18 @@ fn compare(folder: Path) -> Outcome {
   Outcome { lines: reports.comparison(findings), exit_code }
 }
 
+fn record(folder: Path, options: Record) -> Outcome {
+  added = office.record(folder, options.since else local_date())
+  Outcome { lines: if added.is_empty() { ["The history is up to date."] } else { added } }
+}
+
 fn run(command: Command) -> Outcome {
   match command {
     :available(folder, options) => available(folder.path(), options)
     :clashes(folder) => list_clashes(folder.path())
     :expand(folder) => expand(folder.path())
     :compare(folder) => compare(folder.path())
+    :record(folder, options) => record(folder.path(), options)
   }
 }
 

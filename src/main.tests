@@ -1,5 +1,7 @@
 // These tests run the real main on a simulated machine, where today is 2027-03-01.
-import server/scenarios { CommandResult, run_command, write_file }
+import server/scenarios {
+  CommandResult, check_all_or_nothing, check_concurrent, read_file, run_command, write_file,
+}
 import ./samples { deals_text, history_text, regions_text }
 
 fn in_office(scene: fn()) {
@@ -140,5 +142,53 @@ test "clashes names a right and a day for each pair in one book" with scenarios 
     expect run_command("clashes office") == CommandResult { stdout: "No clashes.\n" }
     write_file("office/deals.txt", "{deals_text}\nD4 | salt | {ending}")
     expect run_command("clashes office") == CommandResult { exit_code: 1, stdout: expected }
+  })
+}
+
+fn add_ch_to_eu() {
+  write_file("office/regions.txt", regions_text.replace("EU = AT", "EU = CH AT"))
+}
+
+test "a recorded edit reaches new deals, and no older one" with scenarios {
+  definition = "2027-03-01 countries EU = CH AT DE FR HR IE\n"
+  new_deal = "D4 | Tides | B | 2027-03-01 | 2027-03-01.. | exclusive | fr"
+  in_office(() => {
+    add_ch_to_eu()
+    expect run_command("available office").stdout.contains("the edits to EU until")
+    expect run_command("record office") == CommandResult { stdout: definition }
+    expect read_file("office/history.txt") == "{history_text}\n{definition}"
+    expect run_command("record office") == CommandResult { stdout: "The history is up to date.\n" }
+    expect not run_command("available office").stdout.contains("note")
+
+    write_file("office/deals.txt", "{deals_text}\n{new_deal} | EU | ALL")
+    expect run_command("expand office").stdout
+      == "{expanded_deals}{new_deal} | AT, CH, DE, FR, HR, IE | ALL\n"
+  })
+}
+
+test "record leaves the history alone if a deal would change" with scenarios {
+  in_office(() => {
+    write_file("office/regions.txt", regions_text.replace("DACH = AT", "DACH ="))
+    expect run_command("record office --from 2021-01-01") == CommandResult {
+      exit_code: 2,
+      stderr: "rights: that would change D2, which was signed on 2021-05-01. Give a later --from\n",
+    }
+
+    expect read_file("office/history.txt") == history_text
+  })
+}
+
+test "whatever fails, the history is the old one or the new one" with scenarios {
+  in_office(() => {
+    add_ch_to_eu()
+    check_all_or_nothing("record office")
+  })
+}
+
+test "a command beside record acts as if it ran before or after" with scenarios {
+  other = each("record office --from 2027-04-01", "available office")
+  in_office(() => {
+    add_ch_to_eu()
+    check_concurrent("record office", other)
   })
 }

@@ -1,9 +1,11 @@
 // The folder that holds an office's files. No other module touches them.
 import io
+import time { Date }
 import ./comparison { Finding }
 import ./deals { Deal }
 import ./history { History }
 import ./lines { BadInput }
+import ./recording
 import ./regions { RegionList }
 
 pub data BadFile { name: Text, problem: BadInput }
@@ -48,4 +50,24 @@ pub fn compare_readers(folder: Path) -> List<Finding> {
   ) catch BadInput(problem) {
     fail BadFile { name: "deals.txt", problem }
   }
+}
+
+// Returns the lines that were added to the history. It starts one if there's none.
+pub fn record(folder: Path, since: Date) -> List<Text> {
+  today = read_regions(folder)
+  deals_text = io.read_text("{folder}/deals.txt")
+  entries = in_file("deals.txt", () => deals.parse_entries(deals_text))
+  path: Path = "{folder}/history.txt"
+  var added = List<Text>()
+  io.update(path, had => {
+    text = (had else []).utf8() else fail io.error(path, :not_utf8)
+    update = recording.record(text, today, since, entries) catch BadInput(problem) {
+      fail BadFile { name: "history.txt", problem }
+    }
+
+    added = update.added
+    update.history_text.into_bytes()
+  })
+
+  added
 }

@@ -13,6 +13,12 @@ pub table Kind | everything: Str {
 // A named group of codes. Groups of languages and of editions are called regions too.
 pub data Region { kind: Kind, name: Text, members: Set<Text> }
 
+Region is Shown {
+  fn text(self) -> Text {
+    "{@kind.name} {@name} = {@members.keys().join(" ")}".trim_end()
+  }
+}
+
 pub fn Region.lists_codes(self) -> Bool { @name == @kind.everything }
 
 // Reads `text`, a part of `line` such as `countries DACH = AT CH DE`.

@@ -1,0 +1,39 @@
+import ./samples { day, deals_text, history_text, regions_text }
+
+// Makes one edit to today's list, and records it.
+fn recorded(from: Str, to: Str, since: Str) -> Text {
+  today = RegionList.parse(regions_text.replace(from, to))
+  update = record(history_text, today, day(since), deals.parse_entries(deals_text))
+  update.added.join("; ")
+}
+
+test recorded {
+  "AT CH DE\n", "DE CH AT\n", "2027-01-01" => ""
+  "EU = AT", "EU = CH AT", "2027-01-01"    => "2027-01-01 countries EU = CH AT DE FR HR IE"
+  "de en fr", "de en cy", "2001-01-01"     => "2001-01-01 languages ALL = de en cy"
+  "DACH", "ALPS", "2021-05-02"             => "2021-05-02 countries ALPS = AT CH DE; 2021-05-02 countries DACH ="
+}
+
+test "a definition can't reach back to a deal that it would change" {
+  to = each("DACH = AT DE", "ALPS = AT CH DE")
+  expect recorded("DACH = AT CH DE", to, "2021-05-01") fails Refusal.would_change("D2", _)
+}
+
+test "a definition can't go before the region's latest" {
+  expect recorded("EU = AT", "EU = CH AT", "2020-01-31") fails Refusal.superseded("EU")
+}
+
+test "a deal that names a new region doesn't stop it from being recorded" {
+  entries =
+    deals.parse_entries("D | T | B | 2027-01-01 | 2027-01-01.. | exclusive | en | ISLES | ALL")
+  today = RegionList.parse("{regions_text}\ncountries ISLES = GB IE")
+  update = record(history_text, today, day("2027-01-01"), entries)
+  expect entries[0].expand(History.parse(update.history_text)).countries
+    == :only(Set.of(["GB", "IE"]))
+}
+
+test "a first history has all of today's list" {
+  today = RegionList.parse(regions_text)
+  history = History.parse(record("", today, day("2027-01-01"), []).history_text)
+  expect history.latest_regions() == today.regions
+}
