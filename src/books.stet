@@ -11,6 +11,15 @@ pub fn title_key(title: Str) -> Text {
 
 // A book is spelled as in its first deal, and comes in that deal's order.
 pub fn gather(deals: [Deal]) -> List<Book> {
+  // Every deal is in a book, and a book has all the deals for its title and no others.
+  claim every deal in deals {
+    any book in result { book.deals.has(deal) }
+  }
+
+  claim every book in result {
+    book.deals == deals.filter(deal => title_key(deal.contract.title) == title_key(book.title))
+  }
+
   groups = deals.group_by(deal => title_key(deal.contract.title))
   groups.map((_, group) => Book { title: group[0].contract.title, deals: group })
 }

@@ -167,3 +167,40 @@ pub fn Deal.scope(self, kind: Kind) -> read Scope {
 pub fn read_all(text: Str, history: History) -> List<Deal> {
   parse_entries(text).map(entry => entry.expand(history))
 }
+
+proof fn scope_is_kept(entry: Entry, kind: Kind, before: History, after: History) {
+  require after.extends_after(before, entry.contract.signed)
+  claim if entry.scope(kind, before) returns was and entry.scope(kind, after) returns now {
+    every code: Text { now.has(code) == was.has(code) }
+  }
+
+  terms = entry.terms(kind)
+  names = shorthand.names_in(terms)
+  signed = entry.contract.signed
+  if before.meanings(kind, names, signed) returns was
+      and after.meanings(kind, names, signed) returns now {
+    prove every name in names {
+      after.meaning(kind, name, signed) == before.meaning(kind, name, signed)
+    } by {
+      history.meaning_is_kept(before, after, kind, name, signed)
+    }
+
+    prove every code: Text {
+      shorthand.covers(terms, was, code) == shorthand.covers(terms, now, code)
+    } by {
+      shorthand.only_meanings_matter(terms, was, now, code)
+    }
+  }
+}
+
+// Definitions that start after a deal was signed never change what it covers.
+pub proof fn older_deal_is_kept(entry: Entry, before: History, after: History) {
+  require after.extends_after(before, entry.contract.signed)
+  claim if entry.expand(before) returns was and entry.expand(after) returns now {
+    every right: Right { now.covers(right) == was.covers(right) }
+  }
+
+  scope_is_kept(entry, :languages, before, after)
+  scope_is_kept(entry, :countries, before, after)
+  scope_is_kept(entry, :editions, before, after)
+}

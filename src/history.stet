@@ -100,10 +100,29 @@ pub fn History.meaning(self, kind: Kind, name: Str, date: Date) -> Scope? {
 
 // Returns what each of `names` stood for on `date`.
 pub fn History.meanings(self, kind: Kind, names: [Text], date: Date) -> Meanings {
+  claim succeeds == every name in names { @meaning(kind, name, date) is not none }
+  claim if succeeds {
+    every name: Text {
+      result.get(name) == if names.has(name) { @meaning(kind, name, date) } else { none }
+    }
+  }
+
   var meanings: Meanings = Map()
   for name in names {
     meanings[name] = @meaning(kind, name, date) else fail UnknownName { name }
   }
 
   meanings
+}
+
+// Whether `self` is `before` with more definitions, all of which start after `date`.
+pub spec fn History.extends_after(self, before: History, date: Date) -> Bool {
+  @definitions.size >= before.definitions.size
+    and (every at, definition in before.definitions { identical(@definitions[at], definition) })
+    and every at in before.definitions.size..@definitions.size { @definitions[at].since > date }
+}
+
+pub proof fn meaning_is_kept(before: History, after: History, kind: Kind, name: Text, date: Date) {
+  require after.extends_after(before, date), before.meaning(kind, name, date) is not none
+  claim after.meaning(kind, name, date) == before.meaning(kind, name, date)
 }

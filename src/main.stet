@@ -106,6 +106,10 @@ fn record(folder: Path, options: Record) -> Outcome {
 }
 
 fn run(command: Command) -> Outcome {
+  // Only `record` changes a file.
+  claim never uses files except [files.read, io.update]
+  claim if command is not :record(_, _) { io.update never called }
+
   match command {
     :available(folder, options) => available(folder.path(), options)
     :clashes(folder) => list_clashes(folder.path())

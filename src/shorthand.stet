@@ -96,3 +96,14 @@ pub fn expand(terms: [Term], meanings: Meanings) -> Scope {
 
   covered
 }
+
+pub proof fn only_meanings_matter(terms: [Term], ours: Meanings, theirs: Meanings, code: Text) {
+  require every name: Text { ours.get(name) == theirs.get(name) }
+  claim covers(terms, ours, code) == covers(terms, theirs, code)
+
+  prove every term in terms {
+    covers(term.exceptions, ours, code) == covers(term.exceptions, theirs, code)
+  } by {
+    only_meanings_matter(term.exceptions, ours, theirs, code)
+  }
+}
