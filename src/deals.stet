@@ -86,6 +86,10 @@ fn parse_terms(line: Line, kind: Kind, text: Str) -> List<Term> {
 }
 
 pub fn Entry.parse(line: Line) -> Entry {
+  if line.text.starts_with("#") {
+    fail line.error("an ID can't start with #, and a comment needs a space after it")
+  }
+
   fields = line.text.split('|').map(field => field.trim())
   [id, title, buyer, signed, period, exclusivity, languages, countries, editions] =
     fields else fail line.error("expected 9 fields, but found {fields.size}")

@@ -37,6 +37,8 @@ test refusal {
   "2021-05-01..", "2021-05-01" => "2: expected FIRST..LAST or FIRST.."
   "2030-05-31", "2012-05-31"   => "1: the deal ends before it starts"
   "2030-05-31", "2012-06-01"   => "accepted"
+  "D2", "#2"                   => "2: an ID can't start with #, and a comment needs a space after it"
+  "D2", "#\n# D2"              => "accepted"
   "non-exclusive", "sole"      => "3: \"sole\" isn't exclusive or non-exclusive"
   "DACH", "DACH,"              => "2: countries: expected a name"
   "DACH", "UK"                 => "2: countries: the history doesn't say what UK meant on 2021-05-01"
