@@ -83,8 +83,6 @@ pub fn find(deals: [Deal], known: Rights) -> List<Clash> {
 
   var found = List<Clash>()
   for second in 0..deals.size {
-    invariant every earlier in 0..second { is_checked(found, deals, known, earlier, earlier) }
-
     for first in 0..second {
       invariant every earlier in 0..second { is_checked(found, deals, known, earlier, earlier) }
       invariant is_checked(found, deals, known, second, first)

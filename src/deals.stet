@@ -204,7 +204,8 @@ pub proof fn older_deal_is_kept(entry: Entry, before: History, after: History) {
     every right: Right { now.covers(right) == was.covers(right) }
   }
 
+  // A right's language is covered as before.
   scope_is_kept(entry, :languages, before, after)
-  scope_is_kept(entry, :countries, before, after)
-  scope_is_kept(entry, :editions, before, after)
+  scope_is_kept(entry, :countries, before, after)  // So is its country.
+  scope_is_kept(entry, :editions, before, after)   // So is its edition.
 }
