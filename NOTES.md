@@ -16,6 +16,7 @@
 7. A line that can't be understood stops the report. It is never skipped or guessed at.
 
 ## Other rules
+- A line ends with LF or CR LF. A comment with any other kind of line break in it stops the report, since it could hide the lines after it.
 - Names are case-sensitive, and are made of ASCII letters, digits, `-` and `_`.
 - Shorthand nests at most 200 levels deep. An exception that removes nothing is allowed.
 - The history's lines may be in any order. Of two for one region and date, the later line counts.

@@ -9,13 +9,28 @@ pub data BadInput { line: Int?, message: Text }
 // `#12 | …` may be meant as a deal, so a comment needs a space after its `#`.
 fn is_comment(entry: Str) -> Bool { entry == "#" or entry.starts_with("# ") }
 
-// Leaves out blank lines and comments.
+// Besides LF, an editor may start a new line at any of these.
+fn has_line_break(entry: Str) -> Bool {
+  entry.has('\r')
+    or entry.has('\u{b}')
+    or entry.has('\u{c}')
+    or entry.contains("\u{85}")
+    or entry.contains("\u{2028}")
+    or entry.contains("\u{2029}")
+}
+
+// Leaves out blank lines and comments. It refuses a comment that may have entries hidden in it.
 pub fn entries(text: Str) -> List<Line> {
   var found = List<Line>()
-  for index, line in text.lines() {
-    entry = line.trim()
-    if entry.is_empty() or is_comment(entry) { continue }
-    found.push(Line { number: index + 1, text: entry })
+  for index, written in text.lines() {
+    line = Line { number: index + 1, text: written.trim() }
+    if is_comment(line.text) {
+      if has_line_break(line.text) {
+        fail line.error("the comment has a line break in it. End each line with LF or CR LF")
+      }
+    } else if not line.text.is_empty() {
+      found.push(line)
+    }
   }
 
   found

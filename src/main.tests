@@ -50,6 +50,23 @@ test "a bad line or a missing file stops the report" with scenarios {
   })
 }
 
+test "a file whose lines end some other way isn't taken for one comment" with scenarios {
+  ending = each("\r", "\u{2028}")
+  (name, text, command) = each(
+    ("deals.txt", deals_text, "clashes"),
+    ("deals.txt", deals_text, "available"),
+    ("deals.txt", deals_text, "record"),
+    ("history.txt", history_text, "record"),
+    ("regions.txt", regions_text, "available"),
+  )
+  message = "the comment has a line break in it. End each line with LF or CR LF"
+  in_office(() => {
+    write_file("office/{name}", "# A heading\n{text}\n".replace("\n", ending))
+    expect run_command("{command} office")
+      == CommandResult { exit_code: 2, stderr: "rights: {name}:1: {message}\n" }
+  })
+}
+
 test "compare shows what the old reader gets wrong in affected deals" with scenarios {
   expected = """
     D1: EU changed after signing. The old reader misses the countries HR and adds the countries GB.
