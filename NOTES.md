@@ -3,6 +3,7 @@
 ## Open questions about the spec
 - **Is a deal that is signed, but hasn't started, "current"?** We say yes, since its rights are sold. An exclusive deal holds its rights until its last day has passed.
 - **Does an old deal for `WORLD` or `ALL` cover a code that was added later?** We say yes, since the other answer could sell a right twice. Every other name keeps the members that it had at signing.
+- **Do two deals clash if all that they share is a code that nobody has listed yet?** `ALL ex (PRINT)` and `ALL ex (DIGITAL)` would both cover a new edition. We say not until it's listed, since a clash has to name one.
 - **Who holds a country that split from another after signing?** Only the contract can say, so the program doesn't guess. An old deal for `SD` covers `SS` only if the history defines `SD = SD SS` for its signing date.
 - **Does a non-exclusive deal make a right unavailable?** We say no, and it never clashes.
 
@@ -25,6 +26,7 @@
 - Titles that differ only in case, spacing, the encoding of an accent or the kind of apostrophe are one book. `--title` refuses a title that has no deal, since it may be a typo.
 - "Today" is the date in the machine's time zone. With `--on` in the past, deals that were signed later still hold their rights.
 - Under each book, `available` notes the non-exclusive deals that haven't ended, and any held code that has left today's list.
-- Each pair of clashing deals gets one line, with their first shared day and the first shared codes in the history's order. Clashes that are wholly in the past are reported too.
+- Each pair of clashing deals gets one line, with their first shared day and the first shared codes in the history's order and then today's. Clashes that are wholly in the past are reported too.
+- A clash may name a code that's on today's list, even if it isn't recorded, or one that the history has ever listed. So `clashes` stops if it can't read today's list.
 - `record` treats a region that has left today's list as retired, so later deals can't name it. It refuses a date before the latest definition of a region that it would change.
 - While today's list has edits that aren't recorded, `available` says so at the top.

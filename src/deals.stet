@@ -2,7 +2,7 @@
 import time { Date }
 import ./history { History }
 import ./lines { BadInput, Line }
-import ./regions { Kind }
+import ./regions { Kind, RegionList }
 import ./scope { Scope }
 import ./shorthand { Term }
 
@@ -61,12 +61,19 @@ pub fn Rights.has(self, right: Right) -> Bool {
   @languages.has(right.language) and @countries.has(right.country) and @editions.has(right.edition)
 }
 
-// Every combination of the codes that the history has ever listed.
-pub fn known_rights(history: History) -> Rights {
+// The history's codes come first. WORLD and ALL cover a new code even before it's recorded.
+fn known_codes(kind: Kind, history: History, today: RegionList) -> List<Text> {
+  var codes = history.codes(kind)
+  codes.extend(today.codes(kind))
+  codes.keys()
+}
+
+// Every combination of the codes that are on today's list, or that the history has ever listed.
+pub fn known_rights(history: History, today: RegionList) -> Rights {
   Rights {
-    languages: history.codes(:languages).keys(),
-    countries: history.codes(:countries).keys(),
-    editions: history.codes(:editions).keys(),
+    languages: known_codes(:languages, history, today),
+    countries: known_codes(:countries, history, today),
+    editions: known_codes(:editions, history, today),
   }
 }
 

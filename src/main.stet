@@ -77,7 +77,7 @@ fn available(folder: Path, options: Available) -> Outcome {
 
 fn list_clashes(folder: Path) -> Outcome {
   history = office.read_history(folder)
-  known = deals.known_rights(history)
+  known = deals.known_rights(history, office.read_regions(folder))
   lines = books.gather(office.read_deals(folder, history)).flat_map(book => {
     clashes.find(book.deals, known).map(clash => reports.clash_line(book, clash))
   })

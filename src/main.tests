@@ -162,6 +162,48 @@ test "clashes names a right and a day for each pair in one book" with scenarios 
   })
 }
 
+// Two exclusive deals that are alike but for their editions.
+fn write_rival_deals(ours: Str, theirs: Str) {
+  alike = "Salt | B | 2021-01-01 | 2021-01-01.. | exclusive | en | GB"
+  write_file("office/deals.txt", "D1 | {alike} | {ours}\nD2 | {alike} | {theirs}")
+}
+
+fn clash_over(edition: Str) -> CommandResult {
+  stdout = "Salt: D1 (B) and D2 (B) both hold en | GB | {edition} on 2021-01-01\n"
+  CommandResult { exit_code: 1, stdout }
+}
+
+test "deals clash over a new code, whether or not it's recorded" with scenarios {
+  in_office(() => {
+    write_rival_deals("ALL ex (PRINT)", "ALL ex (ebook)")
+    expect run_command("clashes office") == CommandResult { stdout: "No clashes.\n" }
+    write_file("office/regions.txt", regions_text.replace("ebook", "ebook film"))
+    expect run_command("clashes office") == clash_over("film")
+    expect run_command("record office").exit_code == 0
+    expect run_command("clashes office") == clash_over("film")
+  })
+}
+
+test "deals still clash over a code that has been dropped" with scenarios {
+  in_office(() => {
+    write_rival_deals("ALL ex (PRINT)", "ALL ex (PRINT)")
+    write_file("office/regions.txt", regions_text.replace(" ebook", ""))
+    expect run_command("clashes office") == clash_over("ebook")
+    expect run_command("record office").exit_code == 0
+    expect run_command("clashes office") == clash_over("ebook")
+  })
+}
+
+test "clashes stops if today's list can't be read" with scenarios {
+  in_office(() => {
+    write_file("office/regions.txt", "{regions_text}\nfilm")
+    expect run_command("clashes office") == CommandResult {
+      exit_code: 2,
+      stderr: "rights: regions.txt:7: expected `KIND NAME = CODES`\n",
+    }
+  })
+}
+
 fn add_ch_to_eu() {
   write_file("office/regions.txt", regions_text.replace("EU = AT", "EU = CH AT"))
 }
