@@ -5,6 +5,7 @@
 - **Does an old deal for `WORLD` or `ALL` cover a code that was added later?** We say yes, since the other answer could sell a right twice. Every other name keeps the members that it had at signing.
 - **Do two deals clash if all that they share is a code that nobody has listed yet?** `ALL ex (PRINT)` and `ALL ex (DIGITAL)` would both cover a new edition. We say not until it's listed, since a clash has to name one.
 - **Who holds a country that split from another after signing?** Only the contract can say, so the program doesn't guess. An old deal for `SD` covers `SS` only if the history defines `SD = SD SS` for its signing date.
+- **Are `Now Here` and `Nowhere` one book?** A deal names its book only by title. We ignore every space, since taking one book for two could sell a right twice. Two books whose titles are that close need something added to one, such as the author.
 - **Does a non-exclusive deal make a right unavailable?** We say no, and it never clashes.
 
 ## Rules that must always hold
@@ -23,7 +24,7 @@
 - The history's lines may be in any order. Of two for one region and date, the later line counts.
 - A deal may name any code that the history has ever listed, but only a region that was defined on its signing date.
 - Each deal's ID is used once. A deal whose exceptions leave nothing is accepted, and `expand` shows `nothing`.
-- Titles that differ only in case, spacing, the encoding of an accent or the kind of apostrophe are one book. `--title` refuses a title that has no deal, since it may be a typo.
+- Titles are one book if they differ only in case, spaces, invisible characters, the encoding of an accent, the form of a character (`ﬁ` and `fi`, `１` and `1`), the dot on an i, or the kind of apostrophe, quotation mark or dash. Any other difference, such as an accent or a comma, makes two books. `--title` refuses a title that has no deal, since it may be a typo.
 - "Today" is the date in the machine's time zone. With `--on` in the past, deals that were signed later still hold their rights.
 - Under each book, `available` notes the non-exclusive deals that haven't ended, and any held code that has left today's list.
 - Each pair of clashing deals gets one line, with their first shared day and the first shared codes in the history's order and then today's. Clashes that are wholly in the past are reported too.

@@ -4,9 +4,33 @@ import ./deals { Deal }
 
 pub data Book { title: Text, deals: List<Deal> }
 
+// Returns the character that stands for `c` in a key, or none if it leaves no ink on the page.
+fn plain_char(c: Char) -> Char? {
+  if c.is_space() or c.is_unsafe_to_print() or unicode.is_default_ignorable(c) { return none }
+  match c {
+    '‘' | '’' | '‚' | '‛' | '‹' | '›' | 'ʹ' | 'ʻ' | 'ʼ' | '′' | '`' | '´' => '\''
+    '"' | '“' | '”' | '„' | '\u{201f}' | '«' | '»' | '\u{2033}' => '\''
+    '‐' | '‒' | '–' | '—' | '―' | '−' => '-'
+    else => c
+  }
+}
+
+fn plain(text: Str) -> Text {
+  var kept = ""
+  for c in text.chars {
+    if plain_char(c) is some(replacement) { kept.push_char(replacement) }
+  }
+
+  kept
+}
+
 // Two spellings of a title must not make two books, or each would offer the other's sold rights.
 pub fn title_key(title: Str) -> Text {
-  unicode.name_key(unicode.words(title).join(" ").replace("’", "'"))
+  // NFKC would take ´ for an accent, and can itself produce spaces, quotes and dashes.
+  key = unicode.name_key(plain(unicode.nfkc(plain(title))))
+
+  // Turkish pairs I with ı and İ with i, so to ignore its case is to ignore the dot.
+  key.replace("ı", "i").replace("i\u{307}", "i")
 }
 
 // A book is spelled as in its first deal, and comes in that deal's order.
@@ -22,9 +46,4 @@ pub fn gather(deals: [Deal]) -> List<Book> {
 
   groups = deals.group_by(deal => title_key(deal.contract.title))
   groups.map((_, group) => Book { title: group[0].contract.title, deals: group })
-}
-
-test "case, spacing and the kind of apostrophe don't make another title" {
-  expect title_key("L’Été  Noir") == title_key("l'e\u{301}té\u{a0}noir")
-  expect title_key("Salt") != title_key("Salt II")
 }

@@ -138,6 +138,24 @@ test "a deal counts however its title is spelled" with scenarios {
   })
 }
 
+test "deals clash, and are found by --title, however their titles are spelled" with scenarios {
+  spelling = each("'Tis", "‘T\u{200b}is", "’ TIS")
+  alike = "B | 2021-01-01 | 2021-01-01.. | exclusive"
+  in_office(() => {
+    write_file(
+      "office/deals.txt",
+      "D1 | ‘Tis | {alike} | en, de | WORLD | ALL\nD2 | {spelling} | {alike} | en, fr | WORLD | ALL",
+    )
+    sold_out = listing("2027-03-01", ["‘Tis", "  nothing is available"])
+    expect run_command("available office") == sold_out
+    expect run_command("available office --title ’tis") == sold_out
+    expect run_command("clashes office") == CommandResult {
+      exit_code: 1,
+      stdout: "‘Tis: D1 (B) and D2 (B) both hold en | AT | hardback on 2021-01-01\n",
+    }
+  })
+}
+
 test "available points out a sold code that has left today's list" with scenarios {
   in_office(() => {
     write_file("office/regions.txt", regions_text.replace("paperback", "softback"))

@@ -1,0 +1,67 @@
+fn is_one_book(ours: Str, theirs: Str) -> Bool { title_key(ours) == title_key(theirs) }
+
+test "case, spacing and the kind of apostrophe don't make another title" {
+  expect title_key("L’Été  Noir") == title_key("l'e\u{301}té\u{a0}noir")
+  expect title_key("Salt") != title_key("Salt II")
+}
+
+test is_one_book {
+  "Salt Road", "Salt \u{200b}Road"   => true
+  "Salt Road", "Salt\u{200b}Road"    => true
+  "Sel : la route", "Sel: la route"  => true
+  "Salz\u{ad}straße", "SALZSTRASSE"  => true
+  "Été", "E\u{200d}\u{301}te\u{301}" => true
+  "Işık İpek", "IŞIK ipek"           => true
+  "Οδός", "ΟΔΌΣ"                     => true
+  "The ﬁrst…", "The first..."        => true
+  "１Ｑ８４", "1Q84"                 => true
+  "“Salt”", "« Salt »"               => true
+  "“Salt”", "'Salt'"                 => true
+  "Salt 1", "Salt 2"                 => false
+  "Résumé", "Resume"                 => false
+  "We’ll", "Well"                    => false
+  "C++", "C"                         => false
+  "三体", "三國"                     => false
+  "がき", "かき"                     => false
+}
+
+test "every kind of apostrophe is the same" {
+  for c in "‘’‚‛ʹʻʼ′`´＇\u{ff40}".chars { expect is_one_book("{c}Tis", "'Tis") }
+}
+
+test "every kind of dash is the same" {
+  for c in "‐‑‒–—―−－".chars { expect is_one_book("Catch{c}22", "Catch-22") }
+}
+
+// Returns the characters that have one of these Unicode properties.
+fn chars_with(properties: [Text]) -> List<Char> {
+  properties.flat_map(property => {
+    bounds = unicode.property_ranges(property) else panic("Unicode has this property")
+    var found = List<Char>()
+    for range in bounds.chunks(2) {
+      for code in range[0]..=range[1] { found.push(Char.of(u32(code)) else continue) }
+    }
+
+    found
+  })
+}
+
+test "no space or invisible character makes another title" {
+  unseen = chars_with(["White_Space", "Cc", "Default_Ignorable_Code_Point"])
+  expect unseen.has('\u{200b}')
+  expect unseen.filter(c => not is_one_book("{c}Sa{c}lt{c}", "Salt")) == []
+}
+
+test "no letter's case or encoding makes another title" {
+  letters = chars_with(["Lu", "Ll", "Lt"]).map(c => "{c}")
+  expect letters.has("ß")
+  expect letters.filter(letter => {
+    forms = [unicode.upper(letter), unicode.lower(letter), unicode.nfd(letter)]
+    not forms.all(form => is_one_book(form, letter))
+  }) == []
+}
+
+test "titles that differ in a letter or a digit are two books" {
+  chars = "abcdefghijklmnopqrstuvwxyz0123456789éèñøабвαβγ".char_list()
+  expect Set.of(chars.map(c => title_key("Salt {c}"))).size == chars.size
+}
