@@ -2,7 +2,8 @@
 import time { Date }
 import ./deals { Entry }
 import ./history { History }
-import ./regions { Region, RegionList }
+import ./regions { Kind, Region, RegionList }
+import ./shorthand
 
 pub type Refusal = would_change(id: Text, signed: Date) | superseded(name: Text)
 
@@ -24,9 +25,18 @@ pub fn unrecorded(history: History, today: RegionList) -> List<Region> {
   edited + dropped.map(region => Region { ..region, members: Set() })
 }
 
-// A deal that couldn't be read before, for want of a name, has no meaning to keep.
+// Whether each of the deal's names that had a meaning when it was signed still has that one.
+fn keeps_names(entry: Entry, before: History, after: History) -> Bool {
+  signed = entry.contract.signed
+  Kind.all.all(kind => shorthand.names_in(entry.terms(kind)).all(name => {
+    meaning = before.meaning(kind, name, signed)
+    meaning is none or after.meaning(kind, name, signed) == meaning
+  }))
+}
+
+// A deal that can't be read yet, for a typo or a new region, still has its other names to keep.
 pub fn keeps_meaning(entry: Entry, before: History, after: History) -> Bool {
-  deal = entry.expand(before) catch _ { return true }
+  deal = entry.expand(before) catch _ { return keeps_names(entry, before, after) }
   (entry.expand(after) catch _ { return false }) == deal
 }
 

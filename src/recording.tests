@@ -32,6 +32,16 @@ test "a deal that names a new region doesn't stop it from being recorded" {
     == :only(Set.of(["GB", "IE"]))
 }
 
+test "a name that can't be read yet doesn't let the rest of a deal change" {
+  shorthand_fields = each("dee | DACH", "de | DACH, ISLES", "de | ISLES ex (DACH)")
+  entries = deals.parse_entries(
+    "D | T | B | 2021-01-01 | 2021-01-01.. | exclusive | {shorthand_fields} | ALL"
+  )
+  today = RegionList.parse("{regions_text.replace("DACH = AT", "DACH =")}\ncountries ISLES = GB IE")
+  expect record(history_text, today, day("2021-01-01"), entries) fails Refusal.would_change("D", _)
+  expect record(history_text, today, day("2021-01-02"), entries) succeeds
+}
+
 test "a first history has all of today's list" {
   today = RegionList.parse(regions_text)
   history = History.parse(record("", today, day("2027-01-01"), []).history_text)
