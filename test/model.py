@@ -9,6 +9,7 @@ import random
 import re
 import subprocess
 import sys
+from collections import Counter
 from datetime import date, timedelta
 from itertools import combinations, product
 from pathlib import Path
@@ -17,123 +18,220 @@ sys.dont_write_bytecode = True
 sys.path.insert(0, str(Path(__file__).resolve().parent.parent / "legacy"))
 from rights_codes import EVERYTHING, Deal, Term, read_regions, read_terms, write_deal
 
+# An office lists only some of these at a time.
 CODES = {
-    "languages": ["de", "en", "fr"],
+    "languages": ["cy", "de", "en", "fr"],
     "countries": ["AT", "BE", "CH", "DE", "FR", "GB", "IE", "US"],
-    "editions": ["print", "ebook", "audio"],
+    "editions": ["print", "ebook", "audio", "film"],
 }
-REGIONS = {"languages": ["L1"], "countries": ["R1", "R2", "R3"], "editions": ["E1"]}
-RIGHTS = list(product(*CODES.values()))
+REGIONS = {"languages": ["L1", "L2"], "countries": ["R1", "R2", "R3"], "editions": ["E1", "E2"]}
+NEVER_LISTED = "other"
+
+# Each of these has a book's number in it.
+SPELLINGS = ["'Tis {}", "‘TIS  {}", "’T\u200bis\u00a0{}"]
 
 # There are few days, so that signings, definitions and last days often fall on the same one.
 DAYS = [date(2020, 2, 26) + timedelta(days) for days in range(8)]
 
+# How often the offices reached each of the cases that random files could miss.
+reached = Counter()
+
+
+def start(*arguments):
+    return subprocess.run([os.environ["PROGRAM"], *arguments, "."], capture_output=True, encoding="utf-8")
+
 
 def run(*arguments):
-    done = subprocess.run([os.environ["PROGRAM"], *arguments, "."], capture_output=True, text=True)
+    done = start(*arguments)
     assert done.stderr == "", done.stderr
     return done.returncode, done.stdout.splitlines()
+
+
+def book_number(title):
+    return title[-1]
+
+
+def definition_line(since, kind, name, codes):
+    return " ".join([str(since), kind, name, "=", *codes])
 
 
 class Office:
     def __init__(self, rng):
         self.rng = rng
-        self.history = [(DAYS[0], kind, EVERYTHING[kind], CODES[kind]) for kind in CODES]
-        for kind, names in REGIONS.items():
-            for name in names:
-                for since in [DAYS[0], *rng.choices(DAYS, k=rng.randrange(3))]:
-                    self.history.append((since, kind, name, self.random_members(kind)))
-        rng.shuffle(self.history)
-        self.deals = [self.random_deal(f"D{number}") for number in range(30)]
-        self.today = {(kind, name): self.members(kind, name, DAYS[-1]) for _, kind, name, _ in self.history}
+        self.history = []
+        for kind in CODES:
+            for since in rng.choices(DAYS, k=rng.randint(1, 2)):
+                self.history.append((since, kind, EVERYTHING[kind], self.some_of(CODES[kind], at_least=2)))
 
-        Path("deals.txt").write_text("".join(write_deal(deal) + "\n" for deal in self.deals))
-        Path("history.txt").write_text(
-            "".join(f"{since} {kind} {name} = {' '.join(codes)}\n" for since, kind, name, codes in self.history)
-        )
+            # A region may start late or be retired, and a code may once have taken in others.
+            codes = self.ever_listed(kind)
+            for name in [*REGIONS[kind], rng.choice(codes)]:
+                for since in [DAYS[0], *rng.choices(DAYS, k=3)][rng.randrange(2):rng.randint(1, 4)]:
+                    self.history.append((since, kind, name, self.some_of(codes) if rng.random() < 0.8 else []))
+        rng.shuffle(self.history)
+        self.save("history.txt", [definition_line(*definition) for definition in self.history])
+
+        self.today = {key: codes for key, codes in self.latest().items() if key[1] not in CODES[key[0]]}
         self.save_today()
+        self.deals = []
+        self.sign_deals(30, DAYS[:rng.randint(1, len(DAYS))])
+
+    def save(self, name, lines):
+        """Writes the lines among blank ones and comments, as one editor or another would."""
+        rng = self.rng
+        lines = [each for line in lines for each in [*rng.choice([[], [], [" "], ["#"], [f"# {line}"]]), line]]
+        ending = rng.choice(["\n", "\r\n"])
+        Path(name).write_bytes((rng.choice(["", "\ufeff"]) + ending.join(lines) + rng.choice(["", ending])).encode())
 
     def save_today(self):
-        Path("regions.txt").write_text(
-            "".join(f"{kind} {name} = {' '.join(codes)}\n" for (kind, name), codes in self.today.items())
-        )
+        for kind, name in list(self.today):
+            self.today[kind, name] = [code for code in self.today[kind, name] if code in self.listed_today(kind)]
+        self.today = {key: codes for key, codes in self.today.items() if codes}
+        self.save("regions.txt", [f"{kind} {name} = {' '.join(codes)}" for (kind, name), codes in self.today.items()])
 
-    def random_members(self, kind):
-        return self.rng.sample(CODES[kind], self.rng.randint(1, len(CODES[kind])))
+    def edit_today(self):
+        """Adds and drops codes, and adds, changes and retires regions."""
+        rng = self.rng
+        for kind in CODES:
+            if rng.random() < 0.6:
+                self.today[kind, EVERYTHING[kind]] = self.some_of(CODES[kind], at_least=2)
+            if rng.random() < 0.6:
+                members = self.some_of(self.listed_today(kind)) if rng.random() < 0.6 else []
+                self.today[kind, rng.choice(REGIONS[kind])] = members
+        self.save_today()
 
-    def random_terms(self, kind, levels=3):
+    def sign_deals(self, count, days):
+        for _ in range(count):
+            self.deals.append(self.random_deal(f"D{len(self.deals)}", self.rng.choice(days)))
+        self.save("deals.txt", [write_deal(deal) for deal in self.deals])
+
+    def some_of(self, codes, at_least=1):
+        return self.rng.sample(codes, self.rng.randint(at_least, len(codes)))
+
+    def random_terms(self, kind, signed, levels=3):
         rng, terms = self.rng, []
+        regions = [name for name in REGIONS[kind] if self.meaning(kind, name, signed)]
         for _ in range(rng.randint(1, 2)):
-            name = rng.choice(rng.choice([CODES[kind], REGIONS[kind], [EVERYTHING[kind]]]))
+            name = rng.choice(rng.choice([self.ever_listed(kind), regions, None]) or [EVERYTHING[kind]])
             has_exceptions = levels > 0 and rng.random() < 0.5
-            terms.append(Term(name, self.random_terms(kind, levels - 1) if has_exceptions else ()))
+            terms.append(Term(name, self.random_terms(kind, signed, levels - 1) if has_exceptions else ()))
         return terms
 
-    def random_deal(self, id):
+    def random_deal(self, id, signed):
         rng = self.rng
         first, last = sorted(rng.choices(DAYS, k=2))
         return Deal(
-            id, f"Book {rng.randrange(5)}", "Buyer", rng.choice(DAYS), first, rng.choice([last, last, None]),
-            rng.random() < 0.8, *(self.random_terms(kind) for kind in CODES),
+            id, rng.choice(SPELLINGS).format(rng.randrange(5)), "Buyer", signed, first, rng.choice([last, last, None]),
+            rng.random() < 0.8, *(self.random_terms(kind, signed) for kind in CODES),
         )
 
-    def members(self, kind, name, day):
-        for since in reversed([each for each in DAYS if each <= day]):
-            for definition in reversed(self.history):
-                if definition[:3] == (since, kind, name):
-                    return definition[3]
-        return [name]
+    def listed_today(self, kind):
+        return self.today[kind, EVERYTHING[kind]]
+
+    def ever_listed(self, kind):
+        lists = [codes for _, *key, codes in self.history if key == [kind, EVERYTHING[kind]]]
+        return sorted({code for codes in lists for code in codes})
+
+    def latest(self, day=date.max):
+        """Returns the members of each region that's in force on `day`."""
+        in_order = sorted(self.history, key=lambda definition: definition[0])
+        members = {(kind, name): codes for since, kind, name, codes in in_order if since <= day}
+        return {key: codes for key, codes in members.items() if codes}
+
+    def meaning(self, kind, name, day):
+        if name == EVERYTHING[kind]:
+            return {*CODES[kind], NEVER_LISTED}
+        return set(self.latest(day).get((kind, name), [name] if name in self.ever_listed(kind) else []))
+
+    def meaning_today(self, kind, name):
+        return set(self.today.get((kind, name), [name] if name in self.listed_today(kind) else []))
 
     def covers(self, kind, terms, code, signed):
         return any(
-            code in self.members(kind, term.name, signed) and not self.covers(kind, term.exceptions, code, signed)
+            code in self.meaning(kind, term.name, signed) and not self.covers(kind, term.exceptions, code, signed)
             for term in terms
         )
 
-    def held(self, deal):
-        """Returns each (language, country, edition, day) that the deal holds exclusively."""
-        codes = [
-            [code for code in CODES[kind] if self.covers(kind, getattr(deal, kind), code, deal.signed)]
+    def codes(self, deal):
+        """Returns the deal's languages, countries and editions, or None if it has an unknown name."""
+        if not all(self.meaning(kind, name, deal.signed) for kind, name in names_in(deal)):
+            return None
+        return [
+            {code for code in [*CODES[kind], NEVER_LISTED] if self.covers(kind, getattr(deal, kind), code, deal.signed)}
             for kind in CODES
         ]
+
+    def held(self, deal):
+        """Returns each (language, country, edition, day) that the deal holds exclusively."""
         days = [day for day in DAYS if deal.first_day <= day <= (deal.last_day or day)]
-        return set(product(*codes, days)) if deal.is_exclusive else set()
+        return set(product(*self.codes(deal), days)) if deal.is_exclusive else set()
 
     def is_affected(self, deal):
-        def has_changed(kind, terms):
-            return any(
-                set(self.members(kind, term.name, deal.signed)) != set(self.today.get((kind, term.name), [term.name]))
-                or has_changed(kind, term.exceptions)
-                for term in terms
-            )
+        return any(
+            name != EVERYTHING[kind] and self.meaning(kind, name, deal.signed) != self.meaning_today(kind, name)
+            for kind, name in names_in(deal)
+        )
 
-        return any(has_changed(kind, getattr(deal, kind)) for kind in CODES)
+    def unrecorded(self):
+        latest = self.latest()
+        return {
+            key: self.today.get(key, [])
+            for key in {*latest, *self.today}
+            if set(latest.get(key, [])) != set(self.today.get(key, []))
+        }
+
+
+def names_in(deal):
+    def names(terms):
+        return [name for term in terms for name in [term.name, *names(term.exceptions)]]
+
+    return [(kind, name) for kind in CODES for name in names(getattr(deal, kind))]
+
+
+def check_expand(office):
+    code, lines = run("expand")
+    assert code == 0 and len(lines) == len(office.deals)
+    for line, deal in zip(lines, office.deals):
+        fields = line.split(" | ")
+        assert fields[:6] == write_deal(deal).split(" | ")[:6]
+        for kind, text, codes in zip(CODES, fields[6:], office.codes(deal), strict=True):
+            names = {code: {code} for code in CODES[kind]}
+            names |= {EVERYTHING[kind]: {*CODES[kind], NEVER_LISTED}, "nothing": set()}
+            assert read_terms(text, {name: frozenset(each) for name, each in names.items()}) == codes, line
 
 
 def check_available(office, today):
-    regions = read_regions(Path("regions.txt").read_text())
+    regions = read_regions(Path("regions.txt").read_text("utf-8-sig"))
     code, lines = run("available", "--on", str(today))
+    assert code == 0 and lines[1].startswith("note:") == bool(office.unrecorded())
     listed = {}
-    for line in lines:
-        if line.startswith("Book"):
-            rights = listed[line] = []
+    for previous, line in zip(lines, lines[1:]):
+        if previous == "":
+            assert book_number(line) not in listed, line
+            rights = listed[book_number(line)] = []
         elif line.startswith("  ") and "|" in line:
             rights += product(*(read_terms(text, regions[kind]) for kind, text in zip(CODES, line.split("|"))))
 
-    expected = {deal.title: set(RIGHTS) for deal in office.deals}
+    expected = {book_number(deal.title): set(product(*map(office.listed_today, CODES))) for deal in office.deals}
     for deal in office.deals:
-        expected[deal.title] -= {held[:3] for held in office.held(deal) if held[3] >= today}
-    assert code == 0
-    assert {title: sorted(rights) for title, rights in listed.items()} == {
-        title: sorted(rights) for title, rights in expected.items()
+        expected[book_number(deal.title)] -= {held[:3] for held in office.held(deal) if held[3] >= today}
+    assert {book: sorted(rights) for book, rights in listed.items()} == {
+        book: sorted(rights) for book, rights in expected.items()
     }
 
 
 def check_clashes(office):
-    held = {deal.id: office.held(deal) for deal in office.deals}
-    expected = [
-        (a.id, b.id) for a, b in combinations(office.deals, 2) if a.title == b.title and held[a.id] & held[b.id]
-    ]
+    recorded = set(product(*map(office.ever_listed, CODES), DAYS))
+    current = set(product(*map(office.listed_today, CODES), DAYS))
+    known = set(product(*(office.ever_listed(kind) + office.listed_today(kind) for kind in CODES), DAYS))
+    held = {deal.id: office.held(deal) & known for deal in office.deals}
+    expected = {
+        (a.id, b.id): held[a.id] & held[b.id]
+        for a, b in combinations(office.deals, 2)
+        if book_number(a.title) == book_number(b.title) and held[a.id] & held[b.id]
+    }
+    reached["a clash over unrecorded codes alone"] += sum(not shared & recorded for shared in expected.values())
+    reached["a clash over dropped codes alone"] += sum(not shared & current for shared in expected.values())
     code, lines = run("clashes")
     if not expected:
         assert (code, lines) == (0, ["No clashes."])
@@ -141,9 +239,10 @@ def check_clashes(office):
 
     reported = []
     for line in lines:
-        pattern = r"Book \d: (\w+) \(Buyer\) and (\w+) \(Buyer\) both hold (\w+) \| (\w+) \| (\w+) on (.+)"
+        pattern = r".*\d: (\w+) \(Buyer\) and (\w+) \(Buyer\) both hold (\w+) \| (\w+) \| (\w+) on (.+)"
         a, b, *right, day = re.fullmatch(pattern, line).groups()
-        assert (*right, date.fromisoformat(day)) in held[a] & held[b], line
+        assert (*right, date.fromisoformat(day)) in expected[a, b], line
+        assert date.fromisoformat(day) == min(each[3] for each in expected[a, b]), line
         reported.append((a, b))
     assert code == 1 and sorted(reported) == sorted(expected)
 
@@ -154,21 +253,51 @@ def check_compare(office):
     assert [line.split(":")[0] for line in lines[:-1]] == [deal.id for deal in office.deals if office.is_affected(deal)]
 
 
-for seed in range(40):
-    print("seed", seed, flush=True)
-    rng = random.Random(seed)
-    office = Office(rng)
-    check_available(office, rng.choice(DAYS))
+def check_record(office, since):
+    """The edits are saved, unless they'd change a deal or a later definition would hide them."""
+    text, history, codes = Path("history.txt").read_bytes(), office.history, list(map(office.codes, office.deals))
+    added = [(since, *key, members) for key, members in office.unrecorded().items()]
+    office.history = history + added
+    is_superseded = bool(office.unrecorded())
+    would_change = codes != list(map(office.codes, office.deals))
+    reached["a refusal for a later definition"] += is_superseded
+    reached["a refusal for a deal"] += would_change and not is_superseded
+
+    done = start("record", "--from", str(since))
+    if is_superseded or would_change:
+        office.history = history
+        assert done.returncode == 2 and ("later definition" if is_superseded else "would change") in done.stderr
+        assert Path("history.txt").read_bytes() == text
+    else:
+        reached["a retired region"] += sum(not members for *_, members in added)
+        expected = sorted(definition_line(*definition) for definition in added) or ["The history is up to date."]
+        assert (done.returncode, sorted(done.stdout.splitlines())) == (0, expected), done
+        assert Path("history.txt").read_bytes().startswith(text)
+
+
+def check_reports(office):
+    check_expand(office)
+    check_available(office, office.rng.choice(DAYS))
     check_clashes(office)
     check_compare(office)
 
-    # The model's deals ignore this edit, so the program's have to, before it's recorded and after.
+
+for seed in range(40):
+    print("seed", seed, flush=True)
+    office = Office(random.Random(seed))
+    check_reports(office)
+
+    # The model's deals ignore these edits, so the program's have to, before they're recorded and after.
     expanded = run("expand")
-    for kind, names in REGIONS.items():
-        office.today[kind, rng.choice(names)] = office.random_members(kind)
-    office.save_today()
-    check_available(office, rng.choice(DAYS))
-    check_compare(office)
-    assert run("record", "--from", str(DAYS[-1] + timedelta(1)))[0] == 0
-    assert run("expand") == expanded
-    check_clashes(office)
+    office.edit_today()
+    check_reports(office)
+    later = DAYS[-1] + timedelta(1)
+    check_record(office, office.rng.choice(DAYS[-3:]))
+    check_record(office, later)
+    assert not office.unrecorded() and run("expand") == expanded
+
+    office.sign_deals(5, [later])
+    check_reports(office)
+
+print(dict(reached))
+assert len(reached) == 5 and all(reached.values())
