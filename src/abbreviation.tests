@@ -32,6 +32,25 @@ test "any codes are written exactly, and with no more names than a plain list" (
   expect shorthand.names_in(terms).size <= codes.size
 }
 
+fn letters(chosen: u8) -> List<Text> {
+  "ABCDEFGH".char_list().filter(c => (chosen >> (Int(c) - 65)) & 1 == 1).map(c => "{c}")
+}
+
+test "any codes can be written, however the regions overlap" (regions: List<u8>, chosen: u8) {
+  if chosen == 0 { return }
+  var text = "languages ALL = en\neditions ALL = ebook\ncountries WORLD = A B C D E F G H"
+  for index, members in regions {
+    if members != 0 {
+      text.add("\ncountries R{index} = {letters(members).join(" ")}")
+    }
+  }
+
+  list = RegionList.parse(text)
+  terms = shorthand.parse(Abbreviator(list, :countries).write(letters(chosen)))
+  covered = shorthand.expand(terms, list.meanings(:countries))
+  expect letters(255).filter(code => covered.has(code)) == letters(chosen)
+}
+
 test "the check refuses shorthand that says more, less or nothing" {
   expect sample().reads_as("EDGE", ["K", "J", "I"])
   expect not sample().reads_as(each("EDGE, A", "I, J", "WORLD", "EDGES", ""), ["I", "J", "K"])

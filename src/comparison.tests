@@ -1,3 +1,4 @@
+import ./lines { Line }
 import ./old_reader { OldDeal }
 import ./samples { history_text, regions_text }
 
@@ -14,6 +15,45 @@ test "the readers agree on a deal whose regions haven't changed" {
 
 test "the readers agree on the deepest shorthand" {
   expect finding_for("DACH ex (".repeat(199) + "CH" + ")".repeat(199)).differences == []
+}
+
+// Returns every line that's one slip of the finger away from `line`, which is ASCII.
+fn slips_of(line: Str) -> List<Text> {
+  var slips = List<Text>()
+  for at in 0..line.size {
+    slips.push(line[..at] + line[at + 1..])
+    for c in " \t\r\u{b}\u{c}\u{a0}|,().-+#1x".chars {
+      slips.push("{line[..at]}{c}{line[at..]}")
+      slips.push("{line[..at]}{c}{line[at + 1..]}")
+    }
+  }
+
+  slips
+}
+
+test "after any one slip in a line, both readers refuse it or they read it alike" {
+  // No region ever changes, so a slip in the signing date doesn't affect the deal.
+  history = History.parse(regions_text.lines().map(line => "0001-01-01 {line}").join("\n"))
+  today = RegionList.parse(regions_text)
+  slips = slips_of(
+    "D | T | B | 2021-02-28 | 2021-03-01..2021-03-10 | non-exclusive"
+      + " | de, en | WORLD ex (EU ex (IE), US) | PRINT"
+  )
+  var accepted = 0, only_old = List<Text>()
+  for at, reading in OldReader.read_deals(regions_text, slips) {
+    line = Line { number: 1, text: slips[at] }
+    deal = Entry.parse(line).expand(history) catch _ {
+      // The old writer refuses an ID that starts with #, though its reader doesn't.
+      if reading is :accepted(_) and not line.text.starts_with("#") { only_old.push(line.text) }
+      continue
+    }
+
+    expect differences(deal, reading, today) == []
+    accepted += 1
+  }
+
+  expect only_old == []
+  expect 0 < accepted < slips.size
 }
 
 test "a change to a region affects a deal, even if it makes no difference" {

@@ -38,7 +38,8 @@ fn parse_list(edit input: scan.Scanner) -> List<Term> {
 }
 
 pub fn parse(text: Str) -> List<Term> {
-  var input = scan.new(text)
+  spaced = text.replace("\u{b}", " ")  // The old reader takes a vertical tab for a space.
+  var input = scan.new(spaced)
   {
     terms = parse_list(edit input)
     input.expect_end()

@@ -14,6 +14,7 @@ fn expanded(text: Str) -> Text {
 
 test expanded {
   "FR,DE , FR"                       => "DE FR"
+  "FR,\u{b}DE"                       => "DE FR"
   "EU ex (FR), US"                   => "DE IE US"
   "EU ex (FR), FR"                   => "DE FR IE"
   "EU ex (US)"                       => "DE FR IE"
@@ -40,6 +41,25 @@ test "malformed shorthand is refused" {
 test "shorthand is written as it was read" {
   text = "WORLD ex (EU ex (IE, FR), US), DE"
   expect write(parse(text)) == text
+}
+
+// Names that could be taken for the keyword, or for each other.
+type Name = ex | exe | rex | e
+type Sketch { name: Name, exceptions: List<Sketch> }
+
+fn terms_of(sketches: [Sketch]) -> List<Term> {
+  sketches.map(sketch => Term { name: sketch.name.name, exceptions: terms_of(sketch.exceptions) })
+}
+
+test "any terms read back as they were written, however they're spaced" (
+  first: Sketch,
+  rest: List<Sketch>,
+) {
+  terms = terms_of([first]) + terms_of(rest)
+  text = write(terms)
+  expect parse(text) == terms
+  expect parse(text.replace(", ", ",").replace(" (", "(")) == terms
+  expect parse(text.replace(",", " ,").replace("(", "(\t").replace(")", " ) ")) == terms
 }
 
 fn nested(levels: Int) -> Text { "EU ex (".repeat(levels - 1) + "FR" + ")".repeat(levels - 1) }
