@@ -149,16 +149,37 @@ pub fn Entry.terms(self, kind: Kind) -> [Term] {
   }
 }
 
+// Whether the history says what each of the deal's names meant when it was signed.
+pub spec fn Entry.is_readable(self, history: History) -> Bool {
+  history.can_read(:languages, @languages, @contract.signed)
+    and history.can_read(:countries, @countries, @contract.signed)
+    and history.can_read(:editions, @editions, @contract.signed)
+}
+
+// Whether the deal's shorthand took in `right` on the day that it was signed.
+pub spec fn Entry.grants(self, right: Right, history: History) -> Bool {
+  history.covered(:languages, @languages, @contract.signed, right.language)
+    and history.covered(:countries, @countries, @contract.signed, right.country)
+    and history.covered(:editions, @editions, @contract.signed, right.edition)
+}
+
+pub spec fn Deal.is_reading_of(self, entry: Entry, history: History) -> Bool {
+  @contract == entry.contract
+    and every right: Right { @covers(right) == entry.grants(right, history) }
+}
+
 fn Entry.scope(self, kind: Kind, history: History) -> Scope {
-  terms = @terms(kind)
   signed = @contract.signed
-  shorthand.expand(terms, history.meanings(kind, shorthand.names_in(terms), signed)) catch e {
+  history.expand(kind, @terms(kind), signed) catch e {
     message = "{kind.name}: the history doesn't say what {e.name} meant on {signed}"
     fail BadInput { line: @line_number, message }
   }
 }
 
 pub fn Entry.expand(self, history: History) -> Deal {
+  claim succeeds == @is_readable(history)
+  claim if succeeds { result.is_reading_of(self, history) }
+
   Deal {
     contract: @contract,
     languages: @scope(:languages, history),
@@ -179,40 +200,16 @@ pub fn read_all(text: Str, history: History) -> List<Deal> {
   parse_entries(text).map(entry => entry.expand(history))
 }
 
-proof fn scope_is_kept(entry: Entry, kind: Kind, before: History, after: History) {
-  require after.extends_after(before, entry.contract.signed)
-  claim if entry.scope(kind, before) returns was and entry.scope(kind, after) returns now {
-    every code: Text { now.has(code) == was.has(code) }
-  }
-
-  terms = entry.terms(kind)
-  names = shorthand.names_in(terms)
-  signed = entry.contract.signed
-  if before.meanings(kind, names, signed) returns was
-      and after.meanings(kind, names, signed) returns now {
-    prove every name in names {
-      after.meaning(kind, name, signed) == before.meaning(kind, name, signed)
-    } by {
-      history.meaning_is_kept(before, after, kind, name, signed)
-    }
-
-    prove every code: Text {
-      shorthand.covers(terms, was, code) == shorthand.covers(terms, now, code)
-    } by {
-      shorthand.only_meanings_matter(terms, was, now, code)
-    }
-  }
-}
-
-// Definitions that start after a deal was signed never change what it covers.
+// Definitions that start after a deal was signed never change what it covers, or get it refused.
 pub proof fn older_deal_is_kept(entry: Entry, before: History, after: History) {
   require after.extends_after(before, entry.contract.signed)
-  claim if entry.expand(before) returns was and entry.expand(after) returns now {
-    every right: Right { now.covers(right) == was.covers(right) }
+  claim if entry.expand(before) returns was {
+    entry.expand(after) succeeds
+      and every right: Right { entry.expand(after).covers(right) == was.covers(right) }
   }
 
-  // A right's language is covered as before.
-  scope_is_kept(entry, :languages, before, after)
-  scope_is_kept(entry, :countries, before, after)  // So is its country.
-  scope_is_kept(entry, :editions, before, after)   // So is its edition.
+  signed = entry.contract.signed
+  history.meaning_is_kept(before, after, :languages, entry.languages, signed)
+  history.meaning_is_kept(before, after, :countries, entry.countries, signed)
+  history.meaning_is_kept(before, after, :editions, entry.editions, signed)
 }

@@ -3,7 +3,7 @@ import time { Date }
 import ./lines
 import ./regions { Kind, Region }
 import ./scope { Scope }
-import ./shorthand { Meanings, UnknownName }
+import ./shorthand { Meanings, Term, UnknownName }
 
 // A region's members from a date on. A definition with no members retires the region.
 pub data Definition { since: Date, region: Region }
@@ -86,9 +86,63 @@ pub fn History.latest_regions(self) -> List<Region> {
   latest.values().filter(region => not region.members.is_empty())
 }
 
+// Whether the definition at `at` is the latest one of `name` to have started by `date`.
+pub spec fn History.is_in_force(self, at: Int, kind: Kind, name: Text, date: Date) -> Bool {
+  0 <= at < @definitions.size
+    and @definitions[at].region.kind == kind
+    and @definitions[at].region.name == name
+    and @definitions[at].since <= date
+    and every index, other in @definitions {
+      if other.region.kind == kind and other.region.name == name and other.since <= date {
+        other.since < @definitions[at].since
+          or (other.since == @definitions[at].since and index <= at)
+      }
+    }
+}
+
+pub spec fn History.was_region(self, kind: Kind, name: Text, date: Date) -> Bool {
+  any at, each in @definitions {
+    @is_in_force(at, kind, name, date) and not each.region.members.is_empty()
+  }
+}
+
+pub spec fn History.ever_listed(self, kind: Kind, code: Text) -> Bool {
+  any each in @definitions {
+    each.region.kind == kind
+      and each.region.name == kind.everything
+      and each.region.members.has(code)
+  }
+}
+
+// Whether a deal that was signed on `date` may use `name`.
+pub spec fn History.knows(self, kind: Kind, name: Text, date: Date) -> Bool {
+  name == kind.everything or @was_region(kind, name, date) or @ever_listed(kind, name)
+}
+
+// Whether `name` took in `code` on `date`.
+pub spec fn History.took_in(self, kind: Kind, name: Text, date: Date, code: Text) -> Bool {
+  if name == kind.everything { return true }
+  if not @was_region(kind, name, date) { return code == name }
+  any at, each in @definitions {
+    @is_in_force(at, kind, name, date) and each.region.members.has(code)
+  }
+}
+
+// What shorthand meant on `date`: a term covered a code if its name did and its exceptions didn't.
+pub spec fn History.covered(self, kind: Kind, terms: [Term], date: Date, code: Text) -> Bool {
+  any term in terms {
+    @took_in(kind, term.name, date, code) and not @covered(kind, term.exceptions, date, code)
+  }
+}
+
 // Returns what `name` stood for on `date`. A region comes before a code of the same name, so that
 // the history can say that `SD` once took in `SS`.
 pub fn History.meaning(self, kind: Kind, name: Str, date: Date) -> Scope? {
+  claim (result is not none) == @knows(kind, name, date)
+  claim if result is some(meant) {
+    every code: Text { meant.has(code) == @took_in(kind, name, date, code) }
+  }
+
   if name == kind.everything { return scope.everything() }
   if @find_in_force(kind, name, date) is some(at) {
     members = @definitions[at].region.members
@@ -98,13 +152,16 @@ pub fn History.meaning(self, kind: Kind, name: Str, date: Date) -> Scope? {
   if @is_code(kind, name) { :only(Set.of([name])) } else { none }
 }
 
+spec fn History.agrees_on(self, kind: Kind, name: Text, date: Date, meanings: Meanings) -> Bool {
+  meanings.get(name) is some(meant)
+    and every code: Text { meant.has(code) == @took_in(kind, name, date, code) }
+}
+
 // Returns what each of `names` stood for on `date`.
-pub fn History.meanings(self, kind: Kind, names: [Text], date: Date) -> Meanings {
-  claim succeeds == every name in names { @meaning(kind, name, date) is not none }
+fn History.meanings(self, kind: Kind, names: [Text], date: Date) -> Meanings {
+  claim succeeds == every name in names { @knows(kind, name, date) }
   claim if succeeds {
-    every name: Text {
-      result.get(name) == if names.has(name) { @meaning(kind, name, date) } else { none }
-    }
+    every name in names { @agrees_on(kind, name, date, result) }
   }
 
   var meanings: Meanings = Map()
@@ -115,6 +172,52 @@ pub fn History.meanings(self, kind: Kind, names: [Text], date: Date) -> Meanings
   meanings
 }
 
+// Returns the codes that `terms` stood for on `date`.
+pub fn History.expand(self, kind: Kind, terms: [Term], date: Date) -> Scope {
+  claim succeeds == @can_read(kind, terms, date)
+  claim if succeeds {
+    every code: Text { result.has(code) == @covered(kind, terms, date, code) }
+  }
+
+  meanings = @meanings(kind, shorthand.names_in(terms), date)
+  prove every code: Text {
+    shorthand.covers(terms, meanings, code) == @covered(kind, terms, date, code)
+  } by {
+    meanings_agree(self, kind, terms, date, meanings, code)
+  }
+
+  shorthand.expand(terms, meanings)
+}
+
+pub spec fn History.can_read(self, kind: Kind, terms: [Term], date: Date) -> Bool {
+  every name: Text {
+    if shorthand.mentions(terms, name) { @knows(kind, name, date) }
+  }
+}
+
+proof fn meanings_agree(
+  history: History,
+  kind: Kind,
+  terms: [Term],
+  date: Date,
+  meanings: Meanings,
+  code: Text,
+) {
+  require every name: Text {
+    if shorthand.mentions(terms, name) { history.agrees_on(kind, name, date, meanings) }
+  }
+
+  claim shorthand.covers(terms, meanings, code) == history.covered(kind, terms, date, code)
+
+  prove every term in terms { shorthand.mentions(terms, term.name) }
+  prove every term in terms {
+    shorthand.covers(term.exceptions, meanings, code)
+      == history.covered(kind, term.exceptions, date, code)
+  } by {
+    meanings_agree(history, kind, term.exceptions, date, meanings, code)
+  }
+}
+
 // Whether `self` is `before` with more definitions, all of which start after `date`.
 pub spec fn History.extends_after(self, before: History, date: Date) -> Bool {
   @definitions.size >= before.definitions.size
@@ -122,7 +225,63 @@ pub spec fn History.extends_after(self, before: History, date: Date) -> Bool {
     and every at in before.definitions.size..@definitions.size { @definitions[at].since > date }
 }
 
-pub proof fn meaning_is_kept(before: History, after: History, kind: Kind, name: Text, date: Date) {
-  require after.extends_after(before, date), before.meaning(kind, name, date) is not none
-  claim after.meaning(kind, name, date) == before.meaning(kind, name, date)
+proof fn name_is_kept(before: History, after: History, kind: Kind, name: Text, date: Date) {
+  require after.extends_after(before, date)
+  claim if before.knows(kind, name, date) { after.knows(kind, name, date) }
+  claim every code: Text {
+    after.took_in(kind, name, date, code) == before.took_in(kind, name, date, code)
+  }
+
+  prove every at: Int {
+    after.is_in_force(at, kind, name, date) == before.is_in_force(at, kind, name, date)
+  }
+
+  prove after.was_region(kind, name, date) == before.was_region(kind, name, date)
+}
+
+proof fn code_is_kept(
+  before: History,
+  after: History,
+  kind: Kind,
+  terms: [Term],
+  date: Date,
+  code: Text,
+) {
+  require after.extends_after(before, date)
+  claim after.covered(kind, terms, date, code) == before.covered(kind, terms, date, code)
+
+  prove every term in terms {
+    after.took_in(kind, term.name, date, code) == before.took_in(kind, term.name, date, code)
+  } by {
+    name_is_kept(before, after, kind, term.name, date)
+  }
+
+  prove every term in terms {
+    after.covered(kind, term.exceptions, date, code)
+      == before.covered(kind, term.exceptions, date, code)
+  } by {
+    code_is_kept(before, after, kind, term.exceptions, date, code)
+  }
+}
+
+pub proof fn meaning_is_kept(
+  before: History,
+  after: History,
+  kind: Kind,
+  terms: [Term],
+  date: Date,
+) {
+  require after.extends_after(before, date)
+  claim if before.can_read(kind, terms, date) { after.can_read(kind, terms, date) }
+  claim every code: Text {
+    after.covered(kind, terms, date, code) == before.covered(kind, terms, date, code)
+  } by {
+    code_is_kept(before, after, kind, terms, date, code)
+  }
+
+  prove every name: Text {
+    if before.knows(kind, name, date) { after.knows(kind, name, date) }
+  } by {
+    name_is_kept(before, after, kind, name, date)
+  }
 }

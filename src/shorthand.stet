@@ -64,8 +64,14 @@ pub fn write(terms: [Term]) -> Text {
     .join(", ")
 }
 
-// Returns every name that's used, at any depth.
+// Whether `name` is used, at any depth.
+pub spec fn mentions(terms: [Term], name: Text) -> Bool {
+  any term in terms { term.name == name or mentions(term.exceptions, name) }
+}
+
 pub fn names_in(terms: [Term]) -> List<Text> {
+  claim every name: Text { result.has(name) == mentions(terms, name) }
+
   var names = List<Text>()
   for term in terms {
     names.push(term.name)
@@ -85,6 +91,10 @@ pub spec fn covers(terms: [Term], meanings: Meanings, code: Text) -> Bool {
 }
 
 pub fn expand(terms: [Term], meanings: Meanings) -> Scope {
+  claim succeeds == every name: Text {
+    if mentions(terms, name) { meanings.has(name) }
+  }
+
   claim if succeeds {
     every code: Text { result.has(code) == covers(terms, meanings, code) }
   }
@@ -96,15 +106,4 @@ pub fn expand(terms: [Term], meanings: Meanings) -> Scope {
   }
 
   covered
-}
-
-pub proof fn only_meanings_matter(terms: [Term], ours: Meanings, theirs: Meanings, code: Text) {
-  require every name: Text { ours.get(name) == theirs.get(name) }
-  claim covers(terms, ours, code) == covers(terms, theirs, code)
-
-  prove every term in terms {
-    covers(term.exceptions, ours, code) == covers(term.exceptions, theirs, code)
-  } by {
-    only_meanings_matter(term.exceptions, ours, theirs, code)
-  }
 }
