@@ -77,7 +77,17 @@ pub fn known_rights(history: History, today: RegionList) -> Rights {
   }
 }
 
+spec fn Period.is_written_as(self, text: [u8]) -> Bool {
+  if @last is some(last) {
+    text == time.date_text(@first) + ".." + time.date_text(last)
+  } else {
+    text == time.date_text(@first) + ".."
+  }
+}
+
 fn parse_period(line: Line, text: Str) -> Period {
+  claim if succeeds { result.is_written_as(text) }
+
   (first, some(last)) = text.cut_text("..") else fail line.error("expected FIRST..LAST or FIRST..")
   period = Period {
     first: line.date(first),
@@ -89,10 +99,37 @@ fn parse_period(line: Line, text: Str) -> Period {
 }
 
 fn parse_terms(line: Line, kind: Kind, text: Str) -> List<Term> {
+  claim if succeeds { spells(text, result) }
+
   shorthand.parse(text) catch e { fail line.error("{kind.name}: {e.message}") }
 }
 
+// Whether each part of the entry is what its own field of `line` says.
+pub spec fn Entry.is_written_as(self, line: [u8]) -> Bool {
+  fields = line.parts('|')
+  fields.size == 9
+    and @contract.id == fields[0].trim()
+    and @contract.title == fields[1].trim()
+    and @contract.buyer == fields[2].trim()
+    and time.date_text(@contract.signed) == fields[3].trim()
+    and @contract.period.is_written_as(fields[4].trim())
+    and fields[5].trim() == (if @contract.is_exclusive { "exclusive" } else { "non-exclusive" })
+    and spells(fields[6].trim(), @languages)
+    and spells(fields[7].trim(), @countries)
+    and spells(fields[8].trim(), @editions)
+}
+
+spec fn spells(field: [u8], terms: [Term]) -> Bool {
+  any text: Text {
+    text == field and shorthand.parse(text) returns parsed and parsed == terms
+  }
+}
+
 pub fn Entry.parse(line: Line) -> Entry {
+  claim if succeeds {
+    result.line_number == line.number and result.is_written_as(line.text)
+  }
+
   if line.text.starts_with("#") {
     fail line.error("an ID can't start with #, and a comment needs a space after it")
   }
@@ -127,7 +164,26 @@ pub fn Entry.parse(line: Line) -> Entry {
   }
 }
 
+// Whether `entries` has one for each line that isn't blank or a comment, and no others.
+pub spec fn are_entries_of(entries: [Entry], written: [Str]) -> Bool {
+  (every index, line in written {
+    lines.is_ignorable(line) or any entry in entries { entry.line_number == index + 1 }
+  })
+    and every entry in entries {
+      1 <= entry.line_number <= written.size
+        and not lines.is_ignorable(written[entry.line_number - 1])
+        and entry.is_written_as(written[entry.line_number - 1].trim())
+    }
+}
+
 pub fn parse_entries(text: Str) -> List<Entry> {
+  claim if succeeds { are_entries_of(result, text.lines()) }
+  claim if succeeds {
+    every later in 0..result.size {
+      every earlier in 0..later { result[earlier].contract.id != result[later].contract.id }
+    }
+  }
+
   var entries = List<Entry>(), ids = Set<Text>()
   for line in lines.entries(text) {
     entry = Entry.parse(line)
@@ -197,6 +253,13 @@ pub fn Deal.scope(self, kind: Kind) -> read Scope {
 }
 
 pub fn read_all(text: Str, history: History) -> List<Deal> {
+  claim if succeeds {
+    parse_entries(text) returns entries
+      and are_entries_of(entries, text.lines())
+      and result.size == entries.size
+      and every at, entry in entries { result[at].is_reading_of(entry, history) }
+  }
+
   parse_entries(text).map(entry => entry.expand(history))
 }
 
