@@ -3,10 +3,19 @@
 import ./regions { Kind, Region, RegionList }
 import ./shorthand { Meanings, Term }
 
-pub type Abbreviator { kind: Kind, codes: List<Text>, regions: List<Region>, meanings: Meanings }
+pub type Abbreviator {
+  pub readonly today: RegionList,
+  pub readonly kind: Kind,
+  codes: List<Text>,
+  regions: List<Region>,
+  meanings: Meanings,
+}
+  claim every code: Text { @codes.has(code) == @today.lists(@kind, code) }
+  claim @today.agrees_with(@kind, @meanings)
 
 pub fn Abbreviator.new(today: RegionList, kind: Kind) -> Abbreviator {
   Abbreviator {
+    today,
     kind,
     codes: today.codes(kind),
     regions: today.regions.filter(region => region.kind == kind and not region.lists_codes()),
@@ -52,13 +61,27 @@ fn cover(
 
 // Whether `text` stands for just the codes in `wanted`, among today's.
 pub fn Abbreviator.reads_as(self, text: Str, wanted: [Text]) -> Bool {
-  covered = shorthand.expand(shorthand.parse(text), @meanings) catch _ { return false }
+  claim if result {
+    every code: Text {
+      @today.finds(@kind, text, code) == (wanted.has(code) and @today.lists(@kind, code))
+    }
+  }
+
+  terms = shorthand.parse(text) catch _ { return false }
+  covered = shorthand.expand(terms, @meanings) catch _ { return false }
+  prove every code: Text { covered.has(code) == @today.covers(@kind, terms, code) } by {
+    regions.meanings_agree(@today, @kind, terms, @meanings, code)
+  }
+
   covered.spell_out(@codes) == Set.of(wanted)
 }
 
 // `codes` has to have at least one of today's codes, and no others.
 pub fn Abbreviator.write(self, codes: [Text]) -> Text {
   claim @reads_as(result, codes)
+  claim every code: Text {
+    @today.finds(@kind, result, code) == (codes.has(code) and @today.lists(@kind, code))
+  }
 
   wanted = Set.of(codes)
   unwanted = Set.of(@codes).difference(wanted)

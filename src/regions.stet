@@ -1,7 +1,7 @@
 // Today's region list. People edit it freely, so no deal is ever read with it.
 import ./lines { BadInput, Line }
 import ./scope { Scope }
-import ./shorthand { Meanings }
+import ./shorthand { Meanings, Term }
 
 // The line that defines `everything` lists the codes of its kind.
 pub table Kind | everything: Str {
@@ -51,6 +51,12 @@ pub fn Region.check_members(self, line: Line, codes: Set<Text>) {
 }
 
 pub type RegionList { pub readonly regions: List<Region> }
+  // No name is defined twice.
+  claim every at, region in @regions {
+    every earlier in 0..at {
+      not (@regions[earlier].kind == region.kind and @regions[earlier].name == region.name)
+    }
+  }
 
 pub fn RegionList.parse(text: Str) -> RegionList {
   entries = lines.entries(text)
@@ -84,15 +90,85 @@ pub fn RegionList.find(self, kind: Kind, name: Str) -> read Region? {
   @regions.first_where(region => region.kind == kind and region.name == name)
 }
 
+pub spec fn RegionList.lists(self, kind: Kind, code: Text) -> Bool {
+  any region in @regions {
+    region.kind == kind and region.name == kind.everything and region.members.has(code)
+  }
+}
+
 pub fn RegionList.codes(self, kind: Kind) -> List<Text> {
+  claim every code: Text { result.has(code) == @lists(kind, code) }
+
   everything = @find(kind, kind.everything) else panic("a list has a line for each kind's codes")
   everything.members.keys()
 }
 
+// Whether `name` takes in `code` today.
+pub spec fn RegionList.takes_in(self, kind: Kind, name: Text, code: Text) -> Bool {
+  if not any region in @regions { region.kind == kind and region.name == name } {
+    return code == name
+  }
+
+  name == kind.everything or any region in @regions {
+    region.kind == kind and region.name == name and region.members.has(code)
+  }
+}
+
+// What shorthand means today: a term covers a code if its name does and its exceptions don't.
+pub spec fn RegionList.covers(self, kind: Kind, terms: [Term], code: Text) -> Bool {
+  any term in terms {
+    @takes_in(kind, term.name, code) and not @covers(kind, term.exceptions, code)
+  }
+}
+
+// Whether somebody who reads `text` beside this list would find `code` in it.
+pub spec fn RegionList.finds(self, kind: Kind, text: Text, code: Text) -> Bool {
+  @lists(kind, code) and shorthand.parse(text) returns terms and @covers(kind, terms, code)
+}
+
+pub spec fn RegionList.agrees_with(self, kind: Kind, meanings: Meanings) -> Bool {
+  every name: Text, code: Text {
+    if meanings.get(name) is some(meant) { meant.has(code) == @takes_in(kind, name, code) }
+  }
+}
+
+pub proof fn meanings_agree(
+  today: RegionList,
+  kind: Kind,
+  terms: [Term],
+  meanings: Meanings,
+  code: Text,
+) {
+  require today.agrees_with(kind, meanings)
+  require every name: Text {
+    if shorthand.mentions(terms, name) { meanings.has(name) }
+  }
+
+  claim shorthand.covers(terms, meanings, code) == today.covers(kind, terms, code)
+
+  prove every term in terms { shorthand.mentions(terms, term.name) }
+  prove every term in terms {
+    shorthand.covers(term.exceptions, meanings, code) == today.covers(kind, term.exceptions, code)
+  } by {
+    meanings_agree(today, kind, term.exceptions, meanings, code)
+  }
+}
+
 // Returns what every name of this kind stands for today.
 pub fn RegionList.meanings(self, kind: Kind) -> Meanings {
+  claim @agrees_with(kind, result)
+
   var meanings: Meanings = Map.of(@codes(kind), code => (code, Scope.only(Set.of([code]))))
-  for region in @regions {
+  for at, region in @regions {
+    // A name is right, unless a region that's still to come will replace it.
+    invariant every name: Text, code: Text {
+      if meanings.get(name) is some(meant) {
+        meant.has(code) == @takes_in(kind, name, code) or any later in at..@regions.size {
+          @regions[later].kind == kind and @regions[later].name == name
+        }
+      }
+    }
+
     if region.kind != kind { continue }
     meanings[region.name] = if region.lists_codes() {
       scope.everything()

@@ -3,19 +3,40 @@ import time { Date }
 import ./abbreviation { Abbreviator }
 import ./availability
 import ./books { Book }
-import ./deals { Deal, Rights }
+import ./deals { Deal, Right, Rights }
 import ./regions { RegionList }
+
+// One line of a book's list. It offers every combination of what its three fields stand for.
+pub data Row { languages: Text, countries: Text, editions: Text }
+
+pub spec fn Row.offers(self, right: Right, today: RegionList) -> Bool {
+  today.finds(:languages, @languages, right.language)
+    and today.finds(:countries, @countries, right.country)
+    and today.finds(:editions, @editions, right.edition)
+}
+
+pub spec fn is_on_list(right: Right, today: RegionList) -> Bool {
+  today.lists(:languages, right.language)
+    and today.lists(:countries, right.country)
+    and today.lists(:editions, right.edition)
+}
 
 // Everything on today's list, and how to write parts of it.
 pub type Market {
+  pub readonly today: RegionList,
   rights: Rights,
   languages: Abbreviator,
   countries: Abbreviator,
   editions: Abbreviator,
 }
+  claim every right: Right { @rights.has(right) == is_on_list(right, @today) }
+  claim @languages.kind == :languages and identical(@languages.today, @today)
+  claim @countries.kind == :countries and identical(@countries.today, @today)
+  claim @editions.kind == :editions and identical(@editions.today, @today)
 
 pub fn Market.new(today: RegionList) -> Market {
   Market {
+    today,
     rights: Rights {
       languages: today.codes(:languages),
       countries: today.codes(:countries),
@@ -27,8 +48,26 @@ pub fn Market.new(today: RegionList) -> Market {
   }
 }
 
-fn Market.row(self, offer: Rights) -> Text {
-  "{@languages.write(offer.languages)} | {@countries.write(offer.countries)} | {@editions.write(offer.editions)}"
+fn Market.row(self, offer: Rights) -> Row {
+  claim every right: Right {
+    result.offers(right, @today) == (offer.has(right) and is_on_list(right, @today))
+  }
+
+  Row {
+    languages: @languages.write(offer.languages),
+    countries: @countries.write(offer.countries),
+    editions: @editions.write(offer.editions),
+  }
+}
+
+fn Market.rows(self, deals: [Deal], day: Date) -> List<Row> {
+  claim every right: Right {
+    (any row in result { row.offers(right, @today) })
+      == (is_on_list(right, @today)
+        and not any deal in deals { availability.holds_rights(deal, day) and deal.covers(right) })
+  }
+
+  availability.offers(deals, @rights, day).map(offer => @row(offer))
 }
 
 // A code that was renamed or split leaves successors that look unsold.
@@ -52,11 +91,11 @@ fn Market.note(self, deal: Deal, today: Date) -> Text? {
 }
 
 pub fn Market.list(self, book: Book, today: Date) -> List<Text> {
-  offers = availability.offers(book.deals, @rights, today)
-  rows: List<Text> = if offers.is_empty() {
+  offered = @rows(book.deals, today)
+  rows: List<Text> = if offered.is_empty() {
     ["nothing is available"]
   } else {
-    offers.map(offer => @row(offer))
+    offered.map(row => "{row.languages} | {row.countries} | {row.editions}")
   }
 
   notes = book.deals.filter_map(deal => @note(deal, today))
