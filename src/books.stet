@@ -33,6 +33,8 @@ pub fn title_key(title: Str) -> Text {
   key.replace("ı", "i").replace("i\u{307}", "i")
 }
 
+pub fn is_one_book(ours: Str, theirs: Str) -> Bool { title_key(ours) == title_key(theirs) }
+
 // A book is spelled as in its first deal, and comes in that deal's order.
 pub fn gather(deals: [Deal]) -> List<Book> {
   // Every deal is in a book, and a book has all the deals for its title and no others.
@@ -41,7 +43,16 @@ pub fn gather(deals: [Deal]) -> List<Book> {
   }
 
   claim every book in result {
-    book.deals == deals.filter(deal => title_key(deal.contract.title) == title_key(book.title))
+    identical(
+      book.deals,
+      deals.filter(deal => title_key(deal.contract.title) == title_key(book.title)),
+    )
+  }
+
+  // No book comes twice, or without a deal.
+  claim every at, book in result {
+    not book.deals.is_empty()
+      and every earlier in 0..at { title_key(result[earlier].title) != title_key(book.title) }
   }
 
   groups = deals.group_by(deal => title_key(deal.contract.title))

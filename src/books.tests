@@ -1,5 +1,3 @@
-fn is_one_book(ours: Str, theirs: Str) -> Bool { title_key(ours) == title_key(theirs) }
-
 test "case, spacing and the kind of apostrophe don't make another title" {
   expect title_key("L’Été  Noir") == title_key("l'e\u{301}té\u{a0}noir")
   expect title_key("Salt") != title_key("Salt II")

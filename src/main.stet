@@ -11,7 +11,7 @@ import ./deals
 import ./office
 import ./recording
 import ./reports
-import ./rights_list { Market }
+import ./rights_list
 
 // Reads the publishing deals in FOLDER, with the regions that were in force when each was signed.
 data Options { command: Command }
@@ -50,13 +50,10 @@ fn available(folder: Path, options: Available) -> Outcome {
   today = options.on else local_date()
   regions = office.read_regions(folder)
   history = office.read_history(folder)
-  var chosen = books.gather(office.read_deals(folder, history))
+  listings = rights_list.listings(office.read_deals(folder, history), regions, today, options.title)
 
   // A mistyped title has no deals, so all of its rights would look unsold.
-  if options.title is some(title) {
-    chosen.retain(book => books.title_key(book.title) == books.title_key(title))
-    if chosen.is_empty() { fail UnknownTitle { title } }
-  }
+  if options.title is some(title) and listings.is_empty() { fail UnknownTitle { title } }
 
   var lines: List<Text> = ["Available from {today}, as languages | countries | editions"]
   unrecorded = recording.unrecorded(history, regions).map(region => region.name)
@@ -66,13 +63,7 @@ fn available(folder: Path, options: Available) -> Outcome {
     )
   }
 
-  market = Market(regions)
-  for book in chosen {
-    lines.push("")
-    lines.append(market.list(book, today))
-  }
-
-  Outcome { lines }
+  Outcome { lines: lines + listings.flat_map(listing => [""] + listing.lines()) }
 }
 
 fn list_clashes(folder: Path) -> Outcome {

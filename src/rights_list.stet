@@ -22,8 +22,8 @@ pub spec fn is_on_list(right: Right, today: RegionList) -> Bool {
 }
 
 // Everything on today's list, and how to write parts of it.
-pub type Market {
-  pub readonly today: RegionList,
+type Market {
+  today: RegionList,
   rights: Rights,
   languages: Abbreviator,
   countries: Abbreviator,
@@ -34,7 +34,9 @@ pub type Market {
   claim @countries.kind == :countries and identical(@countries.today, @today)
   claim @editions.kind == :editions and identical(@editions.today, @today)
 
-pub fn Market.new(today: RegionList) -> Market {
+fn Market.new(today: RegionList) -> Market {
+  claim identical(result.today, today)
+
   Market {
     today,
     rights: Rights {
@@ -60,11 +62,14 @@ fn Market.row(self, offer: Rights) -> Row {
   }
 }
 
+spec fn is_held(deals: [Deal], right: Right, day: Date) -> Bool {
+  any deal in deals { availability.holds_rights(deal, day) and deal.covers(right) }
+}
+
 fn Market.rows(self, deals: [Deal], day: Date) -> List<Row> {
   claim every right: Right {
     (any row in result { row.offers(right, @today) })
-      == (is_on_list(right, @today)
-        and not any deal in deals { availability.holds_rights(deal, day) and deal.covers(right) })
+      == (is_on_list(right, @today) and not is_held(deals, right, day))
   }
 
   availability.offers(deals, @rights, day).map(offer => @row(offer))
@@ -90,14 +95,80 @@ fn Market.note(self, deal: Deal, today: Date) -> Text? {
   "{contract.id} holds {retired.join(", ")}, no longer listed. Check any successor before you sell it"
 }
 
-pub fn Market.list(self, book: Book, today: Date) -> List<Text> {
-  offered = @rows(book.deals, today)
-  rows: List<Text> = if offered.is_empty() {
-    ["nothing is available"]
-  } else {
-    offered.map(row => "{row.languages} | {row.countries} | {row.editions}")
+pub data Listing { title: Text, rows: List<Row>, notes: List<Text> }
+
+pub spec fn Listing.offers(self, right: Right, today: RegionList) -> Bool {
+  any row in @rows { row.offers(right, today) }
+}
+
+// Whether an exclusive deal for this title covers `right`, and hasn't ended before `day`.
+pub spec fn is_sold(deals: [Deal], title: Text, right: Right, day: Date) -> Bool {
+  any deal in deals {
+    books.title_key(deal.contract.title) == books.title_key(title)
+      and deal.contract.is_exclusive
+      and (deal.contract.period.last else day) >= day
+      and deal.covers(right)
+  }
+}
+
+fn Market.list(self, book: Book, day: Date) -> Listing {
+  claim result.title == book.title
+  claim every right: Right {
+    result.offers(right, @today)
+      == (is_on_list(right, @today) and not is_held(book.deals, right, day))
   }
 
-  notes = book.deals.filter_map(deal => @note(deal, today))
-  [book.title] + rows.map(row => "  {row}") + notes.map(note => "  note: {note}")
+  Listing {
+    title: book.title,
+    rows: @rows(book.deals, day),
+    notes: book.deals.filter_map(deal => @note(deal, day)),
+  }
+}
+
+// Lists what's for sale from `day`, in every book or in the one with this title.
+pub fn listings(deals: [Deal], today: RegionList, day: Date, title: Text?) -> List<Listing> {
+  // A book's rows offer just the rights on today's list that aren't sold.
+  claim every listing in result {
+    every right: Right {
+      listing.offers(right, today)
+        == (is_on_list(right, today) and not is_sold(deals, listing.title, right, day))
+    }
+  }
+
+  // Each book that was asked for is listed, and no other.
+  claim every deal in deals {
+    (any listing in result {
+      books.title_key(listing.title) == books.title_key(deal.contract.title)
+    }) == (title is none or books.title_key(deal.contract.title) == books.title_key(title else ""))
+  }
+
+  var chosen = books.gather(deals)
+  prove every book in chosen {
+    every right: Right {
+      is_held(book.deals, right, day) == is_sold(deals, book.title, right, day)
+    }
+  }
+
+  if title is some(wanted) { chosen.retain(book => books.is_one_book(book.title, wanted)) }
+  market = Market(today)
+  chosen.map(book => market.list(book, day))
+}
+
+pub fn Listing.lines(self) -> List<Text> {
+  // The title comes first, and then each row has a line, in the heading's order of fields.
+  claim result.size == 1 + max(@rows.size, 1) + @notes.size and result[0] == @title
+  claim every at, row in @rows {
+    result[1 + at] == "  {row.languages} | {row.countries} | {row.editions}"
+  }
+
+  claim if @rows.is_empty() { result[1] == "  nothing is available" }
+  claim every at, note in @notes { result[1 + max(@rows.size, 1) + at] == "  note: {note}" }
+
+  rows: List<Text> = if @rows.is_empty() {
+    ["  nothing is available"]
+  } else {
+    @rows.map(row => "  {row.languages} | {row.countries} | {row.editions}")
+  }
+
+  [@title] + rows + @notes.map(note => "  note: {note}")
 }
