@@ -61,8 +61,14 @@ pub fn Rights.has(self, right: Right) -> Bool {
   @languages.has(right.language) and @countries.has(right.country) and @editions.has(right.edition)
 }
 
+pub spec fn is_known(kind: Kind, code: Text, history: History, today: RegionList) -> Bool {
+  history.ever_listed(kind, code) or today.lists(kind, code)
+}
+
 // The history's codes come first. WORLD and ALL cover a new code even before it's recorded.
 fn known_codes(kind: Kind, history: History, today: RegionList) -> List<Text> {
+  claim every code: Text { result.has(code) == is_known(kind, code, history, today) }
+
   var codes = history.codes(kind)
   codes.extend(today.codes(kind))
   codes.keys()
@@ -70,6 +76,13 @@ fn known_codes(kind: Kind, history: History, today: RegionList) -> List<Text> {
 
 // Every combination of the codes that are on today's list, or that the history has ever listed.
 pub fn known_rights(history: History, today: RegionList) -> Rights {
+  claim every right: Right {
+    result.has(right)
+      == (is_known(:languages, right.language, history, today)
+        and is_known(:countries, right.country, history, today)
+        and is_known(:editions, right.edition, history, today))
+  }
+
   Rights {
     languages: known_codes(:languages, history, today),
     countries: known_codes(:countries, history, today),
@@ -252,6 +265,12 @@ pub fn Deal.scope(self, kind: Kind) -> read Scope {
   }
 }
 
+pub spec fn have_unique_ids(deals: [Deal]) -> Bool {
+  every at, deal in deals {
+    every earlier in 0..at { deals[earlier].contract.id != deal.contract.id }
+  }
+}
+
 pub fn read_all(text: Str, history: History) -> List<Deal> {
   claim if succeeds {
     parse_entries(text) returns entries
@@ -259,6 +278,8 @@ pub fn read_all(text: Str, history: History) -> List<Deal> {
       and result.size == entries.size
       and every at, entry in entries { result[at].is_reading_of(entry, history) }
   }
+
+  claim if succeeds { have_unique_ids(result) }
 
   parse_entries(text).map(entry => entry.expand(history))
 }

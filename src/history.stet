@@ -31,6 +31,8 @@ pub fn History.parse(text: Str) -> History {
 
 // Returns every code that was ever listed. A deal may name one that was listed after it was signed.
 pub fn History.codes(self, kind: Kind) -> Set<Text> {
+  claim every code: Text { result.has(code) == @ever_listed(kind, code) }
+
   var codes = Set<Text>()
   for definition in @definitions {
     if definition.defines(kind, kind.everything) { codes.add_all(definition.region.members) }

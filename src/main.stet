@@ -5,8 +5,7 @@ import printf
 import system
 import time { Date }
 import zone
-import ./books
-import ./clashes
+import ./clash_list
 import ./deals
 import ./office
 import ./recording
@@ -69,14 +68,11 @@ fn available(folder: Path, options: Available) -> Outcome {
 fn list_clashes(folder: Path) -> Outcome {
   history = office.read_history(folder)
   known = deals.known_rights(history, office.read_regions(folder))
-  lines = books.gather(office.read_deals(folder, history)).flat_map(book => {
-    clashes.find(book.deals, known).map(clash => reports.clash_line(book, clash))
-  })
-
-  if lines.is_empty() {
+  sales = clash_list.double_sales(office.read_deals(folder, history), known)
+  if sales.is_empty() {
     Outcome { lines: ["No clashes."] }
   } else {
-    Outcome { lines, exit_code: 1 }
+    Outcome { lines: sales.map(sale => reports.clash_line(sale)), exit_code: 1 }
   }
 }
 

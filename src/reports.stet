@@ -1,6 +1,5 @@
 // Turns results into the lines that people read.
-import ./books { Book }
-import ./clashes { Clash }
+import ./clash_list { DoubleSale }
 import ./comparison { Difference, Finding }
 import ./deals { Deal }
 import ./regions { Kind }
@@ -23,12 +22,11 @@ pub fn expanded(deal: Deal) -> Text {
   "{deal.contract} | {scopes.join(" | ")}"
 }
 
-pub fn clash_line(book: Book, clash: Clash) -> Text {
-  first = book.deals[clash.first].contract
-  second = book.deals[clash.second].contract
-  right = clash.overlap.right
-  "{book.title}: {first.id} ({first.buyer}) and {second.id} ({second.buyer}) both hold"
-    + " {right.language} | {right.country} | {right.edition} on {clash.overlap.day}"
+pub fn clash_line(sale: DoubleSale) -> Text {
+  DoubleSale { title, first, second, overlap } = sale
+  right = overlap.right
+  "{title}: {first.id} ({first.buyer}) and {second.id} ({second.buyer}) both hold"
+    + " {right.language} | {right.country} | {right.edition} on {overlap.day}"
 }
 
 fn describe(difference: Difference) -> Text {
