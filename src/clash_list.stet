@@ -1,17 +1,15 @@
 // The clashes in all of an office's books.
 import time { Date }
-import ./books { Book }
+import ./books { Book, title_key }
 import ./clashes { Overlap, holds_exclusively }
 import ./deals { Contract, Deal, Right, Rights, have_unique_ids }
 
 pub data DoubleSale { title: Text, first: Contract, second: Contract, overlap: Overlap }
 
-// Whether the sale names two deals for its book that both hold its right on its day.
+// Whether the sale names two deals that both hold its right on its day.
 pub spec fn DoubleSale.is_real(self, deals: [Deal], known: Rights) -> Bool {
   known.has(@overlap.right)
     and @first.id != @second.id
-    and books.title_key(@first.title) == books.title_key(@title)
-    and books.title_key(@second.title) == books.title_key(@title)
     and (any deal in deals {
       deal.contract == @first and holds_exclusively(deal, @overlap.right, @overlap.day)
     })
@@ -44,10 +42,14 @@ spec fn are_all_named(sales: [DoubleSale], deals: [Deal], known: Rights) -> Bool
 }
 
 fn in_book(book: Book, known: Rights) -> List<DoubleSale> {
-  claim if have_unique_ids(book.deals) and every deal in book.deals {
-    books.title_key(deal.contract.title) == books.title_key(book.title)
-  } {
+  claim if have_unique_ids(book.deals) {
     every sale in result { sale.is_real(book.deals, known) }
+  }
+
+  claim every sale in result {
+    sale.title == book.title
+      and (any deal in book.deals { deal.contract.title == sale.first.title })
+      and any deal in book.deals { deal.contract.title == sale.second.title }
   }
 
   claim are_all_named(result, book.deals, known)
@@ -65,11 +67,16 @@ pub fn double_sales(deals: [Deal], known: Rights) -> List<DoubleSale> {
     every sale in result { sale.is_real(deals, known) }
   }
 
+  claim every sale in result {
+    title_key(sale.first.title) == title_key(sale.title)
+      and title_key(sale.second.title) == title_key(sale.title)
+  }
+
   // No two deals for one book hold the same right on the same day without a report.
   claim every ours in deals {
     every theirs in deals {
       if ours.contract.id != theirs.contract.id
-          and books.title_key(ours.contract.title) == books.title_key(theirs.contract.title)
+          and title_key(ours.contract.title) == title_key(theirs.contract.title)
           and share_a_right(ours, theirs, known) {
         any sale in result { sale.names(ours.contract, theirs.contract) }
       }
@@ -83,15 +90,15 @@ pub fn double_sales(deals: [Deal], known: Rights) -> List<DoubleSale> {
       every sale in sales { sale.is_real(deals, known) }
     }
 
+    invariant every sale in sales {
+      title_key(sale.first.title) == title_key(sale.title)
+        and title_key(sale.second.title) == title_key(sale.title)
+    }
+
     invariant every done in 0..at { are_all_named(sales, gathered[done].deals, known) }
 
-    proof ids_stay_unique(
-      deals,
-      deal => books.title_key(deal.contract.title) == books.title_key(book.title),
-    )
-    prove every deal in book.deals {
-      books.title_key(deal.contract.title) == books.title_key(book.title)
-    }
+    proof ids_stay_unique(deals, deal => title_key(deal.contract.title) == title_key(book.title))
+    prove every deal in book.deals { title_key(deal.contract.title) == title_key(book.title) }
 
     found = in_book(book, known)
     prove every sale in found {
@@ -103,7 +110,7 @@ pub fn double_sales(deals: [Deal], known: Rights) -> List<DoubleSale> {
 
   prove every ours in deals {
     every theirs in deals {
-      if books.title_key(ours.contract.title) == books.title_key(theirs.contract.title) {
+      if title_key(ours.contract.title) == title_key(theirs.contract.title) {
         any book in gathered {
           (any deal in book.deals { identical(deal, ours) })
             and any deal in book.deals { identical(deal, theirs) }

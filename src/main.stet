@@ -11,6 +11,7 @@ import ./office
 import ./recording
 import ./reports
 import ./rights_list
+import ./rules
 
 // Reads the publishing deals in FOLDER, with the regions that were in force when each was signed.
 data Options { command: Command }

@@ -2,7 +2,7 @@
 import time { Date }
 import ./abbreviation { Abbreviator }
 import ./availability
-import ./books { Book }
+import ./books { Book, title_key }
 import ./deals { Deal, Right, Rights }
 import ./regions { RegionList }
 
@@ -101,16 +101,6 @@ pub spec fn Listing.offers(self, right: Right, today: RegionList) -> Bool {
   any row in @rows { row.offers(right, today) }
 }
 
-// Whether an exclusive deal for this title covers `right`, and hasn't ended before `day`.
-pub spec fn is_sold(deals: [Deal], title: Text, right: Right, day: Date) -> Bool {
-  any deal in deals {
-    books.title_key(deal.contract.title) == books.title_key(title)
-      and deal.contract.is_exclusive
-      and (deal.contract.period.last else day) >= day
-      and deal.covers(right)
-  }
-}
-
 fn Market.list(self, book: Book, day: Date) -> Listing {
   claim result.title == book.title
   claim every right: Right {
@@ -131,21 +121,28 @@ pub fn listings(deals: [Deal], today: RegionList, day: Date, title: Text?) -> Li
   claim every listing in result {
     every right: Right {
       listing.offers(right, today)
-        == (is_on_list(right, today) and not is_sold(deals, listing.title, right, day))
+        == (is_on_list(right, today) and not any deal in deals {
+          title_key(deal.contract.title) == title_key(listing.title)
+            and availability.holds_rights(deal, day)
+            and deal.covers(right)
+        })
     }
   }
 
   // Each book that was asked for is listed, and no other.
   claim every deal in deals {
-    (any listing in result {
-      books.title_key(listing.title) == books.title_key(deal.contract.title)
-    }) == (title is none or books.title_key(deal.contract.title) == books.title_key(title else ""))
+    (any listing in result { title_key(listing.title) == title_key(deal.contract.title) })
+      == (title is none or title_key(deal.contract.title) == title_key(title else ""))
   }
 
   var chosen = books.gather(deals)
   prove every book in chosen {
     every right: Right {
-      is_held(book.deals, right, day) == is_sold(deals, book.title, right, day)
+      is_held(book.deals, right, day) == any deal in deals {
+        title_key(deal.contract.title) == title_key(book.title)
+          and availability.holds_rights(deal, day)
+          and deal.covers(right)
+      }
     }
   }
 

@@ -1,0 +1,107 @@
+// Joins the other modules' claims into the rules of NOTES.md, from the lines of deals.txt to the
+// rows and clashes that are reported. Nothing here runs. `title_key(…) returns _` only leaves out a
+// title that's too long to fit in memory.
+import time { Date }
+import ./books { title_key }
+import ./clash_list
+import ./deals { Entry, Right, is_known }
+import ./history { History }
+import ./regions { RegionList }
+import ./rights_list
+
+// Whether the line sells `right` exclusively, as its shorthand read at signing.
+spec fn sells(entry: Entry, right: Right, history: History) -> Bool {
+  entry.contract.is_exclusive and entry.grants(right, history)
+}
+
+spec fn runs_on(entry: Entry, day: Date) -> Bool {
+  entry.contract.period.first <= day <= (entry.contract.period.last else day)
+}
+
+// Rules 1 and 2: a book's rows offer just the rights on today's list that no current deal sells.
+pub proof fn just_the_unsold_rights_are_listed(
+  text: Str,
+  history: History,
+  today: RegionList,
+  day: Date,
+  title: Text?,
+) {
+  claim if deals.parse_entries(text) returns entries
+      and deals.read_all(text, history) returns all_deals
+      and rights_list.listings(all_deals, today, day, title) returns listings
+      and (every entry in entries { title_key(entry.contract.title) returns _ })
+      and (every listing in listings { title_key(listing.title) returns _ }) {
+    every listing in listings {
+      every right: Right {
+        listing.offers(right, today)
+          == (rights_list.is_on_list(right, today) and not any entry in entries {
+            title_key(entry.contract.title) == title_key(listing.title)
+              and sells(entry, right, history)
+              and (entry.contract.period.last else day) >= day
+          })
+      }
+    }
+  }
+
+  if deals.parse_entries(text) returns entries and deals.read_all(text, history) returns all_deals {
+    prove every at, deal in all_deals { deal.is_reading_of(entries[at], history) }
+  }
+}
+
+// Rule 4: a clash names two deals that both sell its right on its day.
+pub proof fn every_clash_is_real(text: Str, history: History, known: deals.Rights) {
+  claim if deals.parse_entries(text) returns entries
+      and deals.read_all(text, history) returns all_deals
+      and clash_list.double_sales(all_deals, known) returns sales
+      and (every entry in entries { title_key(entry.contract.title) returns _ })
+      and (every sale in sales { title_key(sale.title) returns _ }) {
+    every sale in sales {
+      sale.first.id != sale.second.id
+        and known.has(sale.overlap.right)
+        and every contract in [sale.first, sale.second] {
+          any entry in entries {
+            entry.contract == contract
+              and title_key(contract.title) == title_key(sale.title)
+              and sells(entry, sale.overlap.right, history)
+              and runs_on(entry, sale.overlap.day)
+          }
+        }
+    }
+  }
+
+  if deals.parse_entries(text) returns entries and deals.read_all(text, history) returns all_deals {
+    prove every at, deal in all_deals { deal.is_reading_of(entries[at], history) }
+    prove every deal in all_deals {
+      any entry in entries { deal.is_reading_of(entry, history) }
+    }
+  }
+}
+
+// Rule 5: two deals that sell one right on one day are reported, if its codes were ever listed.
+pub proof fn no_clash_is_missed(
+  text: Str,
+  history: History,
+  today: RegionList,
+  right: Right,
+  day: Date,
+) {
+  require is_known(:languages, right.language, history, today)
+  require is_known(:countries, right.country, history, today)
+  require is_known(:editions, right.edition, history, today)
+  claim if deals.parse_entries(text) returns entries
+      and deals.read_all(text, history) returns all_deals
+      and deals.known_rights(history, today) returns known
+      and clash_list.double_sales(all_deals, known) returns sales {
+    every second, theirs in entries {
+      every ours in entries[..second] {
+        if title_key(ours.contract.title) == title_key(theirs.contract.title)
+            and sells(ours, right, history)
+            and runs_on(ours, day)
+            and sells(theirs, right, history)
+            and runs_on(theirs, day) {
+          any sale in sales { sale.names(ours.contract, theirs.contract) }
+        }
+      }
+    }
+  }
+}
