@@ -7,8 +7,10 @@ import time { Date }
 import zone
 import ./clash_list
 import ./deals
+import ./history { History }
 import ./office
 import ./recording
+import ./regions { RegionList }
 import ./reports
 import ./rights_list
 import ./rules
@@ -46,16 +48,8 @@ data Outcome { lines: List<Text>, exit_code: u8 = 0 }
 
 fn local_date() -> Date { zone.local(system.time_zone()).to_local(Clock.now()).date }
 
-fn available(folder: Path, options: Available) -> Outcome {
-  today = options.on else local_date()
-  regions = office.read_regions(folder)
-  history = office.read_history(folder)
-  listings = rights_list.listings(office.read_deals(folder, history), regions, today, options.title)
-
-  // A mistyped title has no deals, so all of its rights would look unsold.
-  if options.title is some(title) and listings.is_empty() { fail UnknownTitle { title } }
-
-  var lines: List<Text> = ["Available from {today}, as languages | countries | editions"]
+fn heading(day: Date, history: History, regions: RegionList) -> List<Text> {
+  var lines: List<Text> = ["Available from {day}, as languages | countries | editions"]
   unrecorded = recording.unrecorded(history, regions).map(region => region.name)
   if not unrecorded.is_empty() {
     lines.push(
@@ -63,10 +57,56 @@ fn available(folder: Path, options: Available) -> Outcome {
     )
   }
 
-  Outcome { lines: lines + listings.flat_map(listing => [""] + listing.lines()) }
+  lines
+}
+
+fn available(folder: Path, options: Available) -> Outcome {
+  // The listings are worked out from all that was read, for the day and title that were asked for.
+  claim before rights_list.listings(all_deals, today_list, day, title) {
+    (last office.read_deals returned found and identical(found, all_deals))
+      and (last office.read_regions returned list and identical(list, today_list))
+      and day == (options.on else day)
+      and title == options.title
+  }
+
+  // Every listing follows the heading, and nothing else does.
+  claim if succeeds {
+    last rights_list.listings returned found
+      and last heading returned top
+      and result.lines == top + found.flat_map(listing => listing.lines())
+  }
+
+  today = options.on else local_date()
+  regions = office.read_regions(folder)
+  history = office.read_history(folder)
+  listings = rights_list.listings(office.read_deals(folder, history), regions, today, options.title)
+
+  // A mistyped title has no deals, so all of its rights would look unsold.
+  if options.title is some(title) and listings.is_empty() { fail UnknownTitle { title } }
+  Outcome {
+    lines: heading(today, history, regions) + listings.flat_map(listing => listing.lines()),
+  }
 }
 
 fn list_clashes(folder: Path) -> Outcome {
+  // The clashes are sought among all the deals that were read, and all the known codes.
+  claim before clash_list.double_sales(all_deals, codes) {
+    (last office.read_deals returned found and identical(found, all_deals))
+      and (last deals.known_rights returned rights and rights == codes)
+  }
+
+  // Each clash has a line, and the exit code is 0 only if there are none.
+  claim if succeeds {
+    last clash_list.double_sales returned found
+      and if found.is_empty() {
+        result.exit_code == 0 and result.lines == ["No clashes."]
+      } else {
+        result.exit_code == 1
+          and result.lines.size == found.size
+          and every at, sale in found { result.lines[at] == reports.clash_line(sale) }
+      }
+  }
+
   history = office.read_history(folder)
   known = deals.known_rights(history, office.read_regions(folder))
   sales = clash_list.double_sales(office.read_deals(folder, history), known)
@@ -94,6 +134,11 @@ fn record(folder: Path, options: Record) -> Outcome {
 }
 
 fn run(command: Command) -> Outcome {
+  // Deals are read with the history, and never with anything made from today's list.
+  claim before office.read_deals(_, used) {
+    last office.read_history returned saved and identical(saved, used)
+  }
+
   // Only `record` changes a file.
   claim never uses files except [files.read, io.update]
   claim if command is not :record(_, _) { io.update never called }
@@ -111,14 +156,26 @@ fn complain(exit_code: u8, message: Str) -> u8 {
   io.report(exit_code, "rights: {system.unquoted_line(message)}")
 }
 
-fn main() -> u8 {
-  options = cli.read<Options>("rights") catch e { return cli.report(e) }
-  outcome = run(options.command) catch e { return complain(2, "{e}") }
-  io.with_stdout(print => {
-    for line in outcome.lines { print("{printf.replace_control_chars(line)}\n") }
-  }) catch e {
-    return complain(3, "the output is incomplete: {e}")
+fn printable(line: Str) -> Text { "{printf.replace_control_chars(line)}\n" }
+
+fn print_lines(lines: [Text]) fails io.Error {
+  claim if succeeds {
+    io.printed() == lines.flat_map(line => printable(line).bytes)
   }
 
+  io.with_stdout(print => for line in lines { print(printable(line)) })
+}
+
+fn main() -> u8 {
+  // The lines that are printed are the command's own, so a command that fails prints none.
+  claim before print_lines(lines) { last run returned found and found.lines == lines }
+
+  // They're printed whenever it succeeds, and its exit code is kept unless the output is lost.
+  claim every run returned found { result == 3 or result == found.exit_code }
+  claim after run returned _ { print_lines called }
+
+  options = cli.read<Options>("rights") catch e { return cli.report(e) }
+  outcome = run(options.command) catch e { return complain(2, "{e}") }
+  print_lines(outcome.lines) catch e { return complain(3, "the output is incomplete: {e}") }
   outcome.exit_code
 }

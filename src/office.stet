@@ -33,6 +33,10 @@ pub fn read_regions(folder: Path) -> RegionList {
 }
 
 pub fn read_deals(folder: Path, history: History) -> List<Deal> {
+  claim if succeeds {
+    last io.read_text returned contents and identical(result, deals.read_all(contents, history))
+  }
+
   text = io.read_text("{folder}/deals.txt")
   in_file("deals.txt", () => deals.read_all(text, history))
 }

@@ -152,14 +152,14 @@ pub fn listings(deals: [Deal], today: RegionList, day: Date, title: Text?) -> Li
 }
 
 pub fn Listing.lines(self) -> List<Text> {
-  // The title comes first, and then each row has a line, in the heading's order of fields.
-  claim result.size == 1 + max(@rows.size, 1) + @notes.size and result[0] == @title
+  // After a blank line and the title, each row has a line, in the heading's order of fields.
+  claim result.size == 2 + max(@rows.size, 1) + @notes.size and result[..2] == ["", @title]
   claim every at, row in @rows {
-    result[1 + at] == "  {row.languages} | {row.countries} | {row.editions}"
+    result[2 + at] == "  {row.languages} | {row.countries} | {row.editions}"
   }
 
-  claim if @rows.is_empty() { result[1] == "  nothing is available" }
-  claim every at, note in @notes { result[1 + max(@rows.size, 1) + at] == "  note: {note}" }
+  claim if @rows.is_empty() { result[2] == "  nothing is available" }
+  claim every at, note in @notes { result[2 + max(@rows.size, 1) + at] == "  note: {note}" }
 
   rows: List<Text> = if @rows.is_empty() {
     ["  nothing is available"]
@@ -167,5 +167,5 @@ pub fn Listing.lines(self) -> List<Text> {
     @rows.map(row => "  {row.languages} | {row.countries} | {row.editions}")
   }
 
-  [@title] + rows + @notes.map(note => "  note: {note}")
+  ["", @title] + rows + @notes.map(note => "  note: {note}")
 }
