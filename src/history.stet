@@ -12,6 +12,9 @@ pub data Definition { since: Date, region: Region }
 pub data History { definitions: List<Definition> }
 
 pub fn History.parse(text: Str) -> History {
+  // No line is skipped.
+  claim if succeeds { result.definitions.size == lines.entries(text).size }
+
   entries = lines.entries(text)
   var history = History { definitions: [] }
   for line in entries {

@@ -1,6 +1,6 @@
 // Carries edits of today's list into the history, which is the only way that they reach a deal.
 import time { Date }
-import ./deals { Entry }
+import ./deals { Entry, Right }
 import ./history { History }
 import ./regions { Kind, Region, RegionList }
 import ./shorthand
@@ -25,18 +25,53 @@ pub fn unrecorded(history: History, today: RegionList) -> List<Region> {
   edited + dropped.map(region => Region { ..region, members: Set() })
 }
 
-// Whether each of the deal's names that had a meaning when it was signed still has that one.
-fn keeps_names(entry: Entry, before: History, after: History) -> Bool {
-  signed = entry.contract.signed
-  Kind.all.all(kind => shorthand.names_in(entry.terms(kind)).all(name => {
-    meaning = before.meaning(kind, name, signed)
-    meaning is none or after.meaning(kind, name, signed) == meaning
-  }))
+spec fn is_name_kept(kind: Kind, name: Text, date: Date, before: History, after: History) -> Bool {
+  not before.knows(kind, name, date)
+    or (after.knows(kind, name, date) and every code: Text {
+      after.took_in(kind, name, date, code) == before.took_in(kind, name, date, code)
+    })
+}
+
+spec fn are_names_kept(entry: Entry, kind: Kind, before: History, after: History) -> Bool {
+  every name: Text {
+    if shorthand.mentions(entry.terms(kind), name) {
+      is_name_kept(kind, name, entry.contract.signed, before, after)
+    }
+  }
+}
+
+pub spec fn is_unchanged(entry: Entry, before: History, after: History) -> Bool {
+  if entry.is_readable(before) {
+    entry.is_readable(after)
+      and every right: Right { entry.grants(right, after) == entry.grants(right, before) }
+  } else {
+    every kind: Kind { are_names_kept(entry, kind, before, after) }
+  }
+}
+
+// A name that had no meaning on that date has none to keep.
+fn keeps_name(kind: Kind, name: Text, date: Date, before: History, after: History) -> Bool {
+  claim if result { is_name_kept(kind, name, date, before, after) }
+
+  meaning = before.meaning(kind, name, date) else return true
+  after.meaning(kind, name, date) == meaning
+}
+
+fn keeps_names(entry: Entry, kind: Kind, before: History, after: History) -> Bool {
+  claim if result { are_names_kept(entry, kind, before, after) }
+
+  shorthand.names_in(entry.terms(kind))
+    .all(name => keeps_name(kind, name, entry.contract.signed, before, after))
 }
 
 // A deal that can't be read yet, for a typo or a new region, still has its other names to keep.
 pub fn keeps_meaning(entry: Entry, before: History, after: History) -> Bool {
-  deal = entry.expand(before) catch _ { return keeps_names(entry, before, after) }
+  claim if result { is_unchanged(entry, before, after) }
+
+  deal = entry.expand(before) catch _ {
+    return Kind.all.all(kind => keeps_names(entry, kind, before, after))
+  }
+
   (entry.expand(after) catch _ { return false }) == deal
 }
 
@@ -47,9 +82,12 @@ pub fn record(history_text: Str, today: RegionList, since: Date, entries: [Entry
   // No deal on file reads differently from the text that will be saved.
   claim if succeeds {
     every entry in entries {
-      keeps_meaning(entry, History.parse(history_text), History.parse(result.history_text))
+      is_unchanged(entry, History.parse(history_text), History.parse(result.history_text))
     }
   }
+
+  // Nothing that the history already says is lost.
+  claim if succeeds { result.history_text.starts_with(history_text) }
 
   before = History.parse(history_text)
   added = unrecorded(before, today).map(region => "{since} {region}")

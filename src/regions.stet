@@ -59,6 +59,9 @@ pub type RegionList { pub readonly regions: List<Region> }
   }
 
 pub fn RegionList.parse(text: Str) -> RegionList {
+  // No line is skipped.
+  claim if succeeds { result.regions.size == lines.entries(text).size }
+
   entries = lines.entries(text)
   var list = RegionList { regions: [] }
   for line in entries {
