@@ -90,15 +90,9 @@ pub fn double_sales(deals: [Deal], known: Rights) -> List<DoubleSale> {
       every sale in sales { sale.is_real(deals, known) }
     }
 
-    invariant every sale in sales {
-      title_key(sale.first.title) == title_key(sale.title)
-        and title_key(sale.second.title) == title_key(sale.title)
-    }
-
     invariant every done in 0..at { are_all_named(sales, gathered[done].deals, known) }
 
     proof ids_stay_unique(deals, deal => title_key(deal.contract.title) == title_key(book.title))
-    prove every deal in book.deals { title_key(deal.contract.title) == title_key(book.title) }
 
     found = in_book(book, known)
     prove every sale in found {

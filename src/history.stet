@@ -214,7 +214,6 @@ proof fn meanings_agree(
 
   claim shorthand.covers(terms, meanings, code) == history.covered(kind, terms, date, code)
 
-  prove every term in terms { shorthand.mentions(terms, term.name) }
   prove every term in terms {
     shorthand.covers(term.exceptions, meanings, code)
       == history.covered(kind, term.exceptions, date, code)
@@ -230,20 +229,6 @@ pub spec fn History.extends_after(self, before: History, date: Date) -> Bool {
     and every at in before.definitions.size..@definitions.size { @definitions[at].since > date }
 }
 
-proof fn name_is_kept(before: History, after: History, kind: Kind, name: Text, date: Date) {
-  require after.extends_after(before, date)
-  claim if before.knows(kind, name, date) { after.knows(kind, name, date) }
-  claim every code: Text {
-    after.took_in(kind, name, date, code) == before.took_in(kind, name, date, code)
-  }
-
-  prove every at: Int {
-    after.is_in_force(at, kind, name, date) == before.is_in_force(at, kind, name, date)
-  }
-
-  prove after.was_region(kind, name, date) == before.was_region(kind, name, date)
-}
-
 proof fn code_is_kept(
   before: History,
   after: History,
@@ -257,8 +242,6 @@ proof fn code_is_kept(
 
   prove every term in terms {
     after.took_in(kind, term.name, date, code) == before.took_in(kind, term.name, date, code)
-  } by {
-    name_is_kept(before, after, kind, term.name, date)
   }
 
   prove every term in terms {
@@ -282,11 +265,5 @@ pub proof fn meaning_is_kept(
     after.covered(kind, terms, date, code) == before.covered(kind, terms, date, code)
   } by {
     code_is_kept(before, after, kind, terms, date, code)
-  }
-
-  prove every name: Text {
-    if before.knows(kind, name, date) { after.knows(kind, name, date) }
-  } by {
-    name_is_kept(before, after, kind, name, date)
   }
 }

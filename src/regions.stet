@@ -149,7 +149,6 @@ pub proof fn meanings_agree(
 
   claim shorthand.covers(terms, meanings, code) == today.covers(kind, terms, code)
 
-  prove every term in terms { shorthand.mentions(terms, term.name) }
   prove every term in terms {
     shorthand.covers(term.exceptions, meanings, code) == today.covers(kind, term.exceptions, code)
   } by {
