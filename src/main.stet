@@ -95,6 +95,11 @@ fn list_clashes(folder: Path) -> Outcome {
       and (last deals.known_rights returned rights and rights == codes)
   }
 
+  claim before deals.known_rights(past, today_list) {
+    (last office.read_history returned saved and identical(saved, past))
+      and (last office.read_regions returned list and identical(list, today_list))
+  }
+
   // Each clash has a line, and the exit code is 0 only if there are none.
   claim if succeeds {
     last clash_list.double_sales returned found
@@ -134,7 +139,15 @@ fn record(folder: Path, options: Record) -> Outcome {
 }
 
 fn run(command: Command) -> Outcome {
-  // Deals are read with the history, and never with anything made from today's list.
+  claim if succeeds and command is :available(_, _) {
+    last available returned found and result == found
+  }
+
+  claim if succeeds and command is :clashes(_) {
+    last list_clashes returned found and result == found
+  }
+
+  // `read_deals` is given the history, and never anything that's made from today's list.
   claim before office.read_deals(_, used) {
     last office.read_history returned saved and identical(saved, used)
   }
