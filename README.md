@@ -35,7 +35,8 @@ The exit code is 1 for a clash or a disagreement, 2 for bad input, a refusal or 
 read or saved, and 3 if output was lost.
 
 ## The files
-FOLDER has three files, as example/ does. A line that starts with `#` and a space is a comment.
+FOLDER has three files, as example/ does. Lines end with LF or CR LF. A line that starts with `#`
+and a space is a comment.
 
 **deals.txt** has a deal on each line. Leave out the last day if the deal never ends, and write
 `non-exclusive` if it isn't exclusive.
@@ -59,26 +60,48 @@ deal on file. Write in past definitions by hand, knowing that those do change ol
     2013-07-01 countries DACH = AT CH DE
 
 ## What's proved
-These start from deals and regions that have been parsed.
-- Nested exceptions expand to just the codes that they stand for.
-- Each deal is counted with all the others for its title.
-- The rights that are worked out as available are just those on today's list that no exclusive deal
-  holds on that day or later.
-- Every clash has a country, language, edition and date that both exclusive deals cover. No pair
-  that shares a right on some day is missed, among the codes that the history lists.
-- The definition that's picked for a date is the latest one to have started by then. Definitions
-  that are added with a date after a deal was signed don't change what it covers.
-- Only `record` changes a file.
+The numbers are those of the rules in NOTES.md, and src/rules.stet states 1, 2, 4 and 5 in full.
+The proofs are about runs that finish. They rely on three jobs that are only tested: parsing a field
+of shorthand, parsing a region's line, and deciding which spellings of a title are one book.
+
+- **No line is skipped (7).** Each line of deals.txt that isn't blank or a one-line comment becomes
+  a deal with that line's fields, or else the file is refused. The other two files give as many
+  definitions as they have such lines. That a good file is accepted is only tested.
+- **A deal covers just what its shorthand meant on its signing date (3),** with its nested
+  exceptions, by the latest definitions to have started by then. Today's list plays no part. A
+  parsed deal is refused just when it has a name that the history can't explain.
+- **Later definitions keep an older deal (3).** If definitions are added with a date after a deal
+  was signed, a deal that could be read still can, and it covers the same rights.
+- **A book's rows offer just its unsold rights (1, 2).** Read beside today's list, they have each
+  right on it that no exclusive deal for the book holds on that day or later, and no other. Every
+  book that has a deal is listed, unless `--title` names another. The step from a row's codes to its
+  shorthand is checked on every run, as below.
+- **Every clash is real (4).** It has two different exclusive deals for one book, and a country,
+  language, edition and date that both cover.
+- **No clash is missed (5),** among the codes that are on today's list or were ever in the history.
+- **What's worked out is what's printed,** apart from control characters, unless the exit code says
+  that output was lost. `available` prints every row under its title. `clashes` prints a line for
+  each clash, and its exit code is 0 only if there are none. The wording of that line is only tested.
+- **Only `record` changes a file,** and the history that it makes begins with all of the old one.
 
 ## What's checked on every run
+It's proved that whatever passes these two checks keeps the rule. That a right answer passes is only
+tested.
 - Each piece of shorthand in an availability list is read back, and has to give just the codes that
   it was made from.
 - Before `record` saves, every deal on file that the old history can read has to read the same with
-  the new one.
+  the new one. In any other deal, each name that had a meaning has to keep it.
 
 ## What's only tested
-Parsing the files, matching the spellings of a title, looking a deal's names up by its signing date,
-laying out the reports, the comparison and all of the Python. The tests also kill `record` as it
-saves, and run other commands beside it. test/model.py checks the built program against a slow
-model on random files, and test/large.py runs 40,000 deals, where each command takes about two
-seconds or less.
+- Parsing shorthand and regions, on examples and on generated shorthand.
+- Matching titles, on examples and on every space, invisible character and cased letter in Unicode.
+- Rule 6, the comparison and all of the Python. Both readers get random deals, and a line with each
+  of about 3,500 typing slips.
+- Which lines `record` adds, and saving them. The tests kill it as it saves, and run other commands
+  beside it.
+- Reading the command line, choosing the files and today's date, the headings and notes, and what
+  `expand` prints.
+
+test/model.py checks every command of the built program against a slow model, on random offices that
+add and drop codes and retire regions. test/large.py runs 40,000 deals, where each command takes
+about two seconds or less.

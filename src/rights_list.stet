@@ -129,7 +129,7 @@ pub fn listings(deals: [Deal], today: RegionList, day: Date, title: Text?) -> Li
     }
   }
 
-  // Each book that was asked for is listed, and no other.
+  // A deal's book is listed just when it was asked for.
   claim every deal in deals {
     (any listing in result { title_key(listing.title) == title_key(deal.contract.title) })
       == (title is none or title_key(deal.contract.title) == title_key(title else ""))
