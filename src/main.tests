@@ -156,6 +156,20 @@ test "deals clash, and are found by --title, however their titles are spelled" w
   })
 }
 
+test "a title in another country's quotation marks or dashes is the same book" with scenarios {
+  spelling = each("「Salt」-II", "《Salt》-II", "'Salt'〜II", "'Salt'--II")
+  alike = "B | 2021-01-01 | 2021-01-01.. | exclusive"
+  in_office(() => {
+    write_file(
+      "office/deals.txt",
+      "D1 | “Salt”—II | {alike} | en | WORLD | ALL\nD2 | {spelling} | {alike} | ALL | WORLD | ALL",
+    )
+    expect run_command("available office")
+      == listing("2027-03-01", ["“Salt”—II", "  nothing is available"])
+    expect run_command("clashes office").exit_code == 1
+  })
+}
+
 test "available points out a sold code that has left today's list" with scenarios {
   in_office(() => {
     write_file("office/regions.txt", regions_text.replace("paperback", "softback"))
