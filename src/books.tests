@@ -15,6 +15,7 @@ test is_one_book {
   "１Ｑ８４", "1Q84"                 => true
   "“Salt”", "« Salt »"               => true
   "“Salt”", "'Salt'"                 => true
+  "Salt Road", "Salt\u{2800}Road"    => true
   "Salt 1", "Salt 2"                 => false
   "Résumé", "Resume"                 => false
   "We’ll", "Well"                    => false
@@ -24,11 +25,13 @@ test is_one_book {
 }
 
 test "every kind of apostrophe is the same" {
-  for c in "‘’‚‛ʹʻʼ′`´＇\u{ff40}".chars { expect is_one_book("{c}Tis", "'Tis") }
+  for c in "‘’‚‛ʹʻʼ′`´＇\u{ff40}ʽʾʿ\u{02ee}\u{02ba}՚׳\u{05f4}ꞌꞋ\u{2035}\u{2036}‴❛❜\u{275d}\u{275e}〈〉《》".chars {
+    expect is_one_book("{c}Tis", "'Tis")
+  }
 }
 
 test "every kind of dash is the same" {
-  for c in "‐‑‒–—―−－".chars { expect is_one_book("Catch{c}22", "Catch-22") }
+  for c in "‐‑‒–—―−－⁃~～".chars { expect is_one_book("Catch{c}22", "Catch-22") }
 }
 
 // Returns the characters that have one of these Unicode properties.
@@ -48,6 +51,15 @@ test "no space or invisible character makes another title" {
   unseen = chars_with(["White_Space", "Cc", "Default_Ignorable_Code_Point"])
   expect unseen.has('\u{200b}')
   expect unseen.filter(c => not is_one_book("{c}Sa{c}lt{c}", "Salt")) == []
+}
+
+test "no mark that Unicode calls a quotation mark or a dash makes another title" {
+  (property, plain_mark) = each(("Quotation_Mark", "'"), ("Dash", "-"))
+  marks = chars_with([property])
+  expect marks.size > 20
+  expect marks.filter(c => {
+    not ["A{c}B", "A{c}{c}B"].all(title => is_one_book(title, "A{plain_mark}B"))
+  }) == []
 }
 
 test "no letter's case or encoding makes another title" {
