@@ -24,7 +24,7 @@
 - The history's lines may be in any order. Of two for one region and date, the later line counts.
 - A deal may name any code that the history has ever listed, but only a region that was defined on its signing date.
 - Each deal's ID is used once. A deal whose exceptions leave nothing is accepted, and `expand` shows `nothing`.
-- Titles are one book if they differ only in case, spaces, invisible characters, the encoding of an accent, the form of a character (`ﬁ` and `fi`, `１` and `1`), the dot on an i, or the kind of apostrophe, quotation mark or dash. Any other difference, such as an accent or a comma, makes two books. `--title` refuses a title that has no deal, since it may be a typo.
+- Titles are one book if they differ only in case, spaces, invisible characters, the encoding of an accent, the form of a character (`ﬁ` and `fi`, `１` and `1`), the dot on an i, or the kind or number of apostrophes, quotation marks or dashes in one place. `《` counts as a quotation mark, and `~` as a dash. Any other difference, such as an accent or a comma, makes two books. `--title` refuses a title that has no deal, since it may be a typo.
 - "Today" is the date in the machine's time zone. With `--on` in the past, deals that were signed later still hold their rights.
 - Under each book, `available` notes the non-exclusive deals that haven't ended, and any held code that has left today's list.
 - Each pair of clashing deals gets one line, with their first shared day and the first shared codes in the history's order and then today's. Clashes that are wholly in the past are reported too.

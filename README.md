@@ -94,7 +94,8 @@ tested.
 
 ## What's only tested
 - Parsing shorthand and regions, on examples and on generated shorthand.
-- Matching titles, on examples and on every space, invisible character and cased letter in Unicode.
+- Matching titles, on examples and on every space, invisible character, quotation mark, dash and
+  cased letter in Unicode.
 - Rule 6, the comparison and all of the Python. Both readers get random deals, and a line with each
   of about 3,500 typing slips.
 - Which lines `record` adds, and saving them. The tests kill it as it saves, and run other commands

@@ -4,21 +4,40 @@ import ./deals { Deal }
 
 pub data Book { title: Text, deals: List<Deal> }
 
+// Returns the characters that have a Unicode property, and others that people type for them.
+fn marks(property: Str, look_alikes: Str) -> Set<Char> {
+  bounds = unicode.property_ranges(property) else panic("Unicode has this property")
+  var found = Set.of(look_alikes.char_list())
+  for range in bounds.chunks(2) {
+    for code in range[0]..=range[1] {
+      found.add(Char.of(u32(code)) else panic("a mark is a character"))
+    }
+  }
+
+  found
+}
+
+const quotes =
+  marks("Quotation_Mark", "`´ʹ\u{02ba}ʻʼʽʾʿ\u{02ee}՚׳\u{05f4}′\u{2035}ꞌꞋ❛❜\u{275d}\u{275e}〈〉《》")
+
+const dashes = marks("Dash", "⁃~")
+const braille_blank = '\u{2800}'
+
 // Returns the character that stands for `c` in a key, or none if it leaves no ink on the page.
 fn plain_char(c: Char) -> Char? {
-  if c.is_space() or c.is_unsafe_to_print() or unicode.is_default_ignorable(c) { return none }
-  match c {
-    '‘' | '’' | '‚' | '‛' | '‹' | '›' | 'ʹ' | 'ʻ' | 'ʼ' | '′' | '`' | '´' => '\''
-    '"' | '“' | '”' | '„' | '\u{201f}' | '«' | '»' | '\u{2033}' => '\''
-    '‐' | '‒' | '–' | '—' | '―' | '−' => '-'
-    else => c
-  }
+  if c.is_space() or c == braille_blank { return none }
+  if c.is_unsafe_to_print() or unicode.is_default_ignorable(c) { return none }
+  if quotes.has(c) { '\'' } else if dashes.has(c) { '-' } else { c }
 }
 
 fn plain(text: Str) -> Text {
   var kept = ""
   for c in text.chars {
-    if plain_char(c) is some(replacement) { kept.push_char(replacement) }
+    replacement = plain_char(c) else continue
+
+    // Typists write -- for a dash, and '' for a quotation mark.
+    if replacement is '-' | '\'' and kept.ends_with("{replacement}") { continue }
+    kept.push_char(replacement)
   }
 
   kept
