@@ -3,6 +3,7 @@
 
 import os
 import random
+import resource
 import shutil
 import subprocess
 import time
@@ -42,3 +43,28 @@ assert run(0, "compare")[-1].endswith("Disagreements: 0.")
 with open("regions.txt", "a") as regions:
     print("countries ISLES = GB IE", file=regions)
 assert run(0, "record", "--from", "2027-01-01") == ["2027-01-01 countries ISLES = GB IE"]
+
+
+def processor_seconds_to_list():
+    before = resource.getrusage(resource.RUSAGE_CHILDREN).ru_utime
+    run(0, "available", "--on", "2027-01-01")
+    return resource.getrusage(resource.RUSAGE_CHILDREN).ru_utime - before
+
+
+# Sixty more regions mustn't make the list much slower, even if each deal has its own countries.
+WORLD = next(line for line in open("regions.txt") if "WORLD" in line).split()[3:]
+with open("deals.txt", "w") as deals:
+    for number in range(10_000):
+        countries = rng.choice(["{}", "WORLD ex ({})"]).format(", ".join(rng.sample(WORLD, rng.randint(1, 20))))
+        print(
+            f"D{number} | Book {number % 500} | Buyer | 2020-03-01 | 2020-06-01.. | exclusive"
+            f" | {rng.choice(LANGUAGES)} | {countries} | {rng.choice(EDITIONS)}",
+            file=deals,
+        )
+
+with_few_regions = processor_seconds_to_list()
+with open("regions.txt", "a") as regions:
+    for number in range(60):
+        print(f"countries R{number} =", *rng.sample(WORLD, 30), file=regions)
+with_many_regions = processor_seconds_to_list()
+assert with_many_regions < 4 * with_few_regions, (with_many_regions, with_few_regions)
