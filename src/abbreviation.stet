@@ -1,62 +1,74 @@
 // Writes a set of codes as short shorthand, in today's regions. The search is greedy, so the
 // answer is short but not always the shortest.
-import ./regions { Kind, Region, RegionList }
+import bitset { BitSet }
+import ./regions { Kind, RegionList }
 import ./shorthand { Meanings, Term }
+
+// The search compares every region at each step, so it works on positions in the list of codes.
+type Group { name: Text, members: BitSet }
+
+fn positions(codes: [Text], chosen: Set<Text>) -> BitSet {
+  var found = BitSet()
+  for at, code in codes {
+    if chosen.has(code) { found.add(at) }
+  }
+
+  found
+}
 
 pub type Abbreviator {
   pub readonly today: RegionList,
   pub readonly kind: Kind,
   codes: List<Text>,
-  regions: List<Region>,
+  regions: List<Group>,
   meanings: Meanings,
 }
   claim every code: Text { @codes.has(code) == @today.lists(@kind, code) }
   claim @today.agrees_with(@kind, @meanings)
 
 pub fn Abbreviator.new(today: RegionList, kind: Kind) -> Abbreviator {
-  Abbreviator {
-    today,
-    kind,
-    codes: today.codes(kind),
-    regions: today.regions.filter(region => region.kind == kind and not region.lists_codes()),
-    meanings: today.meanings(kind),
-  }
+  codes = today.codes(kind)
+  regions = today.regions
+    .filter(region => region.kind == kind and not region.lists_codes())
+    .map(region => Group { name: region.name, members: positions(codes, region.members) })
+  Abbreviator { today, kind, codes, regions, meanings: today.meanings(kind) }
 }
 
 // Regions that are nested deeper than this are harder to read than a list of codes.
 const region_levels = 3
 
-fn overlap(region: Region, codes: Set<Text>) -> Int {
-  region.members.count(code => codes.has(code))
-}
-
 // Picks the region that saves the most names if its exceptions are written as plain codes. If none
 // saves any, it picks the one with the most wanted codes, whose exceptions may be a region too.
-fn best_region(regions: [Region], wanted: Set<Text>, unwanted: Set<Text>) -> read Region? {
+fn best_region(regions: [Group], wanted: BitSet, unwanted: BitSet) -> read Group? {
   regions.max_by(region => {
-    gained = overlap(region, wanted)
-    (max(gained - overlap(region, unwanted) - 1, 0), gained)
+    gained = region.members.count_shared(wanted)
+    (max(gained - region.members.count_shared(unwanted) - 1, 0), gained)
   })
 }
 
+fn intersection(take ours: BitSet, theirs: BitSet) -> BitSet {
+  ours.retain_all(theirs)
+  ours
+}
+
 // Returns terms that cover all of `wanted` and none of `unwanted`. They may cover other codes.
-fn cover(
-  wanted: Set<Text>,
-  unwanted: Set<Text>,
-  regions: [Region],
+fn Abbreviator.cover(
+  self,
+  wanted: BitSet,
+  unwanted: BitSet,
   levels: Int = region_levels,
 ) -> List<Term> {
   var terms = List<Term>(), left = copy wanted
-  while levels > 0 and left.size > 1 {
-    region = best_region(regions, left, unwanted) else break
-    gained = region.members.intersection(left)
-    exceptions = cover(region.members.intersection(unwanted), gained, regions, levels - 1)
-    if shorthand.names_in(exceptions).size + 1 >= gained.size { break }
+  while levels > 0 and left.count() > 1 {
+    region = best_region(@regions, left, unwanted) else break
+    gained = intersection(region.members, left)
+    exceptions = @cover(intersection(region.members, unwanted), gained, levels - 1)
+    if shorthand.names_in(exceptions).size + 1 >= gained.count() { break }
     terms.push(Term { name: region.name, exceptions })
     left.remove_all(gained)
   }
 
-  terms + left.keys().sorted().map(name => Term { name })
+  terms + left.list().map(at => @codes[at]).sorted().map(name => Term { name })
 }
 
 // Whether `text` stands for just the codes in `wanted`, among today's.
@@ -83,12 +95,10 @@ pub fn Abbreviator.write(self, codes: [Text]) -> Text {
     @today.finds(@kind, result, code) == (codes.has(code) and @today.lists(@kind, code))
   }
 
-  wanted = Set.of(codes)
-  unwanted = Set.of(@codes).difference(wanted)
-  listed = cover(wanted, unwanted, @regions)
-  excepted: List<Term> = [
-    Term { name: @kind.everything, exceptions: cover(unwanted, wanted, @regions) },
-  ]
+  wanted = positions(@codes, Set.of(codes))
+  unwanted = wanted.complement(@codes.size)
+  listed = @cover(wanted, unwanted)
+  excepted: List<Term> = [Term { name: @kind.everything, exceptions: @cover(unwanted, wanted) }]
   is_listed_shorter = shorthand.names_in(listed).size <= shorthand.names_in(excepted).size
   text =
     shorthand.write(if is_listed_shorter and not unwanted.is_empty() { listed } else { excepted })
