@@ -269,6 +269,19 @@ test "record leaves the history alone if a deal would change" with scenarios {
   })
 }
 
+test "record says when an edit was already recorded from a later date" with scenarios {
+  expected = """
+    Nothing was added.
+    note: the last definition of countries EU applies only from 2027-03-01. To backdate it, edit history.txt
+
+    """
+  in_office(() => {
+    add_ch_to_eu()
+    expect run_command("record office").exit_code == 0
+    expect run_command("record office --from 2027-02-01") == CommandResult { stdout: expected }
+  })
+}
+
 test "whatever fails, the history is the old one or the new one" with scenarios {
   in_office(() => {
     add_ch_to_eu()
