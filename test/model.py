@@ -274,6 +274,14 @@ def check_record(office, since):
         assert (done.returncode, sorted(done.stdout.splitlines())) == (0, expected), done
         assert Path("history.txt").read_bytes().startswith(text)
 
+        # The harm: a deal that's signed from that day doesn't follow today's list, and nobody is told.
+        for day in [since, *(each for each, *_ in office.history if each > since)]:
+            in_force = office.latest(day)
+            for kind, name in {*in_force, *office.today}:
+                if set(in_force.get((kind, name), [])) != set(office.today.get((kind, name), [])):
+                    reached["an edit that applies later than was asked"] += 1
+                    assert f" {kind} {name} applies only from " in done.stdout, (kind, name, day, done)
+
 
 def check_reports(office):
     check_expand(office)
@@ -294,10 +302,11 @@ for seed in range(40):
     later = DAYS[-1] + timedelta(1)
     check_record(office, office.rng.choice(DAYS[-3:]))
     check_record(office, later)
+    check_record(office, office.rng.choice(DAYS))
     assert not office.unrecorded() and run("expand") == expanded
 
     office.sign_deals(5, [later])
     check_reports(office)
 
 print(dict(reached))
-assert len(reached) == 5 and all(reached.values())
+assert len(reached) == 6 and all(reached.values())
