@@ -81,14 +81,19 @@ fn History.find_in_force(self, kind: Kind, name: Str, date: Date) -> Int? {
   latest
 }
 
-// Returns each region as it was last defined, unless it's retired.
-pub fn History.latest_regions(self) -> List<Region> {
-  var latest = Map<(Kind, Text), Region>()
+// Returns the last definition of each region, even if that retires it.
+pub fn History.latest_definitions(self) -> List<Definition> {
+  var latest = Map<(Kind, Text), Definition>()
   for definition in @definitions.sorted_by(each => each.since) {
-    latest[(definition.region.kind, definition.region.name)] = definition.region
+    latest[(definition.region.kind, definition.region.name)] = definition
   }
 
-  latest.values().filter(region => not region.members.is_empty())
+  latest.values()
+}
+
+// Returns each region as it was last defined, unless it's retired.
+pub fn History.latest_regions(self) -> List<Region> {
+  @latest_definitions().map(each => each.region).filter(region => not region.members.is_empty())
 }
 
 // Whether the definition at `at` is the latest one of `name` to have started by `date`.

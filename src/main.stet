@@ -134,8 +134,7 @@ fn compare(folder: Path) -> Outcome {
 }
 
 fn record(folder: Path, options: Record) -> Outcome {
-  added = office.record(folder, options.since else local_date())
-  Outcome { lines: if added.is_empty() { ["The history is up to date."] } else { added } }
+  Outcome { lines: reports.recorded(office.record(folder, options.since else local_date())) }
 }
 
 fn run(command: Command) -> Outcome {

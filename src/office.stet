@@ -5,7 +5,7 @@ import ./comparison { Finding }
 import ./deals { Deal }
 import ./history { History }
 import ./lines { BadInput }
-import ./recording
+import ./recording { Update }
 import ./regions { RegionList }
 
 pub data BadFile { name: Text, problem: BadInput }
@@ -56,22 +56,22 @@ pub fn compare_readers(folder: Path) -> List<Finding> {
   }
 }
 
-// Returns the lines that were added to the history. It starts one if there's none.
-pub fn record(folder: Path, since: Date) -> List<Text> {
+// Brings the history up to date with today's list. It starts one if there's none.
+pub fn record(folder: Path, since: Date) -> Update {
   today = read_regions(folder)
   deals_text = io.read_text("{folder}/deals.txt")
   entries = in_file("deals.txt", () => deals.parse_entries(deals_text))
   path: Path = "{folder}/history.txt"
-  var added = List<Text>()
+  var saved: Update? = none
   io.update(path, had => {
     text = (had else []).utf8() else fail io.error(path, :not_utf8)
     update = recording.record(text, today, since, entries) catch BadInput(problem) {
       fail BadFile { name: "history.txt", problem }
     }
 
-    added = update.added
+    saved = update
     update.history_text.into_bytes()
   })
 
-  added
+  saved else panic("an update that succeeds has run its closure")
 }

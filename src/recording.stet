@@ -1,7 +1,7 @@
 // Carries edits of today's list into the history, which is the only way that they reach a deal.
 import time { Date }
 import ./deals { Entry, Right }
-import ./history { History }
+import ./history { Definition, History }
 import ./regions { Kind, Region, RegionList }
 import ./shorthand
 
@@ -75,7 +75,8 @@ pub fn keeps_meaning(entry: Entry, before: History, after: History) -> Bool {
   (entry.expand(after) catch _ { return false }) == deal
 }
 
-pub data Update { added: List<Text>, history_text: Text }
+// `later` has the definitions that bring a region up to date only after the day that was asked for.
+pub data Update { added: List<Text>, later: List<Definition>, history_text: Text }
 
 // Adds the unrecorded definitions to the history's text, in force from `since`.
 pub fn record(history_text: Str, today: RegionList, since: Date, entries: [Entry]) -> Update {
@@ -103,5 +104,6 @@ pub fn record(history_text: Str, today: RegionList, since: Date, entries: [Entry
     fail Refusal.would_change(changed.contract.id, changed.contract.signed)
   }
 
-  Update { added, history_text: text }
+  later = after.latest_definitions().filter(definition => definition.since > since)
+  Update { added, later, history_text: text }
 }

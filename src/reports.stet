@@ -2,6 +2,7 @@
 import ./clash_list { DoubleSale }
 import ./comparison { Difference, Finding }
 import ./deals { Deal }
+import ./recording { Update }
 import ./regions { Kind }
 import ./scope { Scope }
 
@@ -60,4 +61,15 @@ pub fn comparison(findings: [Finding]) -> List<Text> {
   summary = "Unaffected and the same: {findings.size - notable.size}."
     + " Affected by region changes: {notable.size - disagreements}. Disagreements: {disagreements}."
   notable.map(finding_line) + [summary]
+}
+
+pub fn recorded(update: Update) -> List<Text> {
+  notes = update.later.map(definition => {
+    region = definition.region
+    "note: the last definition of {region.kind.name} {region.name} applies only from"
+      + " {definition.since}. To backdate it, edit history.txt"
+  })
+
+  if not update.added.is_empty() { return update.added + notes }
+  if notes.is_empty() { ["The history is up to date."] } else { ["Nothing was added."] + notes }
 }

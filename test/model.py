@@ -270,7 +270,13 @@ def check_record(office, since):
         assert Path("history.txt").read_bytes() == text
     else:
         reached["a retired region"] += sum(not members for *_, members in added)
-        expected = sorted(definition_line(*definition) for definition in added) or ["The history is up to date."]
+        last_days = {(kind, name): day for day, kind, name, _ in sorted(office.history) if day > since}
+        notes = [
+            f"note: the last definition of {kind} {name} applies only from {day}. To backdate it, edit history.txt"
+            for (kind, name), day in last_days.items()
+        ]
+        lines = [definition_line(*definition) for definition in added]
+        expected = sorted(notes + (lines or ["Nothing was added." if notes else "The history is up to date."]))
         assert (done.returncode, sorted(done.stdout.splitlines())) == (0, expected), done
         assert Path("history.txt").read_bytes().startswith(text)
 
