@@ -226,6 +226,33 @@ test "deals still clash over a code that has been dropped" with scenarios {
   })
 }
 
+test "clashes says when a sold code's successor may have been sold again" with scenarios {
+  terms = "Salt | B | 2027-03-01 | 2027-03-01.. | exclusive | en | CH | softback"
+  expected = """
+    No clashes.
+    note: Salt: D1 holds paperback, no longer listed. Check any successor against D4
+
+    """
+  in_office(() => {
+    write_file("office/regions.txt", regions_text.replace("paperback", "softback"))
+    expect run_command("record office").exit_code == 0
+    write_file("office/deals.txt", "{deals_text}\nD4 | {terms}")
+    expect run_command("clashes office") == CommandResult { stdout: expected }
+  })
+}
+
+test "clashes says when it has left out edits that aren't recorded" with scenarios {
+  expected = """
+    No clashes.
+    note: no deal follows the edits to EU until you run `rights record`
+
+    """
+  in_office(() => {
+    add_ch_to_eu()
+    expect run_command("clashes office") == CommandResult { stdout: expected }
+  })
+}
+
 test "clashes stops if today's list can't be read" with scenarios {
   in_office(() => {
     write_file("office/regions.txt", "{regions_text}\nfilm")
