@@ -11,7 +11,7 @@ import subprocess
 import sys
 from collections import Counter
 from datetime import date, timedelta
-from itertools import combinations, product
+from itertools import combinations, permutations, product
 from pathlib import Path
 
 sys.dont_write_bytecode = True
@@ -161,10 +161,12 @@ class Office:
             for kind in CODES
         ]
 
+    def days_held(self, deal):
+        return [day for day in DAYS if deal.is_exclusive and deal.first_day <= day <= (deal.last_day or day)]
+
     def held(self, deal):
         """Returns each (language, country, edition, day) that the deal holds exclusively."""
-        days = [day for day in DAYS if deal.first_day <= day <= (deal.last_day or day)]
-        return set(product(*self.codes(deal), days)) if deal.is_exclusive else set()
+        return set(product(*self.codes(deal), self.days_held(deal)))
 
     def is_affected(self, deal):
         return any(
@@ -220,6 +222,39 @@ def check_available(office, today):
     }
 
 
+def check_clash_notes(office, notes):
+    """There's a note for each pair that would clash if some listed code succeeded each dropped one."""
+
+    def dropped(kind, codes):
+        return set() if NEVER_LISTED in codes else codes - set(office.listed_today(kind))
+
+    at_risk, holds_dropped = {}, {}
+    for deal in office.deals:
+        by_kind = list(zip(CODES, office.codes(deal)))
+        holds_dropped[deal.id] = {code for kind, codes in by_kind for code in dropped(kind, codes)}
+        reach = [
+            [code for code in office.listed_today(kind) if code in codes or dropped(kind, codes)]
+            for kind, codes in by_kind
+        ]
+        at_risk[deal.id] = set(product(*reach, office.days_held(deal)))
+
+    expected = [
+        (a.id, sorted(holds_dropped[a.id]), b.id)
+        for a, b in permutations(office.deals, 2)
+        if book_number(a.title) == book_number(b.title) and holds_dropped[a.id] and at_risk[a.id] & at_risk[b.id]
+    ]
+    reached["a successor that may be sold twice"] += len(expected)
+    if office.unrecorded():
+        assert notes and notes.pop(0).startswith("note: no deal follows the edits to "), notes
+
+    noted = []
+    for note in notes:
+        pattern = r"note: .*\d: (\w+) holds (.+), no longer listed. Check any successor against (.+)"
+        id, codes, rivals = re.fullmatch(pattern, note).groups()
+        noted += [(id, sorted(codes.split(", ")), rival) for rival in rivals.split(", ")]
+    assert sorted(noted) == sorted(expected)
+
+
 def check_clashes(office):
     recorded = set(product(*map(office.ever_listed, CODES), DAYS))
     current = set(product(*map(office.listed_today, CODES), DAYS))
@@ -233,6 +268,8 @@ def check_clashes(office):
     reached["a clash over unrecorded codes alone"] += sum(not shared & recorded for shared in expected.values())
     reached["a clash over dropped codes alone"] += sum(not shared & current for shared in expected.values())
     code, lines = run("clashes")
+    check_clash_notes(office, [line for line in lines if line.startswith("note: ")])
+    lines = [line for line in lines if not line.startswith("note: ")]
     if not expected:
         assert (code, lines) == (0, ["No clashes."])
         return
@@ -315,4 +352,4 @@ for seed in range(40):
     check_reports(office)
 
 print(dict(reached))
-assert len(reached) == 6 and all(reached.values())
+assert len(reached) == 7 and all(reached.values())
