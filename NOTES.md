@@ -31,4 +31,5 @@
 - A clash may name a code that's on today's list, even if it isn't recorded, or one that the history has ever listed. So `clashes` stops if it can't read today's list.
 - `record` treats a region that has left today's list as retired, so later deals can't name it. It refuses a date before the latest definition of a region that it would change. If a deal can't be read yet, for a typo or a new region, `record` refuses to change any of its other names.
 - `record` never backdates a definition that's already in the history. It notes each region whose last definition starts after the date that was asked for.
-- While today's list has edits that aren't recorded, `available` says so at the top.
+- While today's list has edits that aren't recorded, `available` says so at the top, and `clashes` after its clashes.
+- `clashes` notes each exclusive deal that holds a code that has left today's list, with the deals that could clash with it over a successor. A note doesn't change the exit code.

@@ -61,6 +61,22 @@ pub fn Rights.has(self, right: Right) -> Bool {
   @languages.has(right.language) and @countries.has(right.country) and @editions.has(right.edition)
 }
 
+// Every combination of the codes that are on today's list.
+pub fn listed_rights(today: RegionList) -> Rights {
+  Rights {
+    languages: today.codes(:languages),
+    countries: today.codes(:countries),
+    editions: today.codes(:editions),
+  }
+}
+
+// Returns the codes that the deal holds by name, but that aren't in `listed`.
+pub fn Deal.unlisted_codes(self, listed: Rights) -> List<Text> {
+  @languages.named_outside(listed.languages)
+    + @countries.named_outside(listed.countries)
+    + @editions.named_outside(listed.editions)
+}
+
 pub spec fn is_known(kind: Kind, code: Text, history: History, today: RegionList) -> Bool {
   history.ever_listed(kind, code) or today.lists(kind, code)
 }

@@ -6,7 +6,7 @@ import system
 import time { Date }
 import zone
 import ./clash_list
-import ./deals
+import ./deals { Deal }
 import ./history { History }
 import ./office
 import ./recording
@@ -14,6 +14,7 @@ import ./regions { RegionList }
 import ./reports
 import ./rights_list
 import ./rules
+import ./successors
 
 // Reads the publishing deals in FOLDER, with the regions that were in force when each was signed.
 data Options { command: Command }
@@ -48,16 +49,21 @@ data Outcome { lines: List<Text>, exit_code: u8 = 0 }
 
 fn local_date() -> Date { zone.local(system.time_zone()).to_local(Clock.now()).date }
 
-fn heading(day: Date, history: History, regions: RegionList) -> List<Text> {
-  var lines: List<Text> = ["Available from {day}, as languages | countries | editions"]
-  unrecorded = recording.unrecorded(history, regions).map(region => region.name)
-  if not unrecorded.is_empty() {
-    lines.push(
-      "note: no deal follows the edits to {unrecorded.join(", ")} until you run `rights record`"
-    )
-  }
+fn unrecorded_note(history: History, regions: RegionList) -> List<Text> {
+  names = recording.unrecorded(history, regions).map(region => region.name)
+  if names.is_empty() { return [] }
+  ["note: no deal follows the edits to {names.join(", ")} until you run `rights record`"]
+}
 
-  lines
+fn heading(day: Date, history: History, regions: RegionList) -> List<Text> {
+  first: List<Text> = ["Available from {day}, as languages | countries | editions"]
+  first + unrecorded_note(history, regions)
+}
+
+// What may hide a clash.
+fn clash_notes(all_deals: [Deal], history: History, regions: RegionList) -> List<Text> {
+  doubts = successors.doubts(all_deals, deals.listed_rights(regions))
+  unrecorded_note(history, regions) + doubts.map(doubt => reports.doubt_line(doubt))
 }
 
 fn available(folder: Path, options: Available) -> Outcome {
@@ -100,25 +106,29 @@ fn list_clashes(folder: Path) -> Outcome {
       and (last office.read_regions returned list and identical(list, today_list))
   }
 
-  // Each clash has a line, and the exit code is 0 only if there are none.
+  // Each clash has a line, only the notes follow, and the exit code is 0 only if there's no clash.
   claim if succeeds {
     last clash_list.double_sales returned found
+      and last clash_notes returned last_lines
       and if found.is_empty() {
-        result.exit_code == 0 and result.lines == ["No clashes."]
+        result.exit_code == 0 and result.lines == ["No clashes."] + last_lines
       } else {
         result.exit_code == 1
-          and result.lines.size == found.size
+          and result.lines.size == found.size + last_lines.size
+          and result.lines[found.size..] == last_lines
           and every at, sale in found { result.lines[at] == reports.clash_line(sale) }
       }
   }
 
   history = office.read_history(folder)
-  known = deals.known_rights(history, office.read_regions(folder))
-  sales = clash_list.double_sales(office.read_deals(folder, history), known)
+  regions = office.read_regions(folder)
+  on_file = office.read_deals(folder, history)
+  sales = clash_list.double_sales(on_file, deals.known_rights(history, regions))
+  notes = clash_notes(on_file, history, regions)
   if sales.is_empty() {
-    Outcome { lines: ["No clashes."] }
+    Outcome { lines: ["No clashes."] + notes }
   } else {
-    Outcome { lines: sales.map(sale => reports.clash_line(sale)), exit_code: 1 }
+    Outcome { lines: sales.map(sale => reports.clash_line(sale)) + notes, exit_code: 1 }
   }
 }
 

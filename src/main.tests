@@ -200,8 +200,10 @@ fn write_rival_deals(ours: Str, theirs: Str) {
   write_file("office/deals.txt", "D1 | {alike} | {ours}\nD2 | {alike} | {theirs}")
 }
 
-fn clash_over(edition: Str) -> CommandResult {
-  stdout = "Salt: D1 (B) and D2 (B) both hold en | GB | {edition} on 2021-01-01\n"
+const unrecorded_editions = "note: no deal follows the edits to ALL until you run `rights record`\n"
+
+fn clash_over(edition: Str, notes: Str = "") -> CommandResult {
+  stdout = "Salt: D1 (B) and D2 (B) both hold en | GB | {edition} on 2021-01-01\n{notes}"
   CommandResult { exit_code: 1, stdout }
 }
 
@@ -210,7 +212,7 @@ test "deals clash over a new code, whether or not it's recorded" with scenarios 
     write_rival_deals("ALL ex (PRINT)", "ALL ex (ebook)")
     expect run_command("clashes office") == CommandResult { stdout: "No clashes.\n" }
     write_file("office/regions.txt", regions_text.replace("ebook", "ebook film"))
-    expect run_command("clashes office") == clash_over("film")
+    expect run_command("clashes office") == clash_over("film", unrecorded_editions)
     expect run_command("record office").exit_code == 0
     expect run_command("clashes office") == clash_over("film")
   })
@@ -220,7 +222,7 @@ test "deals still clash over a code that has been dropped" with scenarios {
   in_office(() => {
     write_rival_deals("ALL ex (PRINT)", "ALL ex (PRINT)")
     write_file("office/regions.txt", regions_text.replace(" ebook", ""))
-    expect run_command("clashes office") == clash_over("ebook")
+    expect run_command("clashes office") == clash_over("ebook", unrecorded_editions)
     expect run_command("record office").exit_code == 0
     expect run_command("clashes office") == clash_over("ebook")
   })

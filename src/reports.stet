@@ -5,6 +5,7 @@ import ./deals { Deal }
 import ./recording { Update }
 import ./regions { Kind }
 import ./scope { Scope }
+import ./successors { Doubt }
 
 fn code_list(codes: Set<Text>) -> Text { codes.keys().sorted().join(", ") }
 
@@ -28,6 +29,11 @@ pub fn clash_line(sale: DoubleSale) -> Text {
   right = overlap.right
   "{title}: {first.id} ({first.buyer}) and {second.id} ({second.buyer}) both hold"
     + " {right.language} | {right.country} | {right.edition} on {overlap.day}"
+}
+
+pub fn doubt_line(doubt: Doubt) -> Text {
+  "note: {doubt.title}: {doubt.id} holds {doubt.codes.join(", ")}, no longer listed."
+    + " Check any successor against {doubt.rivals.join(", ")}"
 }
 
 fn describe(difference: Difference) -> Text {

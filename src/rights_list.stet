@@ -39,11 +39,7 @@ fn Market.new(today: RegionList) -> Market {
 
   Market {
     today,
-    rights: Rights {
-      languages: today.codes(:languages),
-      countries: today.codes(:countries),
-      editions: today.codes(:editions),
-    },
+    rights: deals.listed_rights(today),
     languages: Abbreviator(today, :languages),
     countries: Abbreviator(today, :countries),
     editions: Abbreviator(today, :editions),
@@ -75,13 +71,6 @@ fn Market.rows(self, deals: [Deal], day: Date) -> List<Row> {
   availability.offers(deals, @rights, day).map(offer => @row(offer))
 }
 
-// A code that was renamed or split leaves successors that look unsold.
-fn Market.retired_codes(self, deal: Deal) -> List<Text> {
-  deal.languages.named_outside(@rights.languages)
-    + deal.countries.named_outside(@rights.countries)
-    + deal.editions.named_outside(@rights.editions)
-}
-
 // What a seller should know about a deal, beyond the rights that it takes off the list.
 fn Market.note(self, deal: Deal, today: Date) -> Text? {
   contract = deal.contract
@@ -90,7 +79,8 @@ fn Market.note(self, deal: Deal, today: Date) -> Text? {
     return "{contract.id} is non-exclusive, and runs {contract.period}"
   }
 
-  retired = @retired_codes(deal)
+  // A code that was renamed or split leaves successors that look unsold.
+  retired = deal.unlisted_codes(@rights)
   if retired.is_empty() { return none }
   "{contract.id} holds {retired.join(", ")}, no longer listed. Check any successor before you sell it"
 }
