@@ -228,6 +228,44 @@ test "deals still clash over a code that has been dropped" with scenarios {
   })
 }
 
+// Paperbacks were dropped in 2015, between the signing of the two deals.
+fn write_deals_around_a_drop(later_editions: Str) {
+  write_file("office/regions.txt", regions_text.replace(" paperback", ""))
+  write_file(
+    "office/history.txt",
+    """
+      {history_text}
+      2015-01-01 editions ALL = hardback ebook
+      2015-01-01 editions PRINT = hardback
+      """,
+  )
+  write_file(
+    "office/deals.txt",
+    """
+      D1 | Salt | B | 2010-01-01 | 2010-01-01.. | exclusive | en | GB | PRINT
+      D2 | Salt | B | 2021-01-01 | 2021-01-01.. | exclusive | en | GB | {later_editions}
+      """,
+  )
+}
+
+const paperback_note =
+  "note: Salt: D1 holds paperback, no longer listed. Check any successor against D2\n"
+
+test "ALL doesn't clash over a code that was dropped before signing" with scenarios {
+  in_office(() => {
+    write_deals_around_a_drop("ALL ex (PRINT)")
+    expect run_command("clashes office")
+      == CommandResult { stdout: "No clashes.\n{paperback_note}" }
+  })
+}
+
+test "a deal that names a dropped code still clashes over it" with scenarios {
+  in_office(() => {
+    write_deals_around_a_drop("ALL ex (PRINT), paperback")
+    expect run_command("clashes office") == clash_over("paperback", paperback_note)
+  })
+}
+
 test "clashes says when a sold code's successor may have been sold again" with scenarios {
   terms = "Salt | B | 2027-03-01 | 2027-03-01.. | exclusive | en | CH | softback"
   expected = """
