@@ -284,6 +284,24 @@ def check_clashes(office):
     assert code == 1 and sorted(reported) == sorted(expected)
 
 
+def check_selling_the_list(office, today):
+    """The harm: somebody sells each row just as it's listed, and is then told of a clash."""
+    before = run("clashes")[1]
+    _, lines = run("available", "--on", str(today))
+    with open("deals.txt", "a", encoding="utf-8") as deals:
+        for number, (previous, line) in enumerate(zip(lines, lines[1:])):
+            if previous == "":
+                title = line
+            elif line.startswith("  ") and "|" in line:
+                print(f"\nN{number} | {title} | Buyer | {today} | {today}.. | exclusive | {line}", file=deals)
+
+    def without_notes(lines):
+        return [line for line in lines if not line.startswith("note: ")]
+
+    assert without_notes(run("clashes")[1]) == without_notes(before)
+    assert not any("|" in line for line in run("available", "--on", str(today))[1][1:])
+
+
 def check_compare(office):
     code, lines = run("compare")
     assert code == 0, lines
@@ -350,6 +368,7 @@ for seed in range(40):
 
     office.sign_deals(5, [later])
     check_reports(office)
+    check_selling_the_list(office, later)
 
 print(dict(reached))
 assert len(reached) == 7 and all(reached.values())
