@@ -29,6 +29,7 @@
 - Under each book, `available` notes the non-exclusive deals that haven't ended, and any held code that has left today's list.
 - Each pair of clashing deals gets one line, with their first shared day and the first shared codes in the history's order and then today's. Clashes that are wholly in the past are reported too.
 - A clash may name a code that's on today's list, even if it isn't recorded, or one that the history has ever listed. So `clashes` stops if it can't read today's list.
+- A deal's `WORLD` or `ALL` doesn't clash over a code that was dropped before signing and hasn't been listed since, unless the deal also names that code or a region that had it.
 - `record` treats a region that has left today's list as retired, so later deals can't name it. It refuses a date before the latest definition of a region that it would change. If a deal can't be read yet, for a typo or a new region, `record` refuses to change any of its other names.
 - `record` never backdates a definition that's already in the history. It notes each region whose last definition starts after the date that was asked for.
 - While today's list has edits that aren't recorded, `available` says so at the top, and `clashes` after its clashes.

@@ -77,8 +77,10 @@ of shorthand, parsing a region's line, and deciding which spellings of a title a
   book that has a deal is listed, unless `--title` names another. The step from a row's codes to its
   shorthand is checked on every run, as below.
 - **Every clash is real (4).** It has two different exclusive deals for one book, and a country,
-  language, edition and date that both cover.
-- **No clash is missed (5),** among the codes that are on today's list or were ever in the history.
+  language, edition and date that both cover. Here `WORLD` and `ALL` leave out a code that was
+  dropped before signing and hasn't been listed since, unless the deal has it by another name.
+- **No clash is missed (5)** over a code that both deals cover in that sense, if it's on today's list
+  or was ever in the history. A renamed code counts as another code, and just gets a note.
 - **What's worked out is what's printed,** apart from control characters, unless the exit code says
   that output was lost. `available` prints every row under its title. `clashes` prints a line for
   each clash, and its exit code is 0 only if there are none. The wording of that line is only tested.

@@ -124,6 +124,32 @@ pub spec fn History.ever_listed(self, kind: Kind, code: Text) -> Bool {
   }
 }
 
+// Whether `code` was listed on `date`, or on some later day.
+pub spec fn History.listed_since(self, kind: Kind, code: Text, date: Date) -> Bool {
+  any at, each in @definitions {
+    each.region.kind == kind
+      and each.region.name == kind.everything
+      and each.region.members.has(code)
+      and (each.since > date or @is_in_force(at, kind, kind.everything, date))
+  }
+}
+
+// Returns those of `codes` that weren't listed on `date`, and haven't been since.
+pub fn History.unlisted_since(self, kind: Kind, take codes: Set<Text>, date: Date) -> Set<Text> {
+  claim every code: Text {
+    result.has(code) == ((old codes).has(code) and not @listed_since(kind, code, date))
+  }
+
+  in_force = @find_in_force(kind, kind.everything, date)
+  for at, definition in @definitions {
+    if definition.defines(kind, kind.everything) and (definition.since > date or in_force == at) {
+      codes.retain(code => not definition.region.members.has(code))
+    }
+  }
+
+  codes
+}
+
 // Whether a deal that was signed on `date` may use `name`.
 pub spec fn History.knows(self, kind: Kind, name: Text, date: Date) -> Bool {
   name == kind.everything or @was_region(kind, name, date) or @ever_listed(kind, name)

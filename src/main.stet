@@ -97,8 +97,13 @@ fn available(folder: Path, options: Available) -> Outcome {
 fn list_clashes(folder: Path) -> Outcome {
   // The clashes are sought among all the deals that were read, and all the known codes.
   claim before clash_list.double_sales(all_deals, codes) {
-    (last office.read_deals returned found and identical(found, all_deals))
+    (last office.read_deals_for_clashes returned found and identical(found, all_deals))
       and (last deals.known_rights returned rights and rights == codes)
+  }
+
+  claim before office.read_deals_for_clashes(_, past, today_list) {
+    (last office.read_history returned saved and identical(saved, past))
+      and (last office.read_regions returned list and identical(list, today_list))
   }
 
   claim before deals.known_rights(past, today_list) {
@@ -122,7 +127,7 @@ fn list_clashes(folder: Path) -> Outcome {
 
   history = office.read_history(folder)
   regions = office.read_regions(folder)
-  on_file = office.read_deals(folder, history)
+  on_file = office.read_deals_for_clashes(folder, history, regions)
   sales = clash_list.double_sales(on_file, deals.known_rights(history, regions))
   notes = clash_notes(on_file, history, regions)
   if sales.is_empty() {

@@ -3,6 +3,7 @@ import io
 import time { Date }
 import ./comparison { Finding }
 import ./deals { Deal }
+import ./dropped_codes
 import ./history { History }
 import ./lines { BadInput }
 import ./recording { Update }
@@ -39,6 +40,16 @@ pub fn read_deals(folder: Path, history: History) -> List<Deal> {
 
   text = io.read_text("{folder}/deals.txt")
   in_file("deals.txt", () => deals.read_all(text, history))
+}
+
+pub fn read_deals_for_clashes(folder: Path, history: History, today: RegionList) -> List<Deal> {
+  claim if succeeds {
+    last io.read_text returned contents
+      and identical(result, dropped_codes.read_for_clashes(contents, history, today))
+  }
+
+  text = io.read_text("{folder}/deals.txt")
+  in_file("deals.txt", () => dropped_codes.read_for_clashes(text, history, today))
 }
 
 pub fn compare_readers(folder: Path) -> List<Finding> {

@@ -5,6 +5,7 @@ import time { Date }
 import ./books { title_key }
 import ./clash_list
 import ./deals { Entry, Right, is_known }
+import ./dropped_codes { has_obsolete_code, is_reading_for_clashes }
 import ./history { History }
 import ./regions { RegionList }
 import ./rights_list
@@ -48,10 +49,16 @@ pub proof fn just_the_unsold_rights_are_listed(
   }
 }
 
-// Rule 4: a clash names two deals that both sell its right on its day.
-pub proof fn every_clash_is_real(text: Str, history: History, known: deals.Rights) {
+// Rule 4: a clash names two deals that both sell its right on its day, and neither has one of its
+// codes just through a WORLD or ALL that had dropped it for good.
+pub proof fn every_clash_is_real(
+  text: Str,
+  history: History,
+  today: RegionList,
+  known: deals.Rights,
+) {
   claim if deals.parse_entries(text) returns entries
-      and deals.read_all(text, history) returns all_deals
+      and dropped_codes.read_for_clashes(text, history, today) returns all_deals
       and clash_list.double_sales(all_deals, known) returns sales
       and (every entry in entries { title_key(entry.contract.title) returns _ })
       and (every sale in sales { title_key(sale.title) returns _ }) {
@@ -63,21 +70,24 @@ pub proof fn every_clash_is_real(text: Str, history: History, known: deals.Right
             entry.contract == contract
               and title_key(contract.title) == title_key(sale.title)
               and sells(entry, sale.overlap.right, history)
+              and not has_obsolete_code(sale.overlap.right, entry, history, today)
               and runs_on(entry, sale.overlap.day)
           }
         }
     }
   }
 
-  if deals.parse_entries(text) returns entries and deals.read_all(text, history) returns all_deals {
-    prove every at, deal in all_deals { deal.is_reading_of(entries[at], history) }
+  if deals.parse_entries(text) returns entries
+      and dropped_codes.read_for_clashes(text, history, today) returns all_deals {
+    prove every at, deal in all_deals { is_reading_for_clashes(deal, entries[at], history, today) }
     prove every deal in all_deals {
-      any entry in entries { deal.is_reading_of(entry, history) }
+      any entry in entries { is_reading_for_clashes(deal, entry, history, today) }
     }
   }
 }
 
-// Rule 5: two deals that sell one right on one day are reported, if its codes were ever listed.
+// Rule 5: two deals that sell one right on one day are reported, if its codes were ever listed
+// and neither deal has one of them just through a WORLD or ALL that had dropped it for good.
 pub proof fn no_clash_is_missed(
   text: Str,
   history: History,
@@ -89,15 +99,17 @@ pub proof fn no_clash_is_missed(
   require is_known(:countries, right.country, history, today)
   require is_known(:editions, right.edition, history, today)
   claim if deals.parse_entries(text) returns entries
-      and deals.read_all(text, history) returns all_deals
+      and dropped_codes.read_for_clashes(text, history, today) returns all_deals
       and deals.known_rights(history, today) returns known
       and clash_list.double_sales(all_deals, known) returns sales {
     every second, theirs in entries {
       every ours in entries[..second] {
         if title_key(ours.contract.title) == title_key(theirs.contract.title)
             and sells(ours, right, history)
+            and not has_obsolete_code(right, ours, history, today)
             and runs_on(ours, day)
             and sells(theirs, right, history)
+            and not has_obsolete_code(right, theirs, history, today)
             and runs_on(theirs, day) {
           any sale in sales { sale.names(ours.contract, theirs.contract) }
         }

@@ -168,6 +168,13 @@ class Office:
         """Returns each (language, country, edition, day) that the deal holds exclusively."""
         return set(product(*self.codes(deal), self.days_held(deal)))
 
+    def live_codes(self, kind, deal):
+        """Returns the codes that the deal names, and those that were listed at signing or since."""
+        everything = (kind, EVERYTHING[kind])
+        later = [codes for since, *key, codes in self.history if tuple(key) == everything and since > deal.signed]
+        named = [self.meaning(*key, deal.signed) for key in names_in(deal) if key[0] == kind and key != everything]
+        return set(self.listed_today(kind)).union(self.latest(deal.signed).get(everything, []), *later, *named)
+
     def is_affected(self, deal):
         return any(
             name != EVERYTHING[kind] and self.meaning(kind, name, deal.signed) != self.meaning_today(kind, name)
@@ -259,7 +266,11 @@ def check_clashes(office):
     recorded = set(product(*map(office.ever_listed, CODES), DAYS))
     current = set(product(*map(office.listed_today, CODES), DAYS))
     known = set(product(*(office.ever_listed(kind) + office.listed_today(kind) for kind in CODES), DAYS))
-    held = {deal.id: office.held(deal) & known for deal in office.deals}
+    held = {}
+    for deal in office.deals:
+        live = set(product(*(office.live_codes(kind, deal) for kind in CODES), DAYS))
+        reached["a code that was dropped before signing"] += bool(office.held(deal) & known - live)
+        held[deal.id] = office.held(deal) & live
     expected = {
         (a.id, b.id): held[a.id] & held[b.id]
         for a, b in combinations(office.deals, 2)
@@ -371,4 +382,4 @@ for seed in range(40):
     check_selling_the_list(office, later)
 
 print(dict(reached))
-assert len(reached) == 7 and all(reached.values())
+assert len(reached) == 8 and all(reached.values())
