@@ -86,6 +86,7 @@ pub fn double_sales(deals: [Deal], known: Rights) -> List<DoubleSale> {
   gathered = books.gather(deals)
   var sales = List<DoubleSale>()
   for at, book in gathered {
+    // The books so far have given only real clashes, and all of theirs.
     invariant if have_unique_ids(deals) {
       every sale in sales { sale.is_real(deals, known) }
     }
