@@ -2,11 +2,13 @@
 
 ## Open questions about the spec
 - **Is a deal that is signed, but hasn't started, "current"?** We say yes, since its rights are sold. An exclusive deal holds its rights until its last day has passed.
-- **Does an old deal for `WORLD` or `ALL` cover a code that was added later?** We say yes, since the other answer could sell a right twice. Every other name keeps the members that it had at signing.
+- **Does an old deal for `WORLD` or `ALL` cover a code that was added later?** We say yes, since the other answer could sell a right twice. Every other name keeps the members that it had at signing. So adding a code to today's list can make two older deals clash, which bends rule 3.
 - **Do two deals clash if all that they share is a code that nobody has listed yet?** `ALL ex (PRINT)` and `ALL ex (DIGITAL)` would both cover a new edition. We say not until it's listed, since a clash has to name one.
-- **Who holds a country that split from another after signing?** Only the contract can say, so the program doesn't guess. An old deal for `SD` covers `SS` only if the history defines `SD = SD SS` for its signing date.
-- **Are `Now Here` and `Nowhere` one book?** A deal names its book only by title. We ignore every space, since taking one book for two could sell a right twice. Two books whose titles are that close need something added to one, such as the author.
+- **Who holds a country that split from another after signing?** Only the contract can say, so the program doesn't guess. An old deal for `SD` covers `SS` only if the history defines `SD = SD SS` for its signing date. A renamed code is treated alike: `available` offers the successor and `clashes` finds no clash, and both add a note. But if a deal *leaves out* the old code, as `WORLD ex (GB)` does, it's taken to hold the successor, with no note. Should the history be able to name successors?
+- **Are `Now Here` and `Nowhere` one book?** A deal names its book only by title. We ignore every space, since taking one book for two could sell a right twice. Two books whose titles are that close need something added to one, such as the author. A comma, an accent or a typo still makes two books, each of which offers what the other has sold, with no warning. Only a book ID in each deal would settle both.
 - **Does a non-exclusive deal make a right unavailable?** We say no, and it never clashes.
+- **What if a deal was written with an edit that wasn't recorded yet?** `record` can't tell it from an older deal, so it refuses to apply the edit to it. Following its advice of a later `--from` leaves that deal with the old region. Date the definition by hand in history.txt instead.
+- **Can the history announce a change that today's list doesn't have yet?** We say no. A definition with a future date makes today's list look edited, and `record` either refuses or, from that date, undoes it.
 
 ## Rules that must always hold
 1. A right covered by a current exclusive deal is never listed as available.

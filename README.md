@@ -68,7 +68,8 @@ of shorthand, parsing a region's line, and deciding which spellings of a title a
   a deal with that line's fields, or else the file is refused. The other two files give as many
   definitions as they have such lines. That a good file is accepted is only tested.
 - **A deal covers just what its shorthand meant on its signing date (3),** with its nested
-  exceptions, by the latest definitions to have started by then. Today's list plays no part. A
+  exceptions, by the latest definitions to have started by then. Today's list plays no part.
+  `WORLD` and `ALL` are the exception to the dates: they take in any code, even one listed later. A
   parsed deal is refused just when it has a name that the history can't explain.
 - **Later definitions keep an older deal (3).** If definitions are added with a date after a deal
   was signed, a deal that could be read still can, and it covers the same rights.
@@ -106,5 +107,6 @@ tested.
   `expand` prints.
 
 test/model.py checks every command of the built program against a slow model, on random offices that
-add and drop codes and retire regions. test/large.py runs 40,000 deals, where each command takes
-about two seconds or less.
+add and drop codes and retire regions. It also sells each row that's offered, which must make no
+clash. test/large.py runs 40,000 deals, where each command takes about two seconds or less, and
+checks that sixty more regions don't slow `available` much.
