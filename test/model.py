@@ -11,6 +11,7 @@ import subprocess
 import sys
 from collections import Counter
 from datetime import date, timedelta
+from functools import cache
 from itertools import combinations, permutations, product
 from pathlib import Path
 
@@ -69,12 +70,17 @@ class Office:
                 for since in [DAYS[0], *rng.choices(DAYS, k=3)][rng.randrange(2):rng.randint(1, 4)]:
                     self.history.append((since, kind, name, self.some_of(codes) if rng.random() < 0.8 else []))
         rng.shuffle(self.history)
+        self.set_history(self.history)
         self.save("history.txt", [definition_line(*definition) for definition in self.history])
 
         self.today = {key: codes for key, codes in self.latest().items() if key[1] not in CODES[key[0]]}
         self.save_today()
         self.deals = []
         self.sign_deals(30, DAYS[:rng.randint(1, len(DAYS))])
+
+    def set_history(self, history):
+        """Remembers each name's meaning until the history changes, since most of the time goes there."""
+        self.history, self.meaning = history, cache(self.look_up)
 
     def save(self, name, lines):
         """Writes the lines among blank ones and comments, as one editor or another would."""
@@ -138,7 +144,7 @@ class Office:
         members = {(kind, name): codes for since, kind, name, codes in in_order if since <= day}
         return {key: codes for key, codes in members.items() if codes}
 
-    def meaning(self, kind, name, day):
+    def look_up(self, kind, name, day):
         if name == EVERYTHING[kind]:
             return {*CODES[kind], NEVER_LISTED}
         return set(self.latest(day).get((kind, name), [name] if name in self.ever_listed(kind) else []))
@@ -323,7 +329,7 @@ def check_record(office, since):
     """The edits are saved, unless they'd change a deal or a later definition would hide them."""
     text, history, codes = Path("history.txt").read_bytes(), office.history, list(map(office.codes, office.deals))
     added = [(since, *key, members) for key, members in office.unrecorded().items()]
-    office.history = history + added
+    office.set_history(history + added)
     is_superseded = bool(office.unrecorded())
     would_change = codes != list(map(office.codes, office.deals))
     reached["a refusal for a later definition"] += is_superseded
@@ -331,7 +337,7 @@ def check_record(office, since):
 
     done = start("record", "--from", str(since))
     if is_superseded or would_change:
-        office.history = history
+        office.set_history(history)
         assert done.returncode == 2 and ("later definition" if is_superseded else "would change") in done.stderr
         assert Path("history.txt").read_bytes() == text
     else:
