@@ -170,6 +170,64 @@ test "a title in another country's quotation marks or dashes is the same book" w
   })
 }
 
+const near_titles = """
+  A1 | Salt, Sea and Sky | Ash | 2020-01-01 | 2020-01-01.. | exclusive | de | WORLD | ALL
+  A2 | Salt Sea and Sky | Birk | 2021-01-01 | 2021-01-01.. | exclusive | de, fr | WORLD | ALL
+  T1 | Tides | Ash | 2020-01-01 | 2020-01-01.. | exclusive | de | WORLD | ALL
+  E1 | L'Été | Ash | 2020-01-01 | 2020-01-01.. | exclusive | de | WORLD | ALL
+  E2 | L'Ete | Cedar | 2001-01-01 | 2001-01-01..2005-12-31 | non-exclusive | fr | WORLD | ALL
+
+  """
+
+test "titles that differ only in punctuation or accents stop the report" with scenarios {
+  command = each("clashes office", "available office", "available office --title Tides")
+  expected = """
+    rights: the titles on each line differ only in punctuation or accents, so they may be one book:
+      "Salt, Sea and Sky" (A1), "Salt Sea and Sky" (A2)
+      "L'Été" (E1), "L'Ete" (E2)
+    Spell them alike or, if they are different books, add a word such as the author's name.
+
+    """
+  in_office(() => {
+    write_file("office/deals.txt", near_titles)
+    expect run_command(command) == CommandResult { exit_code: 2, stderr: expected }
+  })
+}
+
+test "near titles don't stop expand, compare or record" with scenarios {
+  summary = "Unaffected and the same: 5. Affected by region changes: 0. Disagreements: 0.\n"
+  in_office(() => {
+    write_file("office/deals.txt", near_titles)
+    expect run_command("expand office") == CommandResult { stdout: near_titles }
+    expect run_command("compare office") == CommandResult { stdout: summary }
+    expect run_command("record office") == CommandResult { stdout: "The history is up to date.\n" }
+  })
+}
+
+test "other marks and symbols make separate books" with scenarios {
+  alike = "Ash | 2020-01-01 | 2020-01-01.. | exclusive"
+  in_office(() => {
+    write_file(
+      "office/deals.txt",
+      """
+        C1 | Maths | {alike} | de | WORLD | ALL
+        C2 | Maths+ | {alike} | fr | WORLD | ALL
+        K1 | कल | {alike} | de | WORLD | ALL
+        K2 | कुल | {alike} | fr | WORLD | ALL
+        E1 | L’Été | {alike} | de | WORLD | ALL
+        E2 | l'été | {alike} | fr | WORLD | ALL
+        """,
+    )
+    expect run_command("available office") == listing("2027-03-01", [
+      "Maths\n  en, fr | WORLD | ALL\n",
+      "Maths+\n  de, en | WORLD | ALL\n",
+      "कल\n  en, fr | WORLD | ALL\n",
+      "कुल\n  de, en | WORLD | ALL\n",
+      "L’Été\n  en | WORLD | ALL",
+    ])
+  })
+}
+
 test "available points out a sold code that has left today's list" with scenarios {
   in_office(() => {
     write_file("office/regions.txt", regions_text.replace("paperback", "softback"))
