@@ -1,0 +1,85 @@
+#!/usr/bin/env python3
+"""Checks that punctuation or an accent in a title never gets a sold right offered, or a clash missed.
+
+Each title is built from a stem and a mark, so which ones are near is known without comparing them.
+"""
+
+import os
+import random
+import re
+import subprocess
+import sys
+import unicodedata
+from collections import Counter, namedtuple
+from pathlib import Path
+
+CHARS = [chr(code) for code in range(sys.maxunicode + 1)]
+PUNCTUATION = [c for c in CHARS if unicodedata.category(c).startswith("P")] + list("`´ʼʻ❛~−")
+
+# U+034F is invisible, so it doesn't make a second book in the first place.
+ACCENTS = [c for c in CHARS[0x300:0x370] if c != "\u034f"]
+
+# No two of these are near.
+STEMS = ["salt sea", "salt sea+", "salt seas", "salt sea 2", "कल", "कुल", "かき", "がき"]
+
+EXCLUSIVE = "2020-01-01.. | exclusive"
+TERMS = [EXCLUSIVE, "2020-01-01.. | non-exclusive", "2020-01-01..2020-12-31 | exclusive"]
+
+# Deals with the same stem and the same mark are for one book.
+Deal = namedtuple("Deal", "title stem mark terms", defaults=[EXCLUSIVE])
+
+REGIONS = ["languages ALL = de", "countries WORLD = DE", "editions ALL = print"]
+Path("regions.txt").write_text("\n".join(REGIONS))
+Path("history.txt").write_text("\n".join(f"2000-01-01 {line}" for line in REGIONS))
+
+
+def run(*arguments):
+    return subprocess.run([os.environ["PROGRAM"], *arguments, "."], capture_output=True, encoding="utf-8")
+
+
+def check(deals):
+    """Returns whether the office has near titles."""
+    lines = [f"D{at} | {deal.title} | B | 2020-01-01 | {deal.terms} | de | DE | print" for at, deal in enumerate(deals)]
+    Path("deals.txt").write_text("\n".join(lines), "utf-8")
+    books = {}
+    for at, deal in enumerate(deals):
+        books.setdefault(deal.stem, {}).setdefault(deal.mark, f'"{deal.title}" (D{at})')
+    near = ["  " + ", ".join(marked.values()) for marked in books.values() if len(marked) > 1]
+
+    available, clashes = run("available", "--on", "2027-01-01"), run("clashes")
+    if near:
+        for done in [available, clashes, run("available", "--title", deals[0].title)]:
+            assert (done.returncode, done.stdout) == (2, ""), (near[0], done.args)
+            assert done.stderr.splitlines()[1:-1] == near, (near, done.stderr)
+    else:
+        unsold = set(books) - {deal.stem for deal in deals if deal.terms == EXCLUSIVE}
+        assert (available.returncode, available.stdout.count("ALL | WORLD | ALL")) == (0, len(unsold)), available
+        sales = Counter(deal.stem for deal in deals if not deal.terms.endswith("non-exclusive"))
+        pairs = sum(count * (count - 1) // 2 for count in sales.values())
+        assert (clashes.returncode, clashes.stdout.count("both hold")) == (min(pairs, 1), pairs), clashes
+    return bool(near)
+
+
+def random_office(rng):
+    # A mark goes before the stem, after its first letter or at its end.
+    marks = [("", "", ""), (rng.choice(PUNCTUATION), "", ""), ("", rng.choice(ACCENTS), "")]
+    marks.append(("", rng.choice(ACCENTS), rng.choice(PUNCTUATION)))
+    marks = rng.sample(marks, rng.randint(1, len(marks)))
+    deals = []
+    for stem in rng.choices(STEMS, k=rng.randint(1, 12)):
+        before, inside, after = mark = rng.choice(marks)
+        letters = rng.choice([stem, stem.upper(), stem.replace(" ", "")])
+        title = unicodedata.normalize(rng.choice(["NFC", "NFD"]), before + letters[0] + inside + letters[1:] + after)
+        deals.append(Deal(title, stem, mark, rng.choice(TERMS)))
+    return deals
+
+
+outcomes = Counter(check(random_office(random.Random(seed))) for seed in range(150))
+assert outcomes[True] > 30 and outcomes[False] > 30, outcomes
+
+# One office has a pair of titles for each mark, and for each letter that has an accent in it.
+pairs = [("ab", f"a{mark}b") for mark in PUNCTUATION + ACCENTS]
+for letter in filter(str.isalpha, CHARS):
+    if parts := re.fullmatch("(.)[\u0300-\u036f]+", unicodedata.normalize("NFD", letter)):
+        pairs.append((parts[1], letter))
+assert check([Deal(f"{stem} {title}", stem, title) for stem, pair in enumerate(pairs) for title in pair])
