@@ -5,7 +5,6 @@
 - **Does an old deal for `WORLD` or `ALL` cover a code that was added later?** We say yes, since the other answer could sell a right twice. Every other name keeps the members that it had at signing. So adding a code to today's list can make two older deals clash, which bends rule 3.
 - **Do two deals clash if all that they share is a code that nobody has listed yet?** `ALL ex (PRINT)` and `ALL ex (DIGITAL)` would both cover a new edition. We say not until it's listed, since a clash has to name one.
 - **Who holds a country that split from another after signing?** Only the contract can say, so the program doesn't guess. An old deal for `SD` covers `SS` only if the history defines `SD = SD SS` for its signing date. A renamed code is treated alike: `available` offers the successor and `clashes` finds no clash, and both add a note. But if a deal *leaves out* the old code, as `WORLD ex (GB)` does, it's taken to hold the successor, with no note. Should the history be able to name successors?
-- **Are `Now Here` and `Nowhere` one book?** A deal names its book only by title. We ignore every space, since taking one book for two could sell a right twice. Two books whose titles are that close need something added to one, such as the author. A comma, an accent or a typo still makes two books, each of which offers what the other has sold, with no warning. Only a book ID in each deal would settle both.
 - **Does a non-exclusive deal make a right unavailable?** We say no, and it never clashes.
 - **What if a deal was written with an edit that wasn't recorded yet?** `record` can't tell it from an older deal, so it refuses to apply the edit to it. Following its advice of a later `--from` leaves that deal with the old region. Date the definition by hand in history.txt instead.
 - **Can the history announce a change that today's list doesn't have yet?** We say no. A definition with a future date makes today's list look edited, and `record` either refuses or, from that date, undoes it.
@@ -18,6 +17,7 @@
 5. No clash between two exclusive deals goes unreported.
 6. A deal whose regions haven't changed since signing reads just as it did in the old reader.
 7. A line that can't be understood stops the report. It is never skipped or guessed at.
+8. Punctuation or an accent in a title never gets a sold right offered, or a clash missed.
 
 ## Other rules
 - A line ends with LF or CR LF. A comment with any other kind of line break in it stops the report, since it could hide the lines after it.
@@ -26,7 +26,9 @@
 - The history's lines may be in any order. Of two for one region and date, the later line counts.
 - A deal may name any code that the history has ever listed, but only a region that was defined on its signing date.
 - Each deal's ID is used once. A deal whose exceptions leave nothing is accepted, and `expand` shows `nothing`.
-- Titles are one book if they differ only in case, spaces, invisible characters, the encoding of an accent, the form of a character (`ﬁ` and `fi`, `１` and `1`), the dot on an i, or the kind or number of apostrophes, quotation marks or dashes in one place. `《` counts as a quotation mark, and `~` as a dash. Any other difference, such as an accent or a comma, makes two books. `--title` refuses a title that has no deal, since it may be a typo.
+- A deal names its book only by title. Titles are one book if they differ only in case, spaces (`Now Here` and `Nowhere`), invisible characters, the encoding of an accent, the form of a character (`ﬁ` and `fi`, `１` and `1`), the dot on an i, or the kind or number of apostrophes, quotation marks or dashes in one place. `《` counts as a quotation mark, and `~` as a dash. Any other difference makes two books. `--title` refuses a title that has no deal, since it may be a typo.
+- Two books' titles are near if they'd be one book without their punctuation and accents. Punctuation is what Unicode classes as such, including `&` and `#`, and whatever counts as a quotation mark or a dash. An accent is a mark from U+0300 to U+036F, typed apart or as part of its letter. Other marks and symbols make separate books, as in `Maths+` and `Øl`. Ended and non-exclusive deals count, and `--title` makes no difference.
+- The iota under a Greek letter is an accent, but its capital is a letter. So `ᾠδή` is near both `ωδη` and `ΩΙΔΗ`.
 - "Today" is the date in the machine's time zone. With `--on` in the past, deals that were signed later still hold their rights.
 - Under each book, `available` notes the non-exclusive deals that haven't ended, and any held code that has left today's list.
 - Each pair of clashing deals gets one line, with their first shared day and the first shared codes in the history's order and then today's. Clashes that are wholly in the past are reported too.

@@ -47,6 +47,12 @@ and a space is a comment.
 The last three fields are shorthand: codes and regions with commas between them, each of which may
 have exceptions in `ex (…)`. So S3 has the world apart from the EU and ANZ, but does have Malta.
 
+A deal names its book by title, and case, spaces and the style of quotation marks and dashes don't
+matter. Titles that differ only in other punctuation or in accents are *near*, as `L'Été` and `L'Ete`
+are. The files can't say whether those are one book, so `available` and `clashes` name them all, print
+no report and exit with 2. Spell them alike or, if they're different books, add a word such as the
+author's name. **Any other typo still makes a second book,** which offers what the first has sold.
+
 **regions.txt** is today's list. `languages ALL`, `countries WORLD` and `editions ALL` list the
 codes, and the other lines group them. Edit it as you like, and then run `record`.
 
@@ -62,7 +68,7 @@ deal on file. Write in past definitions by hand, knowing that those do change ol
 ## What's proved
 The numbers are those of the rules in NOTES.md, and src/rules.stet states 1, 2, 4 and 5 in full.
 The proofs are about runs that finish. They rely on three jobs that are only tested: parsing a field
-of shorthand, parsing a region's line, and deciding which spellings of a title are one book.
+of shorthand, parsing a region's line, and deciding which titles are one book or near.
 
 - **No line is skipped (7).** Each line of deals.txt that isn't blank or a one-line comment becomes
   a deal with that line's fields, or else the file is refused. The other two files give as many
@@ -82,6 +88,9 @@ of shorthand, parsing a region's line, and deciding which spellings of a title a
   dropped before signing and hasn't been listed since, unless the deal has it by another name.
 - **No clash is missed (5)** over a code that both deals cover in that sense, if it's on today's list
   or was ever in the history. A renamed code counts as another code, and just gets a note.
+- **Near titles get no rows and no clashes (8).** Working those out is refused just when two deals
+  have near titles, whatever their dates and terms, and whichever title was asked for. The message
+  and its exit code are only tested.
 - **What's worked out is what's printed,** apart from control characters, unless the exit code says
   that output was lost. `available` prints every row under its title. `clashes` prints a line for
   each clash, and its exit code is 0 only if there are none. The wording of that line is only tested.
@@ -98,7 +107,8 @@ tested.
 ## What's only tested
 - Parsing shorthand and regions, on examples and on generated shorthand.
 - Matching titles, on examples and on every space, invisible character, quotation mark, dash and
-  cased letter in Unicode.
+  cased letter in Unicode. Telling which are near, on every punctuation mark, accent and accented
+  letter, and on random offices in test/titles.py.
 - Rule 6, the comparison and all of the Python. Both readers get random deals, and a line with each
   of about 3,500 typing slips.
 - Which lines `record` adds, and saving them. The tests kill it as it saves, and run other commands

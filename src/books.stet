@@ -1,8 +1,11 @@
 // Gathers the deals for each book.
 import unicode
-import ./deals { Deal }
+import ./deals { Contract, Deal }
 
 pub data Book { title: Text, deals: List<Deal> }
+
+// Each set has the first deal of each of some books that may really be one.
+pub data NearTitles { sets: List<List<Contract>> }
 
 // Returns the characters that have a Unicode property, and others that people type for them.
 fn marks(property: Str, look_alikes: Str) -> Set<Char> {
@@ -21,6 +24,7 @@ const quotes =
   marks("Quotation_Mark", "`´ʹ\u{02ba}ʻʼʽʾʿ\u{02ee}՚׳\u{05f4}′\u{2035}ꞌꞋ❛❜\u{275d}\u{275e}〈〉《》")
 
 const dashes = marks("Dash", "⁃~")
+const punctuation = marks("Punctuation", "").union(quotes).union(dashes)
 const braille_blank = '\u{2800}'
 
 // Returns the character that stands for `c` in a key, or none if it leaves no ink on the page.
@@ -54,26 +58,135 @@ pub fn title_key(title: Str) -> Text {
 
 pub fn is_one_book(ours: Str, theirs: Str) -> Bool { title_key(ours) == title_key(theirs) }
 
-// A book is spelled as in its first deal, and comes in that deal's order.
-pub fn gather(deals: [Deal]) -> List<Book> {
-  // Every deal is in a book, and a book has all the deals for its title and no others.
-  claim every deal in deals {
-    any book in result { book.deals.has(deal) }
+// Returns the key that the title would have without its punctuation and accents.
+fn bare_key(title: Str) -> Text {
+  var kept = ""
+  for c in unicode.nfkd(title).chars {
+    if not (punctuation.has(c) or c is '\u{300}'..='\u{36f}') { kept.push_char(c) }
   }
 
-  claim every book in result {
-    identical(
-      book.deals,
-      deals.filter(deal => title_key(deal.contract.title) == title_key(book.title)),
-    )
+  title_key(kept)
+}
+
+// There are two, since the iota of ᾳ is an accent that ignoring case turns into a letter.
+fn bare_keys(title: Str) -> List<Text> { [bare_key(title), bare_key(title_key(title))] }
+
+// Whether the titles are two books, which would be one without their punctuation and accents.
+pub spec fn are_near(ours: Text, theirs: Text) -> Bool {
+  title_key(ours) != title_key(theirs)
+    and any bare: Text { bare_keys(ours).has(bare) and bare_keys(theirs).has(bare) }
+}
+
+pub spec fn have_near_titles(deals: [Deal]) -> Bool {
+  any ours in deals {
+    any theirs in deals { are_near(ours.contract.title, theirs.contract.title) }
+  }
+}
+
+spec fn has_keys(titles: [Text], bare: Text, key: Text) -> Bool {
+  any title in titles { title_key(title) == key and bare_keys(title).has(bare) }
+}
+
+// Returns the keys of the titles that have each bare key.
+fn by_bare_key(titles: [Text]) -> Map<Text, Set<Text>> {
+  claim every bare: Text, key: Text {
+    (result.get(bare) is some(keys) and keys.has(key)) == has_keys(titles, bare, key)
+  }
+
+  var found = Map<Text, Set<Text>>()
+  for at, title in titles {
+    invariant every bare: Text, key: Text {
+      (found.get(bare) is some(keys) and keys.has(key)) == has_keys(titles[..at], bare, key)
+    }
+
+    own_key = title_key(title)
+    bares = bare_keys(title)
+    for done, each_bare in bares {
+      invariant every bare: Text, key: Text {
+        (found.get(bare) is some(keys) and keys.has(key))
+          == (has_keys(titles[..at], bare, key) or (key == own_key and bares[..done].has(bare)))
+      }
+
+      found.get_or_insert(each_bare, Set()).add(own_key)
+    }
+  }
+
+  found
+}
+
+// Returns the keys of each set of near titles.
+fn near_keys(titles: [Text]) -> List<List<Text>> {
+  claim result.is_empty() == not any ours in titles {
+    any theirs in titles { are_near(ours, theirs) }
+  }
+
+  found = by_bare_key(titles)
+  prove every bare, keys in found {
+    if keys.size > 1 {
+      has_keys(titles, bare, keys.keys()[0])
+        and has_keys(titles, bare, keys.keys()[1])
+        and keys.keys()[0] != keys.keys()[1]
+    }
+  }
+
+  prove every ours in titles {
+    every theirs in titles {
+      every bare: Text {
+        if bare_keys(ours).has(bare) and bare_keys(theirs).has(bare) {
+          found.get(bare) is some(keys)
+            and keys.has(title_key(ours))
+            and keys.has(title_key(theirs))
+        }
+      }
+    }
+  }
+
+  shared = found.values().filter(keys => keys.size > 1)
+  prove if shared.is_empty() {
+    every _, keys in found { keys.size <= 1 }
+  }
+
+  prove if not shared.is_empty() {
+    any _, keys in found { keys.size > 1 }
+  }
+
+  Set.of(shared.map(keys => keys.keys())).keys()
+}
+
+// A book is spelled as in its first deal, and comes in that deal's order. Near titles are refused,
+// since the files can't say whether they're one book.
+pub fn gather(deals: [Deal]) -> List<Book> {
+  claim fails == have_near_titles(deals)
+
+  // Every deal is in a book, and a book has all the deals for its title and no others.
+  claim if succeeds {
+    every deal in deals {
+      any book in result { book.deals.has(deal) }
+    }
+  }
+
+  claim if succeeds {
+    every book in result {
+      identical(
+        book.deals,
+        deals.filter(deal => title_key(deal.contract.title) == title_key(book.title)),
+      )
+    }
   }
 
   // No book comes twice, or without a deal.
-  claim every at, book in result {
-    not book.deals.is_empty()
-      and every earlier in 0..at { title_key(result[earlier].title) != title_key(book.title) }
+  claim if succeeds {
+    every at, book in result {
+      not book.deals.is_empty()
+        and every earlier in 0..at { title_key(result[earlier].title) != title_key(book.title) }
+    }
   }
 
   groups = deals.group_by(deal => title_key(deal.contract.title))
+  near = near_keys(Set.of(deals.map(deal => deal.contract.title)).keys())
+  if not near.is_empty() {
+    fail NearTitles { sets: near.map(keys => keys.map(key => groups[key][0].contract)) }
+  }
+
   groups.map((_, group) => Book { title: group[0].contract.title, deals: group })
 }

@@ -1,3 +1,6 @@
+import ./samples { history_text }
+import ./history { History }
+
 test "case, spacing and the kind of apostrophe don't make another title" {
   expect title_key("L’Été  Noir") == title_key("l'e\u{301}té\u{a0}noir")
   expect title_key("Salt") != title_key("Salt II")
@@ -74,4 +77,50 @@ test "no letter's case or encoding makes another title" {
 test "titles that differ in a letter or a digit are two books" {
   chars = "abcdefghijklmnopqrstuvwxyz0123456789éèñøабвαβγ".char_list()
   expect Set.of(chars.map(c => title_key("Salt {c}"))).size == chars.size
+}
+
+// Gives each title a deal, numbered from 0, and returns the IDs in each set of near titles.
+fn near_ids(titles: [Text]) -> List<Text> {
+  var text = ""
+  for id, title in titles {
+    text.add("{id} | {title} | B | 2021-01-01 | 2021-01-01.. | exclusive | en | GB | ALL\n")
+  }
+
+  all_deals = deals.read_all(text, History.parse(history_text)) catch _ { panic("they're valid") }
+  _ = gather(all_deals) catch near {
+    return near.sets.map(set => set.map(first => first.id).join(" "))
+  }
+
+  []
+}
+
+test near_ids {
+  []                                       => []
+  ["Résumé", "RÉSUMÉ", "Resume", "Résume"] => ["0 2 3"]
+  ["We’ll", "Salt!", "Tides", "Salt", "Well"] => ["0 4", "1 3"]
+  ["Catch-22", "Catch 22"]                 => ["0 1"]
+  ["?", "!"]                               => ["0 1"]
+  ["Part ⑴", "Part 1"]                     => ["0 1"]
+  ["C++", "C", "Øl", "Ol", "がき", "かき"] => []
+  ["ᾠδή", "ωδη"]                           => ["0 1"]
+  ["ᾠδή", "ΩΙΔΗ"]                          => ["0 1"]
+  ["ᾠδή", "ᾠδή!"]                          => ["0 1"]
+  ["ὨΙΔΉ", "ᾠδή", "ωδη"]                   => ["0 2"]
+  ["ωιδη", "ωδη"]                          => []
+}
+
+test "no punctuation mark, quotation mark or dash is left in a bare key" {
+  marks = chars_with(["P", "Quotation_Mark", "Dash"])
+  expect marks.has('§')
+  expect marks.filter(c => bare_key("{c}A{c}B{c}") != "ab") == []
+}
+
+test "any other mark or symbol is left in a bare key" {
+  others = chars_with(["M", "S"]).filter(c => {
+    // The rest are spellings of other characters, or count as one of those that are left out.
+    unicode.nfkd("{c}") == "{c}" and plain_char(c) == c and not 0x300 <= Int(c) <= 0x36f
+  })
+
+  expect others.has('+') and others.has('\u{941}') and others.has('\u{1ab0}')
+  expect others.filter(c => bare_key("A{c}B") == "ab") == []
 }

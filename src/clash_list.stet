@@ -63,22 +63,27 @@ fn in_book(book: Book, known: Rights) -> List<DoubleSale> {
 }
 
 pub fn double_sales(deals: [Deal], known: Rights) -> List<DoubleSale> {
-  claim if have_unique_ids(deals) {
+  claim fails == books.have_near_titles(deals)
+  claim if succeeds and have_unique_ids(deals) {
     every sale in result { sale.is_real(deals, known) }
   }
 
-  claim every sale in result {
-    title_key(sale.first.title) == title_key(sale.title)
-      and title_key(sale.second.title) == title_key(sale.title)
+  claim if succeeds {
+    every sale in result {
+      title_key(sale.first.title) == title_key(sale.title)
+        and title_key(sale.second.title) == title_key(sale.title)
+    }
   }
 
   // No two deals for one book hold the same right on the same day without a report.
-  claim every ours in deals {
-    every theirs in deals {
-      if ours.contract.id != theirs.contract.id
-          and title_key(ours.contract.title) == title_key(theirs.contract.title)
-          and share_a_right(ours, theirs, known) {
-        any sale in result { sale.names(ours.contract, theirs.contract) }
+  claim if succeeds {
+    every ours in deals {
+      every theirs in deals {
+        if ours.contract.id != theirs.contract.id
+            and title_key(ours.contract.title) == title_key(theirs.contract.title)
+            and share_a_right(ours, theirs, known) {
+          any sale in result { sale.names(ours.contract, theirs.contract) }
+        }
       }
     }
   }

@@ -5,6 +5,7 @@ import printf
 import system
 import time { Date }
 import zone
+import ./books { NearTitles }
 import ./clash_list
 import ./deals { Deal }
 import ./history { History }
@@ -185,6 +186,12 @@ fn complain(exit_code: u8, message: Str) -> u8 {
 
 fn printable(line: Str) -> Text { "{printf.replace_control_chars(line)}\n" }
 
+// Prints several lines, each whole. `complain` would escape the breaks, and stop at 1,000 bytes.
+fn refuse(lines: [Text]) -> u8 {
+  io.print_error("rights: {lines.map(line => printf.replace_control_chars(line)).join("\n")}")
+  2
+}
+
 fn print_lines(lines: [Text]) fails io.Error {
   claim if succeeds {
     io.printed() == lines.flat_map(line => printable(line).bytes)
@@ -202,7 +209,13 @@ fn main() -> u8 {
   claim after run returned _ { print_lines called }
 
   options = cli.read<Options>("rights") catch e { return cli.report(e) }
-  outcome = run(options.command) catch e { return complain(2, "{e}") }
+  outcome = run(options.command) catch e {
+    return match e {
+      NearTitles(near) => refuse(reports.near_titles(near))
+      else => complain(2, "{e}")
+    }
+  }
+
   print_lines(outcome.lines) catch e { return complain(3, "the output is incomplete: {e}") }
   outcome.exit_code
 }

@@ -194,6 +194,13 @@ test "titles that differ only in punctuation or accents stop the report" with sc
   })
 }
 
+test "a near title can't send control codes to the terminal" with scenarios {
+  in_office(() => {
+    write_file("office/deals.txt", near_titles.replace("L'Ete", "L'\u{1b}Ete"))
+    expect run_command("clashes office").stderr.contains("\"L'\u{fffd}Ete\" (E2)")
+  })
+}
+
 test "near titles don't stop expand, compare or record" with scenarios {
   summary = "Unaffected and the same: 5. Affected by region changes: 0. Disagreements: 0.\n"
   in_office(() => {

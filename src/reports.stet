@@ -1,4 +1,5 @@
 // Turns results into the lines that people read.
+import ./books { NearTitles }
 import ./clash_list { DoubleSale }
 import ./comparison { Difference, Finding }
 import ./deals { Deal }
@@ -34,6 +35,13 @@ pub fn clash_line(sale: DoubleSale) -> Text {
 pub fn doubt_line(doubt: Doubt) -> Text {
   "note: {doubt.title}: {doubt.id} holds {doubt.codes.join(", ")}, no longer listed."
     + " Check any successor against {doubt.rivals.join(", ")}"
+}
+
+pub fn near_titles(near: NearTitles) -> List<Text> {
+  sets = near.sets.map(set => set.map(first => "\"{first.title}\" ({first.id})").join(", "))
+  ["the titles on each line differ only in punctuation or accents, so they may be one book:"]
+    + sets.map(set => "  {set}")
+    + ["Spell them alike or, if they are different books, add a word such as the author's name."]
 }
 
 fn describe(difference: Difference) -> Text {

@@ -107,22 +107,28 @@ fn Market.list(self, book: Book, day: Date) -> Listing {
 
 // Lists what's for sale from `day`, in every book or in the one with this title.
 pub fn listings(deals: [Deal], today: RegionList, day: Date, title: Text?) -> List<Listing> {
+  claim fails == books.have_near_titles(deals)
+
   // A book's rows offer just the rights on today's list that aren't sold.
-  claim every listing in result {
-    every right: Right {
-      listing.offers(right, today)
-        == (is_on_list(right, today) and not any deal in deals {
-          title_key(deal.contract.title) == title_key(listing.title)
-            and availability.holds_rights(deal, day)
-            and deal.covers(right)
-        })
+  claim if succeeds {
+    every listing in result {
+      every right: Right {
+        listing.offers(right, today)
+          == (is_on_list(right, today) and not any deal in deals {
+            title_key(deal.contract.title) == title_key(listing.title)
+              and availability.holds_rights(deal, day)
+              and deal.covers(right)
+          })
+      }
     }
   }
 
   // A deal's book is listed just when it was asked for.
-  claim every deal in deals {
-    (any listing in result { title_key(listing.title) == title_key(deal.contract.title) })
-      == (title is none or title_key(deal.contract.title) == title_key(title else ""))
+  claim if succeeds {
+    every deal in deals {
+      (any listing in result { title_key(listing.title) == title_key(deal.contract.title) })
+        == (title is none or title_key(deal.contract.title) == title_key(title else ""))
+    }
   }
 
   var chosen = books.gather(deals)

@@ -78,8 +78,9 @@ outcomes = Counter(check(random_office(random.Random(seed))) for seed in range(1
 assert outcomes[True] > 30 and outcomes[False] > 30, outcomes
 
 # One office has a pair of titles for each mark, and for each letter that has an accent in it.
+# The dot on an i doesn't make a second book either.
 pairs = [("ab", f"a{mark}b") for mark in PUNCTUATION + ACCENTS]
-for letter in filter(str.isalpha, CHARS):
+for letter in (c for c in CHARS if c.isalpha() and c != "İ"):
     if parts := re.fullmatch("(.)[\u0300-\u036f]+", unicodedata.normalize("NFD", letter)):
         pairs.append((parts[1], letter))
 assert check([Deal(f"{stem} {title}", stem, title) for stem, pair in enumerate(pairs) for title in pair])
