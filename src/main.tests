@@ -389,15 +389,49 @@ test "a recorded edit reaches new deals, and no older one" with scenarios {
   })
 }
 
+fn refusal(id: Str, signed: Str, since: Str, lines: [Text]) -> CommandResult {
+  stderr = """
+    rights: that would change {id}, which was signed on {signed}.
+    If it was signed under the old regions, give a later --from, which leaves it with the old ones.
+    If it was signed under the new ones, add these lines to history.txt by hand, which applies them to every deal signed from {since}:
+    {lines.join("\n")}
+
+    """
+  CommandResult { exit_code: 2, stderr }
+}
+
 test "record leaves the history alone if a deal would change" with scenarios {
   in_office(() => {
     write_file("office/regions.txt", regions_text.replace("DACH = AT", "DACH ="))
-    expect run_command("record office --from 2021-01-01") == CommandResult {
-      exit_code: 2,
-      stderr: "rights: that would change D2, which was signed on 2021-05-01. Give a later --from\n",
-    }
+    expect run_command("record office --from 2021-01-01")
+      == refusal("D2", "2021-05-01", "2021-01-01", ["2021-01-01 countries DACH = CH DE"])
 
     expect read_file("office/history.txt") == history_text
+  })
+}
+
+test "record gives both ways out for a deal that was signed on the day of an edit" with scenarios {
+  is_under_new_regions = each(true, false)
+  line = "2027-03-01 countries EU = CH AT DE FR HR IE"
+  in_office(() => {
+    add_ch_to_eu()
+    write_file(
+      "office/deals.txt",
+      "A1 | Salt | Ash | 2027-03-01 | 2027-03-01.. | exclusive | ALL | EU | ALL",
+    )
+    expect run_command("record office") == refusal("A1", "2027-03-01", "2027-03-01", [line])
+    expect read_file("office/history.txt") == history_text
+
+    if is_under_new_regions {
+      write_file("office/history.txt", "{history_text}\n{line}")
+      expect run_command("available office")
+        == listing("2027-03-01", ["Salt", "  ALL | GB, US | ALL"])
+    } else {
+      expect run_command("record office --from 2027-03-02")
+        == CommandResult { stdout: "2027-03-02 countries EU = CH AT DE FR HR IE\n" }
+      expect run_command("available office")
+        == listing("2027-03-01", ["Salt", "  ALL | CH, GB, US | ALL"])
+    }
   })
 }
 
