@@ -435,6 +435,22 @@ test "record gives both ways out for a deal that was signed on the day of an edi
   })
 }
 
+test "record's refusal shows every line whole, however long it is" with scenarios {
+  var world = "countries WORLD = AT CH DE FR GB HR IE US"
+  for number in 0..500 { world.add(" C{number}") }
+  in_office(() => {
+    write_file("office/regions.txt", "languages ALL = de en fr\n{world}\neditions ALL = ebook")
+    expect run_command("record office --from 2021-01-01")
+      == refusal("D2", "2021-05-01", "2021-01-01", [
+        "2021-01-01 {world}",
+        "2021-01-01 editions ALL = ebook",
+        "2021-01-01 countries EU =",
+        "2021-01-01 countries DACH =",
+        "2021-01-01 editions PRINT =",
+      ])
+  })
+}
+
 test "record says when an edit was already recorded from a later date" with scenarios {
   expected = """
     Nothing was added.

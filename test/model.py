@@ -325,6 +325,23 @@ def check_compare(office):
     assert [line.split(":")[0] for line in lines[:-1]] == [deal.id for deal in office.deals if office.is_affected(deal)]
 
 
+def check_advice(office, message, added):
+    """The harm: somebody does as the refusal says, and a deal under the new regions is still misread."""
+    assert "later --from" in message and "history.txt" in message, message
+    shown = [line for line in message.splitlines() if re.match(r"\d{4}-", line)]
+    assert sorted(shown) == sorted(definition_line(*definition) for definition in added), message
+
+    text = Path("history.txt").read_bytes()
+    Path("history.txt").write_bytes(text + "\n".join(["", *shown]).encode())
+    if all(map(office.codes, office.deals)):
+        reached["advice that was followed"] += 1
+        check_expand(office)
+    else:
+        # A deal names a region that the lines retire.
+        assert start("expand").returncode == 2
+    Path("history.txt").write_bytes(text)
+
+
 def check_record(office, since):
     """The edits are saved, unless they'd change a deal or a later definition would hide them."""
     text, history, codes = Path("history.txt").read_bytes(), office.history, list(map(office.codes, office.deals))
@@ -337,9 +354,11 @@ def check_record(office, since):
 
     done = start("record", "--from", str(since))
     if is_superseded or would_change:
-        office.set_history(history)
         assert done.returncode == 2 and ("later definition" if is_superseded else "would change") in done.stderr
         assert Path("history.txt").read_bytes() == text
+        if not is_superseded:
+            check_advice(office, done.stderr, added)
+        office.set_history(history)
     else:
         reached["a retired region"] += sum(not members for *_, members in added)
         last_days = {(kind, name): day for day, kind, name, _ in sorted(office.history) if day > since}
@@ -387,5 +406,10 @@ for seed in range(40):
     check_reports(office)
     check_selling_the_list(office, later)
 
+    # These deals are entered on the day of an edit, before it's recorded.
+    office.edit_today()
+    office.sign_deals(5, [later + timedelta(1)])
+    check_record(office, later + timedelta(1))
+
 print(dict(reached))
-assert len(reached) == 8 and all(reached.values())
+assert len(reached) == 9 and all(reached.values())
