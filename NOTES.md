@@ -6,7 +6,6 @@
 - **Do two deals clash if all that they share is a code that nobody has listed yet?** `ALL ex (PRINT)` and `ALL ex (DIGITAL)` would both cover a new edition. We say not until it's listed, since a clash has to name one.
 - **Who holds a country that split from another after signing?** Only the contract can say, so the program doesn't guess. An old deal for `SD` covers `SS` only if the history defines `SD = SD SS` for its signing date. A renamed code is treated alike: `available` offers the successor and `clashes` finds no clash, and both add a note. But if a deal *leaves out* the old code, as `WORLD ex (GB)` does, it's taken to hold the successor, with no note. Should the history be able to name successors?
 - **Does a non-exclusive deal make a right unavailable?** We say no, and it never clashes.
-- **What if a deal was written with an edit that wasn't recorded yet?** `record` can't tell it from an older deal, so it refuses to apply the edit to it. Following its advice of a later `--from` leaves that deal with the old region. Date the definition by hand in history.txt instead.
 - **Can the history announce a change that today's list doesn't have yet?** We say no. A definition with a future date makes today's list look edited, and `record` either refuses or, from that date, undoes it.
 
 ## Rules that must always hold
@@ -18,6 +17,7 @@
 6. A deal whose regions haven't changed since signing reads just as it did in the old reader.
 7. A line that can't be understood stops the report. It is never skipped or guessed at.
 8. Punctuation or an accent in a title never gets a sold right offered, or a clash missed.
+9. `record` never changes a deal on file.
 
 ## Other rules
 - A line ends with LF or CR LF. A comment with any other kind of line break in it stops the report, since it could hide the lines after it.
@@ -35,6 +35,7 @@
 - A clash may name a code that's on today's list, even if it isn't recorded, or one that the history has ever listed. So `clashes` stops if it can't read today's list.
 - A deal's `WORLD` or `ALL` doesn't clash over a code that was dropped before signing and hasn't been listed since, unless the deal also names that code or a region that had it.
 - `record` treats a region that has left today's list as retired, so later deals can't name it. It refuses a date before the latest definition of a region that it would change. If a deal can't be read yet, for a typo or a new region, `record` refuses to change any of its other names.
+- `record` can't tell a deal that was written with an unrecorded edit from an older one, so it refuses both. It names the first such deal in the file, and shows every line that it would have added.
 - `record` never backdates a definition that's already in the history. It notes each region whose last definition starts after the date that was asked for.
 - While today's list has edits that aren't recorded, `available` says so at the top, and `clashes` after its clashes.
 - `clashes` notes each exclusive deal that holds a code that has left today's list, with the deals that could clash with it over a successor. A note doesn't change the exit code.

@@ -65,6 +65,11 @@ deal on file. Write in past definitions by hand, knowing that those do change ol
 
     2013-07-01 countries DACH = AT CH DE
 
+When `record` refuses for a deal, it gives two ways out. If the deal was signed under the old regions,
+give a later `--from`, which leaves it with the old ones. If it was signed under the new ones, copy
+the lines in the message to the end of history.txt, which applies them to every deal signed from
+their date.
+
 ## What's proved
 The numbers are those of the rules in NOTES.md, and src/rules.stet states 1, 2, 4 and 5 in full.
 The proofs are about runs that finish. They rely on three jobs that are only tested: parsing a field
@@ -101,7 +106,7 @@ It's proved that whatever passes these two checks keeps the rule. That a right a
 tested.
 - Each piece of shorthand in an availability list is read back, and has to give just the codes that
   it was made from.
-- Before `record` saves, every deal on file that the old history can read has to read the same with
+- Before `record` saves (9), every deal on file that the old history can read has to read the same with
   the new one. In any other deal, each name that had a meaning has to keep it.
 
 ## What's only tested
@@ -111,8 +116,8 @@ tested.
   letter, and on random offices in test/titles.py.
 - Rule 6, the comparison and all of the Python. Both readers get random deals, and a line with each
   of about 3,500 typing slips.
-- Which lines `record` adds, and saving them. The tests kill it as it saves, and run other commands
-  beside it.
+- Which lines `record` adds or shows in a refusal, and saving them. The tests kill it as it saves, and
+  run other commands beside it.
 - Reading the command line, choosing the files and today's date, the headings and notes, and what
   `expand` prints.
 

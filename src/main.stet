@@ -10,7 +10,7 @@ import ./clash_list
 import ./deals { Deal }
 import ./history { History }
 import ./office
-import ./recording
+import ./recording { Refusal }
 import ./regions { RegionList }
 import ./reports
 import ./rights_list
@@ -212,6 +212,7 @@ fn main() -> u8 {
   outcome = run(options.command) catch e {
     return match e {
       NearTitles(near) => refuse(reports.near_titles(near))
+      Refusal(refusal) => refuse(reports.not_recorded(refusal))
       else => complain(2, "{e}")
     }
   }

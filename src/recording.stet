@@ -1,21 +1,14 @@
 // Carries edits of today's list into the history, which is the only way that they reach a deal.
 import time { Date }
-import ./deals { Entry, Right }
+import ./deals { Contract, Entry, Right }
 import ./history { Definition, History }
 import ./regions { Kind, Region, RegionList }
 import ./shorthand
 
-pub type Refusal = would_change(id: Text, signed: Date) | superseded(name: Text)
-
-Refusal is Shown {
-  fn text(self) -> Text {
-    match self {
-      :would_change(id, signed) =>
-        "that would change {id}, which was signed on {signed}. Give a later --from"
-      :superseded(name) => "the history has a later definition of {name}. Give a later --from"
-    }
-  }
-}
+// `lines` would have been added to the history, in force from `since`.
+pub type Refusal =
+  | would_change(deal: Contract, since: Date, lines: List<Text>)
+  | superseded(name: Text)
 
 // Returns the definitions that would bring the history up to date with today's list.
 pub fn unrecorded(history: History, today: RegionList) -> List<Region> {
@@ -101,7 +94,7 @@ pub fn record(history_text: Str, today: RegionList, since: Date, entries: [Entry
   after = History.parse(text)
   if unrecorded(after, today).first() is some(region) { fail Refusal.superseded(region.name) }
   if entries.first_where(entry => not keeps_meaning(entry, before, after)) is some(changed) {
-    fail Refusal.would_change(changed.contract.id, changed.contract.signed)
+    fail Refusal.would_change(changed.contract, since, added)
   }
 
   later = after.latest_definitions().filter(definition => definition.since > since)

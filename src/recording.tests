@@ -16,7 +16,11 @@ test recorded {
 
 test "a definition can't reach back to a deal that it would change" {
   to = each("DACH = AT DE", "ALPS = AT CH DE")
-  expect recorded("DACH = AT CH DE", to, "2021-05-01") fails Refusal.would_change("D2", _)
+  expect recorded("DACH = AT CH DE", to, "2021-05-01") fails Refusal.would_change(
+    Contract { id: "D2", .. },
+    _,
+    _,
+  )
 }
 
 test "a definition can't go before the region's latest" {
@@ -38,7 +42,11 @@ test "a name that can't be read yet doesn't let the rest of a deal change" {
     "D | T | B | 2021-01-01 | 2021-01-01.. | exclusive | {shorthand_fields} | ALL"
   )
   today = RegionList.parse("{regions_text.replace("DACH = AT", "DACH =")}\ncountries ISLES = GB IE")
-  expect record(history_text, today, day("2021-01-01"), entries) fails Refusal.would_change("D", _)
+  expect record(history_text, today, day("2021-01-01"), entries) fails Refusal.would_change(
+    Contract { id: "D", .. },
+    _,
+    _,
+  )
   expect record(history_text, today, day("2021-01-02"), entries) succeeds
 }
 

@@ -3,7 +3,7 @@ import ./books { NearTitles }
 import ./clash_list { DoubleSale }
 import ./comparison { Difference, Finding }
 import ./deals { Deal }
-import ./recording { Update }
+import ./recording { Refusal, Update }
 import ./regions { Kind }
 import ./scope { Scope }
 import ./successors { Doubt }
@@ -75,6 +75,20 @@ pub fn comparison(findings: [Finding]) -> List<Text> {
   summary = "Unaffected and the same: {findings.size - notable.size}."
     + " Affected by region changes: {notable.size - disagreements}. Disagreements: {disagreements}."
   notable.map(finding_line) + [summary]
+}
+
+pub fn not_recorded(refusal: Refusal) -> List<Text> {
+  match refusal {
+    :superseded(name) => ["the history has a later definition of {name}. Give a later --from"]
+    // Only the contract can say which regions the deal was signed under.
+    :would_change(deal, since, lines) => [
+      "that would change {deal.id}, which was signed on {deal.signed}.",
+      "If it was signed under the old regions, give a later --from, which leaves it with the old"
+        + " ones.",
+      "If it was signed under the new ones, add these lines to history.txt by hand, which applies"
+        + " them to every deal signed from {since}:",
+    ] + lines
+  }
 }
 
 pub fn recorded(update: Update) -> List<Text> {
