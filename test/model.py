@@ -9,7 +9,9 @@ import random
 import re
 import subprocess
 import sys
+import tempfile
 from collections import Counter
+from concurrent.futures import ProcessPoolExecutor
 from datetime import date, timedelta
 from functools import cache
 from itertools import combinations, permutations, product
@@ -18,6 +20,8 @@ from pathlib import Path
 sys.dont_write_bytecode = True
 sys.path.insert(0, str(Path(__file__).resolve().parent.parent / "legacy"))
 from rights_codes import EVERYTHING, Deal, Term, read_regions, read_terms, write_deal
+
+TOP = Path.cwd()
 
 # An office lists only some of these at a time.
 CODES = {
@@ -387,8 +391,10 @@ def check_reports(office):
     check_compare(office)
 
 
-for seed in range(40):
-    print("seed", seed, flush=True)
+def check_office(seed):
+    """Works in a folder of its own, and returns the cases that it reached."""
+    reached.clear()
+    os.chdir(tempfile.mkdtemp(prefix=f"seed-{seed}-", dir=TOP))
     office = Office(random.Random(seed))
     check_reports(office)
 
@@ -410,6 +416,13 @@ for seed in range(40):
     office.edit_today()
     office.sign_deals(5, [later + timedelta(1)])
     check_record(office, later + timedelta(1))
+    return reached
 
-print(dict(reached))
-assert len(reached) == 9 and all(reached.values())
+
+if __name__ == "__main__":
+    with ProcessPoolExecutor(4) as pool:
+        for seed, cases in enumerate(pool.map(check_office, range(40))):
+            print("passed seed", seed, flush=True)
+            reached.update(cases)
+    print(dict(reached))
+    assert len(reached) == 9 and all(reached.values())
