@@ -244,6 +244,74 @@ test "available points out a sold code that has left today's list" with scenario
   })
 }
 
+// In 2025, GB was renamed UK, and print was split into hardback and paperback.
+fn write_renamed_codes() {
+  write_file(
+    "office/history.txt",
+    """
+      2000-01-01 languages ALL = de en fr
+      2000-01-01 countries WORLD = DE FR GB HR US
+      2000-01-01 countries EU = DE FR GB
+      2000-01-01 editions ALL = print ebook
+      2025-01-01 countries WORLD = DE FR UK HR US
+      2025-01-01 countries EU = DE FR UK
+      2025-01-01 editions ALL = hardback paperback ebook
+      """,
+  )
+  write_file(
+    "office/regions.txt",
+    """
+      languages ALL = de en fr
+      countries WORLD = DE FR UK HR US
+      countries EU = DE FR UK
+      editions ALL = hardback paperback ebook
+      """,
+  )
+}
+
+test "available points out an unsold code that has left today's list" with scenarios {
+  in_office(() => {
+    write_renamed_codes()
+    write_file(
+      "office/deals.txt",
+      """
+        B1 | Tides | Ash | 2020-01-01 | 2020-01-01.. | exclusive | en | WORLD ex (GB) | ALL
+        B2 | Tides | Birk | 2020-01-01 | 2020-01-01..2027-01-08 | exclusive | de | WORLD ex (GB) | ALL
+        B3 | Tides | Cedar | 2020-01-01 | 2020-01-01.. | non-exclusive | fr | WORLD ex (GB) | ALL
+        """,
+    )
+    expect run_command("available office --on 2027-01-09") == listing("2027-01-09", [
+      "Tides",
+      "  de, fr | WORLD | ALL",
+      "  note: B1 leaves out GB, no longer listed. Check whether a successor is still for sale",
+      "  note: B3 is non-exclusive, and runs 2020-01-01..",
+    ])
+    expect run_command("clashes office") == CommandResult { stdout: "No clashes.\n" }
+  })
+}
+
+test "the codes that a deal leaves out share a note, after the one for those it holds"
+    with scenarios {
+  in_office(() => {
+    write_renamed_codes()
+    write_file(
+      "office/deals.txt",
+      """
+        S1 | Salt | Ash | 2020-01-01 | 2020-01-01..2027-01-09 | exclusive | en | WORLD ex (EU ex (DE, FR)) | ALL ex (print)
+        S2 | Salt | Birk | 2020-01-01 | 2020-01-01.. | exclusive | de | GB | ALL ex (print)
+        S3 | Salt | Cedar | 2020-01-01 | 2020-01-01.. | exclusive | fr | EU ex (DE, FR, GB), WORLD | ALL
+        """,
+    )
+    expect run_command("available office --on 2027-01-09") == listing("2027-01-09", [
+      "Salt",
+      "  de | WORLD | ALL",
+      "  note: S1 leaves out GB, print, no longer listed. Check whether a successor is still for sale",
+      "  note: S2 holds GB, no longer listed. Check any successor before you sell it",
+      "  note: S2 leaves out print, no longer listed. Check whether a successor is still for sale",
+    ])
+  })
+}
+
 test "clashes names a right and a day for each pair in one book" with scenarios {
   ending = "Dune | 2022-01-01 | 2022-02-01.. | exclusive | ALL | CH, US | paperback"
   expected = """
