@@ -219,15 +219,47 @@ def check_expand(office):
             assert read_terms(text, {name: frozenset(each) for name, each in names.items()}) == codes, line
 
 
+def check_deal_notes(office, deals, notes, today):
+    """A note names each dropped code that a current deal treats differently from a code it never heard of."""
+    expected = []
+    for deal in deals:
+        if (deal.last_day or today) < today:
+            continue
+        if not deal.is_exclusive:
+            expected.append(f"{deal.id} is non-exclusive, and runs {deal.first_day}..{deal.last_day or ''}")
+            continue
+
+        held, left_out = [], []
+        for kind, codes in zip(CODES, office.codes(deal)):
+            for code in sorted(set(CODES[kind]) - set(office.listed_today(kind))):
+                if (code in codes) != (NEVER_LISTED in codes):
+                    (held if code in codes else left_out).append(code)
+        if held:
+            expected.append((deal.id, sorted(held)))
+        if left_out:
+            reached["several dropped codes that a deal leaves out"] += len(left_out) > 1
+            advice = "Check whether a successor is still for sale"
+            expected.append(f"{deal.id} leaves out {', '.join(left_out)}, no longer listed. {advice}")
+
+    def in_any_order(note):
+        holds = re.fullmatch(r"(\w+) holds (.+), no longer listed. Check any successor before you sell it", note)
+        return (holds[1], sorted(holds[2].split(", "))) if holds else note
+
+    assert list(map(in_any_order, notes)) == expected, (notes, expected)
+
+
 def check_available(office, today):
     regions = read_regions(Path("regions.txt").read_text("utf-8-sig"))
     code, lines = run("available", "--on", str(today))
     assert code == 0 and lines[1].startswith("note:") == bool(office.unrecorded())
-    listed = {}
+    listed, notes = {}, {}
     for previous, line in zip(lines, lines[1:]):
         if previous == "":
             assert book_number(line) not in listed, line
             rights = listed[book_number(line)] = []
+            book_notes = notes[book_number(line)] = []
+        elif line.startswith("  note: "):
+            book_notes.append(line.removeprefix("  note: "))
         elif line.startswith("  ") and "|" in line:
             rights += product(*(read_terms(text, regions[kind]) for kind, text in zip(CODES, line.split("|"))))
 
@@ -237,6 +269,8 @@ def check_available(office, today):
     assert {book: sorted(rights) for book, rights in listed.items()} == {
         book: sorted(rights) for book, rights in expected.items()
     }
+    for book in notes:
+        check_deal_notes(office, [deal for deal in office.deals if book_number(deal.title) == book], notes[book], today)
 
 
 def check_clash_notes(office, notes):
@@ -425,4 +459,4 @@ if __name__ == "__main__":
             print("passed seed", seed, flush=True)
             reached.update(cases)
     print(dict(reached))
-    assert len(reached) == 9 and all(reached.values())
+    assert len(reached) == 10 and all(reached.values())
