@@ -4,7 +4,6 @@
 - **Is a deal that is signed, but hasn't started, "current"?** We say yes, since its rights are sold. An exclusive deal holds its rights until its last day has passed.
 - **Does an old deal for `WORLD` or `ALL` cover a code that was added later?** We say yes, since the other answer could sell a right twice. Every other name keeps the members that it had at signing. So adding a code to today's list can make two older deals clash, which bends rule 3.
 - **Do two deals clash if all that they share is a code that nobody has listed yet?** `ALL ex (PRINT)` and `ALL ex (DIGITAL)` would both cover a new edition. We say not until it's listed, since a clash has to name one.
-- **Who holds a country that split from another after signing?** Only the contract can say, so the program doesn't guess. An old deal for `SD` covers `SS` only if the history defines `SD = SD SS` for its signing date. A renamed code is treated alike: `available` offers the successor and `clashes` finds no clash, and both add a note. But if a deal *leaves out* the old code, as `WORLD ex (GB)` does, it's taken to hold the successor, with no note. Should the history be able to name successors?
 - **Does a non-exclusive deal make a right unavailable?** We say no, and it never clashes.
 - **Can the history announce a change that today's list doesn't have yet?** We say no. A definition with a future date makes today's list look edited, and `record` either refuses or, from that date, undoes it.
 
@@ -30,7 +29,8 @@
 - Two books' titles are near if they'd be one book without their punctuation and accents. Punctuation is what Unicode classes as such, including `&` and `#`, and whatever counts as a quotation mark or a dash. An accent is a mark from U+0300 to U+036F, typed apart or as part of its letter. Other marks and symbols make separate books, as in `Maths+` and `Øl`. Ended and non-exclusive deals count, and `--title` makes no difference.
 - The iota under a Greek letter is an accent, but its capital is a letter. So `ᾠδή` is near both `ωδη` and `ΩΙΔΗ`.
 - "Today" is the date in the machine's time zone. With `--on` in the past, deals that were signed later still hold their rights.
-- Under each book, `available` notes the non-exclusive deals that haven't ended, and any held code that has left today's list.
+- The history names no successors. An old deal for `SD` covers `SS` only if the history defines `SD = SD SS` for its signing date. A renamed code is another code, so `available` offers the successor of a held code and `clashes` finds no clash, while `WORLD ex (GB)` holds GB's successor.
+- Under each book, `available` has notes on the deals that haven't ended, in the order of the deals. It notes each non-exclusive deal. For an exclusive one, it notes the codes that it holds and that aren't on today's list, and then those that `expand` shows it leaving out of `WORLD` or `ALL`, in `expand`'s order. `clashes` has no note for the codes that are left out.
 - Each pair of clashing deals gets one line, with their first shared day and the first shared codes in the history's order and then today's. Clashes that are wholly in the past are reported too.
 - A clash may name a code that's on today's list, even if it isn't recorded, or one that the history has ever listed. So `clashes` stops if it can't read today's list.
 - A deal's `WORLD` or `ALL` doesn't clash over a code that was dropped before signing and hasn't been listed since, unless the deal also names that code or a region that had it.

@@ -70,6 +70,9 @@ give a later `--from`, which leaves it with the old ones. If it was signed under
 the lines in the message to the end of history.txt, which applies them to every deal signed from
 their date.
 
+**Successors are never worked out.** If GB is renamed UK, a deal for `GB` doesn't hold UK, and a deal
+for `WORLD ex (GB)` does. `available` has a note for each, so that you can check the contract.
+
 ## What's proved
 The numbers are those of the rules in NOTES.md, and src/rules.stet states 1, 2, 4 and 5 in full.
 The proofs are about runs that finish. They rely on three jobs that are only tested: parsing a field

@@ -77,6 +77,13 @@ pub fn Deal.unlisted_codes(self, listed: Rights) -> List<Text> {
     + @editions.named_outside(listed.editions)
 }
 
+// Returns the codes that the deal leaves out of WORLD or ALL, but that aren't in `listed`.
+pub fn Deal.unlisted_exceptions(self, listed: Rights) -> List<Text> {
+  @languages.excepted_outside(listed.languages)
+    + @countries.excepted_outside(listed.countries)
+    + @editions.excepted_outside(listed.editions)
+}
+
 pub spec fn is_known(kind: Kind, code: Text, history: History, today: RegionList) -> Bool {
   history.ever_listed(kind, code) or today.lists(kind, code)
 }

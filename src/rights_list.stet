@@ -72,17 +72,33 @@ fn Market.rows(self, deals: [Deal], day: Date) -> List<Row> {
 }
 
 // What a seller should know about a deal, beyond the rights that it takes off the list.
-fn Market.note(self, deal: Deal, today: Date) -> Text? {
+fn Market.notes(self, deal: Deal, today: Date) -> List<Text> {
   contract = deal.contract
-  if contract.period.ends_before(today) { return none }
+  if contract.period.ends_before(today) { return [] }
   if not contract.is_exclusive {
-    return "{contract.id} is non-exclusive, and runs {contract.period}"
+    return ["{contract.id} is non-exclusive, and runs {contract.period}"]
   }
 
-  // A code that was renamed or split leaves successors that look unsold.
-  retired = deal.unlisted_codes(@rights)
-  if retired.is_empty() { return none }
-  "{contract.id} holds {retired.join(", ")}, no longer listed. Check any successor before you sell it"
+  // A code that was renamed or split leaves successors that look unsold if the deal holds it, and
+  // sold if the deal leaves it out.
+  var notes = List<Text>()
+  held = deal.unlisted_codes(@rights)
+  if not held.is_empty() {
+    notes.push(
+      "{contract.id} holds {held.join(", ")}, no longer listed."
+        + " Check any successor before you sell it"
+    )
+  }
+
+  left_out = deal.unlisted_exceptions(@rights)
+  if not left_out.is_empty() {
+    notes.push(
+      "{contract.id} leaves out {left_out.join(", ")}, no longer listed."
+        + " Check whether a successor is still for sale"
+    )
+  }
+
+  notes
 }
 
 pub data Listing { title: Text, rows: List<Row>, notes: List<Text> }
@@ -101,7 +117,7 @@ fn Market.list(self, book: Book, day: Date) -> Listing {
   Listing {
     title: book.title,
     rows: @rows(book.deals, day),
-    notes: book.deals.filter_map(deal => @note(deal, day)),
+    notes: book.deals.flat_map(deal => @notes(deal, day)),
   }
 }
 

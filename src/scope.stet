@@ -27,6 +27,12 @@ pub fn Scope.named_outside(self, listed: [Text]) -> List<Text> {
   codes.keys().filter(code => not listed.has(code))
 }
 
+// Returns the codes that are left out of "everything", but aren't in `listed`. They're sorted.
+pub fn Scope.excepted_outside(self, listed: [Text]) -> List<Text> {
+  :all_but(codes) = self else return []
+  codes.keys().filter(code => not listed.has(code)).sorted()
+}
+
 pub fn Scope.union(take self, other: Scope) -> Scope {
   claim every code: Text {
     result.has(code) == ((old self).has(code) or other.has(code))
