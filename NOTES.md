@@ -1,11 +1,7 @@
 # Notes
 
 ## Open questions about the spec
-- **Is a deal that is signed, but hasn't started, "current"?** We say yes, since its rights are sold. An exclusive deal holds its rights until its last day has passed.
-- **Does an old deal for `WORLD` or `ALL` cover a code that was added later?** We say yes, since the other answer could sell a right twice. Every other name keeps the members that it had at signing. So adding a code to today's list can make two older deals clash, which bends rule 3.
-- **Do two deals clash if all that they share is a code that nobody has listed yet?** `ALL ex (PRINT)` and `ALL ex (DIGITAL)` would both cover a new edition. We say not until it's listed, since a clash has to name one.
-- **Does a non-exclusive deal make a right unavailable?** We say no, and it never clashes.
-- **Can the history announce a change that today's list doesn't have yet?** We say no. A definition with a future date makes today's list look edited, and `record` either refuses or, from that date, undoes it.
+- **Should `record`'s other refusal give both ways out too?** When the history has a later definition of a region, `record` says only "Give a later --from", which leaves any deal before that date with the regions that it had. We don't offer lines to copy there, since the later definition would override them.
 
 ## Rules that must always hold
 1. A right covered by a current exclusive deal is never listed as available.
@@ -19,10 +15,15 @@
 9. `record` never changes a deal on file.
 
 ## Other rules
+- An exclusive deal is current until its last day has passed, even if it hasn't started, since its rights are sold.
+- A non-exclusive deal never makes a right unavailable, and never clashes.
+- `WORLD` and `ALL` mean every code, whenever it's listed. Every other name keeps the members that it had at signing. So adding a code to today's list changes no deal, but can show that two older ones clash.
+- Two deals don't clash over a code that nobody has listed yet, since a clash has to name one. `ALL ex (PRINT)` and `ALL ex (DIGITAL)` clash only once an edition outside both is listed.
 - A line ends with LF or CR LF. A comment with any other kind of line break in it stops the report, since it could hide the lines after it.
 - Names are case-sensitive, and are made of ASCII letters, digits, `-` and `_`.
 - Shorthand nests at most 200 levels deep. An exception that removes nothing is allowed.
 - The history's lines may be in any order. Of two for one region and date, the later line counts.
+- The history announces no future changes. A definition that today's list doesn't have yet makes the list look edited, and `record` either refuses or, from that date, undoes it.
 - A deal may name any code that the history has ever listed, but only a region that was defined on its signing date.
 - Each deal's ID is used once. A deal whose exceptions leave nothing is accepted, and `expand` shows `nothing`.
 - A deal names its book only by title. Titles are one book if they differ only in case, spaces (`Now Here` and `Nowhere`), invisible characters, the encoding of an accent, the form of a character (`ﬁ` and `fi`, `１` and `1`), the dot on an i, or the kind or number of apostrophes, quotation marks or dashes in one place. `《` counts as a quotation mark, and `~` as a dash. Any other difference makes two books. `--title` refuses a title that has no deal, since it may be a typo.

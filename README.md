@@ -83,8 +83,8 @@ of shorthand, parsing a region's line, and deciding which titles are one book or
   definitions as they have such lines. That a good file is accepted is only tested.
 - **A deal covers just what its shorthand meant on its signing date (3),** with its nested
   exceptions, by the latest definitions to have started by then. Today's list plays no part.
-  `WORLD` and `ALL` are the exception to the dates: they take in any code, even one listed later. A
-  parsed deal is refused just when it has a name that the history can't explain.
+  `WORLD` and `ALL` mean every code, even one that's listed later. A parsed deal is refused just when
+  it has a name that the history can't explain.
 - **Later definitions keep an older deal (3).** If definitions are added with a date after a deal
   was signed, a deal that could be read still can, and it covers the same rights.
 - **A book's rows offer just its unsold rights (1, 2).** Read beside today's list, they have each
