@@ -48,10 +48,11 @@ The last three fields are shorthand: codes and regions with commas between them,
 have exceptions in `ex (…)`. So S3 has the world apart from the EU and ANZ, but does have Malta.
 
 A deal names its book by title, and case, spaces and the style of quotation marks and dashes don't
-matter. Titles that differ only in other punctuation or in accents are *near*, as `L'Été` and `L'Ete`
-are. The files can't say whether those are one book, so `available` and `clashes` name them all, print
-no report and exit with 2. Spell them alike or, if they're different books, add a word such as the
-author's name. **Any other typo still makes a second book,** which offers what the first has sold.
+matter. Titles that otherwise differ only in punctuation or accents are *near*, as `L'Été` and
+`L'Ete` are. The files can't say whether those are one book, so `available` and `clashes` name them
+all, print no report and exit with 2. Spell them alike or, if they're different books, add a word
+such as the author's name. **Any other typo still makes a second book,** which offers what the first
+has sold.
 
 **regions.txt** is today's list. `languages ALL`, `countries WORLD` and `editions ALL` list the
 codes, and the other lines group them. Edit it as you like, and then run `record`.

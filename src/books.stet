@@ -68,7 +68,7 @@ fn bare_key(title: Str) -> Text {
   title_key(kept)
 }
 
-// There are two, since the iota of ᾳ is an accent that ignoring case turns into a letter.
+// The iota of ᾳ is an accent, but ignoring case makes it a letter, so either may be done first.
 fn bare_keys(title: Str) -> List<Text> { [bare_key(title), bare_key(title_key(title))] }
 
 // Whether the titles are two books, which would be one without their punctuation and accents.
@@ -121,6 +121,8 @@ fn near_keys(titles: [Text]) -> List<List<Text>> {
   }
 
   found = by_bare_key(titles)
+
+  // Two keys under one bare key come from near titles.
   prove every bare, keys in found {
     if keys.size > 1 {
       has_keys(titles, bare, keys.keys()[0])
@@ -129,6 +131,7 @@ fn near_keys(titles: [Text]) -> List<List<Text>> {
     }
   }
 
+  // Near titles put both of their keys under one bare key.
   prove every ours in titles {
     every theirs in titles {
       every bare: Text {
@@ -150,6 +153,7 @@ fn near_keys(titles: [Text]) -> List<List<Text>> {
     any _, keys in found { keys.size > 1 }
   }
 
+  // Titles that share both of their bare keys are still one set.
   Set.of(shared.map(keys => keys.keys())).keys()
 }
 
