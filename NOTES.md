@@ -1,7 +1,7 @@
 # Notes
 
 ## Open questions about the spec
-- **Should `record`'s other refusal give both ways out too?** When the history has a later definition of a region, `record` says only "Give a later --from", which leaves any deal before that date with the regions that it had. We don't offer lines to copy there, since the later definition would override them.
+- **Should `check` warn when an offer names a code that's no longer listed?** Its notes are only about deals. So after GB is renamed UK, an offer for `GB` is clear, with no note, beside a later deal for `UK` or `WORLD`, since `clashes` wouldn't report the two.
 
 ## Rules that must always hold
 1. A right covered by a current exclusive deal is never listed as available.
@@ -13,6 +13,8 @@
 7. A line that can't be understood stops the report. It is never skipped or guessed at.
 8. Punctuation or an accent in a title never gets a sold right offered, or a clash missed.
 9. `record` never changes a deal on file.
+10. All the offers that `check` calls clear can be signed together, and none then overlaps anyone's exclusive rights, or sells as exclusive what someone shares.
+11. Each right of a blocked offer that's on today's list is either held or free, and never both.
 
 ## Other rules
 - An exclusive deal is current until its last day has passed, even if it hasn't started, since its rights are sold.
@@ -36,7 +38,15 @@
 - A clash may name a code that's on today's list, even if it isn't recorded, or one that the history has ever listed. So `clashes` stops if it can't read today's list.
 - A deal's `WORLD` or `ALL` doesn't clash over a code that was dropped before signing and hasn't been listed since, unless the deal also names that code or a region that had it.
 - `record` treats a region that has left today's list as retired, so later deals can't name it. It refuses a date before the latest definition of a region that it would change. If a deal can't be read yet, for a typo or a new region, `record` refuses to change any of its other names.
+- When the history has a later definition of a region, `record` says only "Give a later --from". It offers no lines to copy, since the later definition would override them.
 - `record` can't tell a deal that was written with an unrecorded edit from an older one, so it refuses both. It names the first such deal in the file, and shows every line that it would have added.
 - `record` never backdates a definition that's already in the history. It notes each region whose last definition starts after the date that was asked for.
 - While today's list has edits that aren't recorded, `available` says so at the top, and `clashes` after its clashes.
 - `clashes` notes each exclusive deal that holds a code that has left today's list, with the deals that could clash with it over a successor. A note doesn't change the exit code.
+- An offer is read just as a deal with its signing date would be. Only `check` reads offers, so `record` may change what one means.
+- A deal or another offer meets an offer if `clashes` would report the two, were both exclusive deals, unless neither is exclusive. Rule 10 is about overlaps in that sense. Clashes among the deals on file don't count.
+- `check` looks only at an offer's own days, and never at today's date. So `free` means free on those days, even if `available` withholds the right for a deal that starts later (rule 1). A free right may still be shared or wanted.
+- Under an offer, the deals that meet it come in their order, and then the offers, even blocked ones. Each line has all the rights that the two could clash over: in each field, the codes on today's list as `available` writes them, and then any others in `expand`'s order.
+- The day that would unblock an offer is the earliest later first day on which no exclusive deal meets it, keeping its last day. It may still be contested then. No day comes after 9999-12-31.
+- An offer gets `available`'s notes on codes that are no longer listed, for each of its book's exclusive deals that shares a day with it, even one that has ended or doesn't meet it. Notes change no verdict.
+- `check` refuses unrecorded edits before it reads any deal or offer, since an offer may name a new region. Its refusals apply even if there are no offers.
