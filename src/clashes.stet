@@ -21,6 +21,15 @@ fn shared_code(codes: [Text], ours: Scope, theirs: Scope) -> read Text? {
   codes.first_where(code => ours.has(code) and theirs.has(code))
 }
 
+// Returns what the deals would clash over, were both exclusive.
+pub fn overlap_if_exclusive(ours: Deal, theirs: Deal, known: Rights) -> Overlap? {
+  day = try ours.contract.period.first_shared_day(theirs.contract.period)
+  language = try shared_code(known.languages, ours.languages, theirs.languages)
+  edition = try shared_code(known.editions, ours.editions, theirs.editions)
+  country = try shared_code(known.countries, ours.countries, theirs.countries)
+  Overlap { right: Right { language, country, edition }, day }
+}
+
 // Returns the first day on which both deals hold some right in `known`, and one such right.
 fn overlap(ours: Deal, theirs: Deal, known: Rights) -> Overlap? {
   claim if result is some(found) {
@@ -38,13 +47,7 @@ fn overlap(ours: Deal, theirs: Deal, known: Rights) -> Overlap? {
   }
 
   if not (ours.contract.is_exclusive and theirs.contract.is_exclusive) { return none }
-  day = max(ours.contract.period.first, theirs.contract.period.first)
-  if not (ours.contract.period.has(day) and theirs.contract.period.has(day)) { return none }
-
-  language = try shared_code(known.languages, ours.languages, theirs.languages)
-  edition = try shared_code(known.editions, ours.editions, theirs.editions)
-  country = try shared_code(known.countries, ours.countries, theirs.countries)
-  Overlap { right: Right { language, country, edition }, day }
+  overlap_if_exclusive(ours, theirs, known)
 }
 
 pub spec fn is_real(clash: Clash, deals: [Deal], known: Rights) -> Bool {

@@ -12,6 +12,11 @@ pub data Period { first: Date, last: Date? }
 pub fn Period.has(self, day: Date) -> Bool { @first <= day and not @ends_before(day) }
 pub fn Period.ends_before(self, day: Date) -> Bool { @last is some(last) and last < day }
 
+pub fn Period.first_shared_day(self, other: Period) -> Date? {
+  day = max(@first, other.first)
+  if @has(day) and other.has(day) { day } else { none }
+}
+
 Period is Shown {
   fn text(self) -> Text {
     if @last is some(last) { "{@first}..{last}" } else { "{@first}.." }

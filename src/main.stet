@@ -9,6 +9,8 @@ import ./books { NearTitles }
 import ./clash_list
 import ./deals { Deal }
 import ./history { History }
+import ./offer_check
+import ./offer_report
 import ./office
 import ./recording { Refusal }
 import ./regions { RegionList }
@@ -23,6 +25,7 @@ data Options { command: Command }
 type Command =
   | available(folder: cli.File, Available)  // list the rights that are still for sale
   | clashes(folder: cli.File)               // list exclusive deals that sell the same right
+  | check(folder: cli.File)                 // say what stands in the way of each offer
   | expand(folder: cli.File)                // print each deal with its regions spelled out
   | compare(folder: cli.File)               // check each deal against the old Python reader
   | record(folder: cli.File, Record)        // add the edits in today's region list to the history
@@ -44,6 +47,14 @@ data UnknownTitle { title: Text }
 
 UnknownTitle is Shown {
   fn text(self) -> Text { "no deal has the title \"{@title}\"" }
+}
+
+data UnrecordedEdits { names: List<Text> }
+
+UnrecordedEdits is Shown {
+  fn text(self) -> Text {
+    "run `rights record` first, since offers would miss the edits to {@names.join(", ")}"
+  }
 }
 
 data Outcome { lines: List<Text>, exit_code: u8 = 0 }
@@ -138,6 +149,23 @@ fn list_clashes(folder: Path) -> Outcome {
   }
 }
 
+fn check(folder: Path) -> Outcome {
+  history = office.read_history(folder)
+  regions = office.read_regions(folder)
+
+  // This comes first, or an offer that names a new region would look like a typo.
+  edits = recording.unrecorded(history, regions)
+  if not edits.is_empty() {
+    fail UnrecordedEdits { names: edits.map(region => region.name) }
+  }
+
+  on_file = office.read_deals_for_clashes(folder, history, regions)
+  offers = office.read_offers(folder, history, regions)
+  assessments = offer_check.assess_all(offers, on_file, deals.known_rights(history, regions))
+  exit_code: u8 = if assessments.all(assessment => assessment.verdict == :clear) { 0 } else { 1 }
+  Outcome { lines: offer_report.lines(assessments), exit_code }
+}
+
 fn expand(folder: Path) -> Outcome {
   all_deals = office.read_deals(folder, office.read_history(folder))
   Outcome { lines: all_deals.map(deal => reports.expanded(deal)) }
@@ -174,6 +202,7 @@ fn run(command: Command) -> Outcome {
   match command {
     :available(folder, options) => available(folder.path(), options)
     :clashes(folder) => list_clashes(folder.path())
+    :check(folder) => check(folder.path())
     :expand(folder) => expand(folder.path())
     :compare(folder) => compare(folder.path())
     :record(folder, options) => record(folder.path(), options)

@@ -52,6 +52,12 @@ pub fn read_deals_for_clashes(folder: Path, history: History, today: RegionList)
   in_file("deals.txt", () => dropped_codes.read_for_clashes(text, history, today))
 }
 
+// Offers are read just as deals are for `clashes`.
+pub fn read_offers(folder: Path, history: History, today: RegionList) -> List<Deal> {
+  text = io.read_text("{folder}/offers.txt")
+  in_file("offers.txt", () => dropped_codes.read_for_clashes(text, history, today))
+}
+
 pub fn compare_readers(folder: Path) -> List<Finding> {
   history = read_history(folder)
   today_text = io.read_text("{folder}/regions.txt")

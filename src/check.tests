@@ -1,0 +1,164 @@
+// These tests run `rights check` on a simulated machine, where today is 2027-03-01.
+import server/scenarios { CommandResult, run_command, write_file }
+import ./main
+
+const regions_text = """
+  languages ALL = de en es fr it ja
+  countries WORLD = AT AU CH DE FR GB HR IE JP US
+  countries DACH = AT CH DE
+  countries EU = AT DE FR HR IE
+  editions ALL = hardback paperback ebook audio
+  editions PRINT = hardback paperback
+  """
+
+const history_text = """
+  2000-01-01 languages ALL = de en es fr it ja
+  2000-01-01 countries WORLD = AT AU CH DE FR GB HR IE JP US
+  2000-01-01 countries DACH = AT CH DE
+  2000-01-01 countries EU = AT DE FR GB IE
+  2000-01-01 editions ALL = hardback paperback ebook audio
+  2000-01-01 editions PRINT = hardback paperback
+  2020-02-01 countries EU = AT DE FR HR IE
+  """
+
+const deals_text = """
+  S1 | The Salt Road | Ashgrove | 2012-03-01 | 2012-06-01..2032-05-31 | exclusive | en | EU | PRINT
+  S2 | The Salt Road | Birkenhaus | 2018-10-12 | 2019-01-01..2028-12-31 | exclusive | de | WORLD | ALL
+  S3 | The Salt Road | Cedar | 2021-04-20 | 2021-09-01.. | exclusive | en | GB, US | hardback
+  S4 | The Salt Road | Duna | 2026-10-20 | 2030-01-01..2036-02-28 | exclusive | es | WORLD | ALL
+  S5 | The Salt Road | Earshot | 2025-02-03 | 2025-03-01..2030-02-28 | non-exclusive | en | WORLD | audio
+  """
+
+fn in_office(scene: fn()) {
+  files: [(Str, [u8])] = [
+    ("office/regions.txt", regions_text),
+    ("office/history.txt", history_text),
+    ("office/deals.txt", deals_text),
+  ]
+  scenarios.run(main.main, autostart: false, files: files, scene)
+}
+
+fn check(offers: Str) -> CommandResult {
+  write_file("office/offers.txt", offers)
+  run_command("check office")
+}
+
+fn report(exit_code: u8, text: Str) -> CommandResult {
+  CommandResult { exit_code, stdout: "{text}\n" }
+}
+
+fn refusal(message: Str) -> CommandResult {
+  CommandResult { exit_code: 2, stderr: "rights: {message}\n" }
+}
+
+const clear_offer =
+  "N1 | The Salt Road | Nord | 2027-01-09 | 2027-02-01.. | exclusive | fr | EU | ALL"
+
+test "offers are clear if they share no day or no right, or if neither side is exclusive"
+    with scenarios {
+  offers = """
+    # Offers from the fair
+    N1 | The Salt Road | Nord | 2027-01-09 | 2029-01-01.. | exclusive | de | WORLD | ALL
+    N2 | the salt  road | Ost | 2027-01-09 | 2027-02-01..2029-12-31 | exclusive | es | WORLD | ALL
+    N3 | The Salt Road | Sud | 2027-01-09 | 2027-02-01..2031-01-31 | exclusive | en | HR | PRINT
+    N4 | The Salt Road | Loud | 2027-01-09 | 2027-02-01..2031-01-31 | non-exclusive | en | US | audio
+    N5 | The Salt Road | Murmur | 2027-01-09 | 2027-02-01..2031-01-31 | non-exclusive | en | WORLD | audio
+    """
+  expected = """
+    N1 (Nord) for The Salt Road: clear
+
+    N2 (Ost) for the salt  road: clear
+
+    N3 (Sud) for The Salt Road: clear
+
+    N4 (Loud) for The Salt Road: clear
+
+    N5 (Murmur) for The Salt Road: clear
+    """
+  in_office(() => { expect check(offers) == report(0, expected) })
+}
+
+test "any verdict but clear exits with 1" with scenarios {
+  (title, rights, verdict) = each(
+    ("The Salt Road", "de, en | US | audio", "blocked"),
+    ("The Slat Road", "de, en | US | audio", "unknown title"),
+    ("The Salt Road", "en | US | audio", "contested"),
+  )
+  in_office(() => {
+    done = check("N1 | {title} | Nord | 2027-01-09 | 2027-02-01.. | exclusive | {rights}")
+    expect done.exit_code == 1 and done.stdout.starts_with("N1 (Nord) for {title}: {verdict}\n")
+  })
+}
+
+test "a file with no offers says so" with scenarios {
+  in_office(() => {
+    expect check(each("", "# None yet\n\n")) == report(0, "No offers.")
+  })
+}
+
+test "a missing file or a bad line is refused by name" with scenarios {
+  in_office(() => {
+    expect run_command("check office") == refusal("\"office/offers.txt\": no such file or folder")
+    expect check("{clear_offer}\nN2 | Salt")
+      == refusal("offers.txt:2: expected 9 fields, but found 2")
+    expect check(clear_offer.replace("EU", "UE"))
+      == refusal("offers.txt:1: countries: the history doesn't say what UE meant on 2027-01-09")
+
+    write_file("office/deals.txt", "S1 | Salt")
+    expect check(clear_offer) == refusal("deals.txt:1: expected 9 fields, but found 2")
+  })
+}
+
+test "an ID can't be used twice among the deals and offers" with scenarios {
+  reused = "S4 | The Salt Road | Ost | 2027-01-09 | 2027-02-01.. | exclusive | it | WORLD | ALL"
+  in_office(() => {
+    expect check("{clear_offer}\n{reused}") == refusal("both a deal and an offer have the ID S4")
+    expect check("{clear_offer}\n{clear_offer}") == refusal("offers.txt:2: the ID N1 is used twice")
+  })
+}
+
+fn near_titles(set: Str) -> CommandResult {
+  refusal("""
+    the titles on each line differ only in punctuation or accents, so they may be one book:
+      {set}
+    Spell them alike or, if they are different books, add a word such as the author's name.
+    """)
+}
+
+test "near titles are refused, among deals, offers or both" with scenarios {
+  terms = "Nord | 2027-01-09 | 2027-02-01.. | exclusive | de | WORLD | ALL"
+  pair = "N1 | L'Été | {terms}\nN2 | L'Ete | {terms}"
+  in_office(() => {
+    expect check("N1 | The Salt Road! | {terms}")
+      == near_titles("\"The Salt Road\" (S1), \"The Salt Road!\" (N1)")
+    expect check(pair) == near_titles("\"L'Été\" (N1), \"L'Ete\" (N2)")
+
+    write_file("office/deals.txt", pair)
+    expect check("") == near_titles("\"L'Été\" (N1), \"L'Ete\" (N2)")
+  })
+}
+
+test "edits to today's list have to be recorded first" with scenarios {
+  (edited, name) = each(
+    (regions_text.replace("EU = AT", "EU = AT CH"), "EU"),
+    ("{regions_text}\ncountries ISLES = GB IE", "ISLES"),
+  )
+  message = "run `rights record` first, since offers would miss the edits to {name}"
+  offer = clear_offer.replace("EU", name)
+  in_office(() => {
+    write_file("office/regions.txt", edited)
+    expect check("") == refusal(message)
+    expect check(offer) == refusal(message)
+    expect run_command("record office --from 2027-01-09").exit_code == 0
+    expect check(offer) == report(0, "N1 (Nord) for The Salt Road: clear")
+  })
+}
+
+test "no other command reads offers" with scenarios {
+  command = each("available", "clashes", "expand", "compare", "record")
+  in_office(() => {
+    before = run_command("{command} office")
+    write_file("office/offers.txt", each("not an offer", clear_offer.replace("fr", "de")))
+    expect run_command("{command} office") == before
+  })
+}
