@@ -108,3 +108,12 @@ pub fn Abbreviator.write(self, codes: [Text]) -> Text {
 
   text
 }
+
+// Writes today's codes as `write` does, and then any others in sorted order.
+pub fn Abbreviator.write_with_unlisted(self, codes: [Text]) -> Text {
+  today = Set.of(@codes)
+  listed = codes.filter(code => today.has(code))
+  var parts = codes.filter(code => not today.has(code)).sorted()
+  if not listed.is_empty() { parts.insert(0, @write(listed)) }
+  parts.join(", ")
+}

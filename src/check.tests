@@ -90,6 +90,61 @@ test "any verdict but clear exits with 1" with scenarios {
   })
 }
 
+test "whatever meets an offer gets a line, with all the rights that they could clash over"
+    with scenarios {
+  offers = """
+    N1 | The Salt Road | Loud | 2027-01-09 | 2030-02-28..2035-12-31 | exclusive | en | WORLD ex (US) | audio
+    N2 | The Slat Road | Ost | 2027-01-09 | 2027-02-01.. | exclusive | it | WORLD | ALL
+    N3 | The Slat Road | Sud | 2027-01-09 | 2027-02-01.. | non-exclusive | it | CH | ebook
+    N4 | The Salt Road | West | 2027-01-09 | 2027-02-01.. | exclusive | it | WORLD | ALL
+    """
+  expected = """
+    N1 (Loud) for The Salt Road: contested
+      S5 (Earshot, 2025-03-01..2030-02-28) shares en | WORLD ex (US) | audio
+
+    N2 (Ost) for The Slat Road: unknown title
+      N3 (Sud, 2027-02-01..) wants it | CH | ebook
+
+    N3 (Sud) for The Slat Road: unknown title
+      N2 (Ost, 2027-02-01..) wants it | CH | ebook
+
+    N4 (West) for The Salt Road: clear
+    """
+  in_office(() => { expect check(offers) == report(1, expected) })
+}
+
+// From 2026, GB is called UK.
+fn rename_gb() {
+  world = "countries WORLD = AT AU CH DE FR HR IE JP UK US"
+  write_file("office/history.txt", "{history_text}\n2026-01-01 {world}")
+  write_file("office/regions.txt", regions_text.replace("GB HR IE JP", "HR IE JP UK"))
+}
+
+test "offers meet over a dropped code only if each names it or was signed while it was listed"
+    with scenarios {
+  (signed, countries, shared) = each(
+    ("2027-01-09", "WORLD", "DACH"),
+    ("2025-12-31", "WORLD", "DACH, GB"),
+    ("2027-01-09", "WORLD, GB", "DACH, GB"),
+    ("2027-01-09", "GB, US", "GB"),
+  )
+  offers = """
+    N1 | The Salt Road | Nord | 2027-01-09 | 2040-01-01.. | exclusive | fr | GB, DACH | ALL
+    N2 | The Salt Road | Ost | {signed} | 2040-01-01.. | exclusive | fr | {countries} | ALL
+    """
+  expected = """
+    N1 (Nord) for The Salt Road: contested
+      N2 (Ost, 2040-01-01..) wants fr | {shared} | ALL
+
+    N2 (Ost) for The Salt Road: contested
+      N1 (Nord, 2040-01-01..) wants fr | {shared} | ALL
+    """
+  in_office(() => {
+    rename_gb()
+    expect check(offers) == report(1, expected)
+  })
+}
+
 test "a file with no offers says so" with scenarios {
   in_office(() => {
     expect check(each("", "# None yet\n\n")) == report(0, "No offers.")

@@ -75,6 +75,15 @@ pub fn listed_rights(today: RegionList) -> Rights {
   }
 }
 
+// Returns those of `rights` that the deal covers.
+pub fn Deal.among(self, rights: Rights) -> Rights {
+  Rights {
+    languages: rights.languages.filter(code => @languages.has(code)),
+    countries: rights.countries.filter(code => @countries.has(code)),
+    editions: rights.editions.filter(code => @editions.has(code)),
+  }
+}
+
 // Returns the codes that the deal holds by name, but that aren't in `listed`.
 pub fn Deal.unlisted_codes(self, listed: Rights) -> List<Text> {
   @languages.named_outside(listed.languages)

@@ -15,7 +15,7 @@ import ./office
 import ./recording { Refusal }
 import ./regions { RegionList }
 import ./reports
-import ./rights_list
+import ./rights_list { Market }
 import ./rules
 import ./successors
 
@@ -161,9 +161,10 @@ fn check(folder: Path) -> Outcome {
 
   on_file = office.read_deals_for_clashes(folder, history, regions)
   offers = office.read_offers(folder, history, regions)
-  assessments = offer_check.assess_all(offers, on_file, deals.known_rights(history, regions))
+  known = deals.known_rights(history, regions)
+  assessments = offer_check.assess_all(offers, on_file, known)
   exit_code: u8 = if assessments.all(assessment => assessment.verdict == :clear) { 0 } else { 1 }
-  Outcome { lines: offer_report.lines(assessments), exit_code }
+  Outcome { lines: offer_report.lines(assessments, Market(regions), known), exit_code }
 }
 
 fn expand(folder: Path) -> Outcome {

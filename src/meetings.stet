@@ -5,7 +5,20 @@ import ./deals { Deal, Rights }
 // An exclusive deal holds its rights, a non-exclusive deal shares them, and an offer wants them.
 pub type Role = holds | shares | wants
 
+// `rival` has its whole period, but only the rights that the offer covers too.
 pub data Meeting { role: Role, rival: Deal }
+
+fn Meeting.new(role: Role, rival: Deal, offer: Deal) -> Meeting {
+  Meeting {
+    role,
+    rival: Deal {
+      contract: rival.contract,
+      languages: rival.languages.intersection(offer.languages),
+      countries: rival.countries.intersection(offer.countries),
+      editions: rival.editions.intersection(offer.editions),
+    },
+  }
+}
 
 fn meets(rival: Deal, offer: Deal, known: Rights) -> Bool {
   (rival.contract.is_exclusive or offer.contract.is_exclusive)
@@ -17,8 +30,6 @@ pub fn find(offer: Deal, on_file: [Deal], offers: [Deal], known: Rights) -> List
   sold = on_file.filter(deal => meets(deal, offer, known))
   wanted =
     offers.filter(other => other.contract.id != offer.contract.id and meets(other, offer, known))
-  sold.map(deal => Meeting {
-    role: if deal.contract.is_exclusive { :holds } else { :shares },
-    rival: deal,
-  }) + wanted.map(other => Meeting { role: :wants, rival: other })
+  sold.map(deal => Meeting(if deal.contract.is_exclusive { :holds } else { :shares }, deal, offer))
+    + wanted.map(other => Meeting(:wants, other, offer))
 }

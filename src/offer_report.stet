@@ -1,12 +1,23 @@
 // The report that `check` prints, with a block for each offer.
+import ./deals { Rights }
+import ./meetings { Meeting }
 import ./offer_check { Assessment }
+import ./rights_list { Market }
 
-fn block(assessment: Assessment) -> List<Text> {
-  offer = assessment.offer
-  ["{offer.id} ({offer.buyer}) for {offer.title}: {assessment.verdict.words}"]
+fn meeting_line(meeting: Meeting, market: Market, known: Rights) -> Text {
+  rival = meeting.rival.contract
+  rights = market.describe(meeting.rival.among(known))
+  "{rival.id} ({rival.buyer}, {rival.period}) {meeting.role.name} {rights}"
 }
 
-pub fn lines(assessments: [Assessment]) -> List<Text> {
+fn block(assessment: Assessment, market: Market, known: Rights) -> List<Text> {
+  offer = assessment.offer
+  details = assessment.meetings.map(meeting => meeting_line(meeting, market, known))
+  ["{offer.id} ({offer.buyer}) for {offer.title}: {assessment.verdict.words}"]
+    + details.map(line => "  {line}")
+}
+
+pub fn lines(assessments: [Assessment], market: Market, known: Rights) -> List<Text> {
   if assessments.is_empty() { return ["No offers."] }
-  assessments.map(assessment => block(assessment)).join([""])
+  assessments.map(assessment => block(assessment, market, known)).join([""])
 }

@@ -9,6 +9,10 @@ import ./regions { RegionList }
 // One line of a book's list. It offers every combination of what its three fields stand for.
 pub data Row { languages: Text, countries: Text, editions: Text }
 
+pub Row is Shown {
+  fn text(self) -> Text { "{@languages} | {@countries} | {@editions}" }
+}
+
 pub spec fn Row.offers(self, right: Right, today: RegionList) -> Bool {
   today.finds(:languages, @languages, right.language)
     and today.finds(:countries, @countries, right.country)
@@ -22,7 +26,7 @@ pub spec fn is_on_list(right: Right, today: RegionList) -> Bool {
 }
 
 // Everything on today's list, and how to write parts of it.
-type Market {
+pub type Market {
   today: RegionList,
   rights: Rights,
   languages: Abbreviator,
@@ -34,7 +38,7 @@ type Market {
   claim @countries.kind == :countries and identical(@countries.today, @today)
   claim @editions.kind == :editions and identical(@editions.today, @today)
 
-fn Market.new(today: RegionList) -> Market {
+pub fn Market.new(today: RegionList) -> Market {
   claim identical(result.today, today)
 
   Market {
@@ -55,6 +59,15 @@ fn Market.row(self, offer: Rights) -> Row {
     languages: @languages.write(offer.languages),
     countries: @countries.write(offer.countries),
     editions: @editions.write(offer.editions),
+  }
+}
+
+// Like `row`, but for rights whose codes may have left today's list.
+pub fn Market.describe(self, rights: Rights) -> Row {
+  Row {
+    languages: @languages.write_with_unlisted(rights.languages),
+    countries: @countries.write_with_unlisted(rights.countries),
+    editions: @editions.write_with_unlisted(rights.editions),
   }
 }
 

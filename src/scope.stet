@@ -50,6 +50,12 @@ pub fn Scope.union(take self, other: Scope) -> Scope {
   }
 }
 
+pub fn Scope.intersection(self, other: Scope) -> Scope {
+  claim every code: Text { result.has(code) == (@has(code) and other.has(code)) }
+
+  @without(everything().without(other))
+}
+
 pub fn Scope.without(self, other: Scope) -> Scope {
   claim every code: Text { result.has(code) == (@has(code) and not other.has(code)) }
 
