@@ -113,6 +113,79 @@ test "whatever meets an offer gets a line, with all the rights that they could c
   in_office(() => { expect check(offers) == report(1, expected) })
 }
 
+test "a blocked offer is told what's free and when it could start, and still wants its rights"
+    with scenarios {
+  offers = """
+    N1 | The Salt Road | Nord | 2027-01-09 | 2028-01-01..2035-12-31 | exclusive | de, fr | DACH | PRINT
+    N2 | The Salt Road | Ost | 2027-01-09 | 2030-01-01.. | exclusive | fr | CH, FR | hardback
+    """
+  expected = """
+    N1 (Nord) for The Salt Road: blocked
+      S2 (Birkenhaus, 2019-01-01..2028-12-31) holds de | DACH | PRINT
+      N2 (Ost, 2030-01-01..) wants fr | CH | hardback
+      free: fr | DACH | PRINT
+      unblocked if it starts on 2029-01-01
+
+    N2 (Ost) for The Salt Road: contested
+      N1 (Nord, 2028-01-01..2035-12-31) wants fr | CH | hardback
+    """
+  in_office(() => { expect check(offers) == report(1, expected) })
+}
+
+test "an offer is unblocked the day after its last holder ends, if it runs that long"
+    with scenarios {
+  offers = """
+    N1 | The Salt Road | Club | 2027-01-09 | 2028-12-31..2028-12-31 | non-exclusive | de | DE | hardback
+    N2 | The Salt Road | Ost | 2027-01-09 | 2027-02-01..2040-12-31 | exclusive | de, es | US | ebook
+    N3 | The Salt Road | Sud | 2027-01-09 | 2027-02-01.. | exclusive | en | GB | PRINT
+    N4 | The Salt Road | West | 2027-01-09 | 2027-02-01..2032-06-01 | exclusive | en | EU | paperback
+    """
+  expected = """
+    N1 (Club) for The Salt Road: blocked
+      S2 (Birkenhaus, 2019-01-01..2028-12-31) holds de | DE | hardback
+      nothing is free
+
+    N2 (Ost) for The Salt Road: blocked
+      S2 (Birkenhaus, 2019-01-01..2028-12-31) holds de | US | ebook
+      S4 (Duna, 2030-01-01..2036-02-28) holds es | US | ebook
+      nothing is free
+      unblocked if it starts on 2036-02-29
+
+    N3 (Sud) for The Salt Road: blocked
+      S1 (Ashgrove, 2012-06-01..2032-05-31) holds en | GB | PRINT
+      S3 (Cedar, 2021-09-01..) holds en | GB | hardback
+      nothing is free
+
+    N4 (West) for The Salt Road: blocked
+      S1 (Ashgrove, 2012-06-01..2032-05-31) holds en | EU ex (HR) | paperback
+      free: en | HR | paperback
+      unblocked if it starts on 2032-06-01
+    """
+  in_office(() => { expect check(offers) == report(1, expected) })
+}
+
+test "a right that's only shared is free, and no day comes after 9999-12-31" with scenarios {
+  (last, advice) =
+    each(("9999-12-30", "\n  unblocked if it starts on 9999-12-31"), ("9999-12-31", ""))
+  deals = """
+    S1 | Salt | Ash | 2020-01-01 | 2020-01-01.. | non-exclusive | ALL | WORLD | audio
+    S2 | Salt | Birk | 2020-01-01 | 2020-01-01..{last} | exclusive | de | DACH | PRINT
+    """
+  expected = """
+    N1 (Nord) for Salt: blocked
+      S1 (Ash, 2020-01-01..) shares de, fr | WORLD | audio
+      S2 (Birk, 2020-01-01..{last}) holds de | DACH | PRINT
+      free: de | WORLD ex (DACH) | PRINT
+      free: de | WORLD | audio, ebook
+      free: fr | WORLD | ALL{advice}
+    """
+  in_office(() => {
+    write_file("office/deals.txt", deals)
+    expect check("N1 | Salt | Nord | 2027-01-09 | 2027-02-01.. | exclusive | de, fr | WORLD | ALL")
+      == report(1, expected)
+  })
+}
+
 // From 2026, GB is called UK.
 fn rename_gb() {
   world = "countries WORLD = AT AU CH DE FR HR IE JP UK US"

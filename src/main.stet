@@ -162,9 +162,10 @@ fn check(folder: Path) -> Outcome {
   on_file = office.read_deals_for_clashes(folder, history, regions)
   offers = office.read_offers(folder, history, regions)
   known = deals.known_rights(history, regions)
-  assessments = offer_check.assess_all(offers, on_file, known)
+  market = Market(regions)
+  assessments = offer_check.assess_all(offers, on_file, known, market)
   exit_code: u8 = if assessments.all(assessment => assessment.verdict == :clear) { 0 } else { 1 }
-  Outcome { lines: offer_report.lines(assessments, Market(regions), known), exit_code }
+  Outcome { lines: offer_report.lines(assessments, market, known), exit_code }
 }
 
 fn expand(folder: Path) -> Outcome {

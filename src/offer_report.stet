@@ -12,7 +12,14 @@ fn meeting_line(meeting: Meeting, market: Market, known: Rights) -> Text {
 
 fn block(assessment: Assessment, market: Market, known: Rights) -> List<Text> {
   offer = assessment.offer
-  details = assessment.meetings.map(meeting => meeting_line(meeting, market, known))
+  var details = assessment.meetings.map(meeting => meeting_line(meeting, market, known))
+  for row in assessment.free { details.push("free: {row}") }
+  if assessment.verdict == :blocked and assessment.free.is_empty() {
+    details.push("nothing is free")
+  }
+
+  if assessment.unblocked_on is some(day) { details.push("unblocked if it starts on {day}") }
+
   ["{offer.id} ({offer.buyer}) for {offer.title}: {assessment.verdict.words}"]
     + details.map(line => "  {line}")
 }

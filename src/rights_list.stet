@@ -27,8 +27,8 @@ pub spec fn is_on_list(right: Right, today: RegionList) -> Bool {
 
 // Everything on today's list, and how to write parts of it.
 pub type Market {
-  today: RegionList,
-  rights: Rights,
+  pub readonly today: RegionList,
+  pub readonly rights: Rights,
   languages: Abbreviator,
   countries: Abbreviator,
   editions: Abbreviator,
@@ -50,7 +50,7 @@ pub fn Market.new(today: RegionList) -> Market {
   }
 }
 
-fn Market.row(self, offer: Rights) -> Row {
+pub fn Market.row(self, offer: Rights) -> Row {
   claim every right: Right {
     result.offers(right, @today) == (offer.has(right) and is_on_list(right, @today))
   }
