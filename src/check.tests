@@ -208,13 +208,64 @@ test "offers meet over a dropped code only if each names it or was signed while 
   expected = """
     N1 (Nord) for The Salt Road: contested
       N2 (Ost, 2040-01-01..) wants fr | {shared} | ALL
+      note: S3 holds GB, no longer listed. Check any successor before you sell it
 
     N2 (Ost) for The Salt Road: contested
       N1 (Nord, 2040-01-01..) wants fr | {shared} | ALL
+      note: S3 holds GB, no longer listed. Check any successor before you sell it
     """
   in_office(() => {
     rename_gb()
     expect check(offers) == report(1, expected)
+  })
+}
+
+test "an offer gets the notes on each exclusive deal that shares a day with it" with scenarios {
+  deals = """
+    S1 | The Salt Road | Ashgrove | 2012-03-01 | 2012-06-01..2032-05-31 | exclusive | en | EU | PRINT
+    B1 | The Salt Road | Cedar | 2021-04-20 | 2021-09-01..2029-12-31 | exclusive | ja | WORLD ex (GB) | ALL
+    """
+  offers = """
+    N1 | The Salt Road | Nord | 2027-01-09 | 2027-02-01..2031-01-31 | exclusive | en | UK | hardback
+    N2 | The Salt Road | Ost | 2027-01-09 | 2030-01-01..2031-01-31 | exclusive | en | GB, IE, US | paperback
+    N3 | The Salt Road | Sud | 2027-01-09 | 2032-06-01.. | exclusive | en | WORLD | ALL
+    """
+  expected = """
+    N1 (Nord) for The Salt Road: clear
+      note: S1 holds GB, no longer listed. Check any successor before you sell it
+      note: B1 leaves out GB, no longer listed. Check whether a successor is still for sale
+
+    N2 (Ost) for The Salt Road: blocked
+      S1 (Ashgrove, 2012-06-01..2032-05-31) holds en | IE, GB | paperback
+      free: en | US | paperback
+      note: S1 holds GB, no longer listed. Check any successor before you sell it
+
+    N3 (Sud) for The Salt Road: clear
+    """
+  in_office(() => {
+    rename_gb()
+    write_file("office/deals.txt", deals)
+    expect check(offers) == report(1, expected)
+  })
+}
+
+test "notes are those that available would give on the offer's days, and leave it clear"
+    with scenarios {
+  deals = """
+    S1 | SALT | Ash | 2020-01-01 | 2020-01-01..2026-06-01 | exclusive | en | GB | ALL
+    S2 | Salt | Birk | 2026-01-01 | 2026-01-01.. | exclusive | de | WORLD | ALL
+    S3 | Salt | Cedar | 2020-01-01 | 2020-01-01.. | non-exclusive | es | GB | ALL
+    T1 | Tides | Duna | 2020-01-01 | 2020-01-01.. | exclusive | fr | GB | ALL
+    """
+  expected = """
+    N1 (Nord) for Salt: clear
+      note: S1 holds GB, no longer listed. Check any successor before you sell it
+    """
+  in_office(() => {
+    rename_gb()
+    write_file("office/deals.txt", deals)
+    expect check("N1 | Salt | Nord | 2026-05-01 | 2026-06-01.. | exclusive | fr | UK | ALL")
+      == report(0, expected)
   })
 }
 

@@ -165,7 +165,8 @@ fn check(folder: Path) -> Outcome {
   market = Market(regions)
   assessments = offer_check.assess_all(offers, on_file, known, market)
   exit_code: u8 = if assessments.all(assessment => assessment.verdict == :clear) { 0 } else { 1 }
-  Outcome { lines: offer_report.lines(assessments, market, known), exit_code }
+  lines = offer_report.lines(assessments, office.read_deals(folder, history), market, known)
+  Outcome { lines, exit_code }
 }
 
 fn expand(folder: Path) -> Outcome {

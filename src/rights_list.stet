@@ -92,8 +92,13 @@ fn Market.notes(self, deal: Deal, today: Date) -> List<Text> {
     return ["{contract.id} is non-exclusive, and runs {contract.period}"]
   }
 
-  // A code that was renamed or split leaves successors that look unsold if the deal holds it, and
-  // sold if the deal leaves it out.
+  @unlisted_code_notes(deal)
+}
+
+// A code that was renamed or split leaves successors that look unsold if an exclusive deal holds
+// it, and sold if the deal leaves it out.
+pub fn Market.unlisted_code_notes(self, deal: Deal) -> List<Text> {
+  contract = deal.contract
   var notes = List<Text>()
   held = deal.unlisted_codes(@rights)
   if not held.is_empty() {
