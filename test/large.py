@@ -1,5 +1,5 @@
 #!/usr/bin/env python3
-"""Runs every command on a large publisher's files: 2,000 books with 20 deals each."""
+"""Runs every command on a large publisher's files: 2,000 books with 20 deals and 5 offers each."""
 
 import os
 import random
@@ -17,14 +17,21 @@ rng = random.Random(1)
 LANGUAGES = "ar da de en es fi fr it ja ko nl no pl pt sv tr zh-Hans zh-Hant NORDIC".split()
 COUNTRIES = ["WORLD", "EU, ANZ", "WORLD ex (EU ex (IE, MT), US)", "LATAM ex (BR), ES", "DACH", "JP"]
 EDITIONS = ["ALL", "PRINT", "DIGITAL", "ALL ex (audio)", "paperback"]
-with open("deals.txt", "w") as deals:
-    for number in range(40_000):
-        year = rng.randrange(2000, 2027)
-        print(
-            f"D{number} | Book {number % 2000} | Buyer | {year}-03-01 | {year}-06-01..{year + 20}-05-31 | exclusive"
-            f" | {rng.choice(LANGUAGES)} | {rng.choice(COUNTRIES)} | {rng.choice(EDITIONS)}",
-            file=deals,
-        )
+
+
+def write_deals(name, prefix, count, rng):
+    with open(name, "w") as deals:
+        for number in range(count):
+            year = rng.randrange(2000, 2027)
+            print(
+                f"{prefix}{number} | Book {number % 2000} | Buyer | {year}-03-01 | {year}-06-01..{year + 20}-05-31"
+                f" | exclusive | {rng.choice(LANGUAGES)} | {rng.choice(COUNTRIES)} | {rng.choice(EDITIONS)}",
+                file=deals,
+            )
+
+
+write_deals("deals.txt", "D", 40_000, rng)
+write_deals("offers.txt", "N", 10_000, random.Random(2))
 
 
 def run(expected_code, *arguments):
@@ -38,6 +45,7 @@ def run(expected_code, *arguments):
 assert len(run(0, "expand")) == 40_000
 assert sum(line.startswith("Book") for line in run(0, "available", "--on", "2027-01-01")) == 2000
 assert len(run(1, "clashes")) > 2000
+assert sum(line.startswith("N") for line in run(1, "check")) == 10_000
 assert run(0, "compare")[-1].endswith("Disagreements: 0.")
 
 with open("regions.txt", "a") as regions:

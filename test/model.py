@@ -12,6 +12,8 @@ import sys
 import tempfile
 from collections import Counter
 from concurrent.futures import ProcessPoolExecutor
+from copy import copy
+from dataclasses import replace
 from datetime import date, timedelta
 from functools import cache
 from itertools import combinations, permutations, product
@@ -127,11 +129,11 @@ class Office:
             terms.append(Term(name, self.random_terms(kind, signed, levels - 1) if has_exceptions else ()))
         return terms
 
-    def random_deal(self, id, signed):
+    def random_deal(self, id, signed, books=5):
         rng = self.rng
         first, last = sorted(rng.choices(DAYS, k=2))
         return Deal(
-            id, rng.choice(SPELLINGS).format(rng.randrange(5)), "Buyer", signed, first, rng.choice([last, last, None]),
+            id, rng.choice(SPELLINGS).format(rng.randrange(books)), "Buyer", signed, first, rng.choice([last, last, None]),
             rng.random() < 0.8, *(self.random_terms(kind, signed) for kind in CODES),
         )
 
@@ -357,6 +359,111 @@ def check_selling_the_list(office, today):
     assert not any("|" in line for line in run("available", "--on", str(today))[1][1:])
 
 
+def days_of(deal):
+    """The day after DAYS stands for all the later ones."""
+    return {day for day in [*DAYS, DAYS[-1] + timedelta(1)] if deal.first_day <= day <= (deal.last_day or day)}
+
+
+def read_row(office, text):
+    """Returns a row's rights. A code that has left today's list has to follow the others, in sorted order."""
+    regions, fields = read_regions(Path("regions.txt").read_text("utf-8-sig")), []
+    for kind, field in zip(CODES, text.split(" | "), strict=True):
+        parts, dropped = field.split(", "), []
+        while parts and parts[-1] in set(CODES[kind]) - set(office.listed_today(kind)):
+            dropped.insert(0, parts.pop())
+        assert dropped == sorted(dropped), text
+        reached["several dropped codes in a line"] += len(dropped) > 1
+        fields.append([*(read_terms(", ".join(parts), regions[kind]) if parts else []), *dropped])
+    return sorted(product(*fields))
+
+
+def check_block(office, offer, offers, rights, lines):
+    """Returns the offer's verdict. `rights` has those that each deal and offer could clash over."""
+
+    def meets(other, offer):
+        return (
+            other.id != offer.id and book_number(other.title) == book_number(offer.title)
+            and (other.is_exclusive or offer.is_exclusive)
+            and rights[other.id] & rights[offer.id] and days_of(other) & days_of(offer)
+        )
+
+    def holders(offer):
+        return [deal for deal in office.deals if deal.is_exclusive and meets(deal, offer)]
+
+    deals = [deal for deal in office.deals if book_number(deal.title) == book_number(offer.title)]
+    met = [(deal, "holds" if deal.is_exclusive else "shares") for deal in deals if meets(deal, offer)]
+    met += [(other, "wants") for other in offers if meets(other, offer)]
+    verdict = "blocked" if holders(offer) else "unknown title" if not deals else "contested" if met else "clear"
+    reached[f"the verdict {verdict}"] += 1
+    assert lines.pop(0) == f"{offer.id} (Buyer) for {offer.title}: {verdict}"
+
+    held = set()
+    for other, verb in met:
+        who, row = lines.pop(0).split(f" {verb} ")
+        assert who == f"  {other.id} (Buyer, {other.first_day}..{other.last_day or ''})"
+        assert read_row(office, row) == sorted(rights[other.id] & rights[offer.id]), row
+        if verb == "holds":
+            held.update(read_row(office, row))
+
+    if verdict == "blocked":
+        free = []
+        while lines and lines[0].startswith("  free: "):
+            free += read_row(office, lines.pop(0).removeprefix("  free: "))
+        listed = set(product(*office.codes(offer))) & set(product(*map(office.listed_today, CODES)))
+        assert sorted(free) == sorted(listed - held)
+        assert free or lines.pop(0) == "  nothing is free"
+
+        starts = [day for day in days_of(offer) if not holders(replace(offer, first_day=day))]
+        reached["an offer that a later start unblocks"] += bool(starts)
+        assert not starts or lines.pop(0) == f"  unblocked if it starts on {min(starts)}"
+
+    noted = [deal for deal in deals if deal.is_exclusive and days_of(deal) & days_of(offer)]
+    assert all(line.startswith("  note: ") for line in lines), lines
+    reached["a note under a clear offer"] += verdict == "clear" and bool(lines)
+    check_deal_notes(office, noted, [line.removeprefix("  note: ") for line in lines], date.min)
+    return verdict
+
+
+def check_signing(office, clear):
+    """The harm: somebody signs every clear offer, and has then sold a right twice."""
+    signed = {offer.id for offer in clear}
+    deals = {deal.id: deal for deal in office.deals + clear}
+    text = Path("deals.txt").read_bytes()
+
+    # With every deal made exclusive, `clashes` shows the overlaps with shared rights too.
+    office.save("deals.txt", [write_deal(replace(deal, is_exclusive=True)) for deal in deals.values()])
+    for pair in re.findall(r"(\w+) \(Buyer\) and (\w+) \(Buyer\)", "\n".join(run("clashes")[1])):
+        assert signed.isdisjoint(pair) or not any(deals[id].is_exclusive for id in pair), pair
+    Path("deals.txt").write_bytes(text)
+
+
+def check_offers(office, rng):
+    # Offers have their own random numbers, so that they don't change the office's later steps.
+    office = copy(office)
+    office.rng = rng
+
+    # The last book has no deal. Many offers are signed after the last edit, as they would be at a fair.
+    days = rng.choices(DAYS + [DAYS[-1] + timedelta(1)] * 4, k=20)
+    offers = [office.random_deal(f"O{number}", signed, books=6) for number, signed in enumerate(days)]
+    office.save("offers.txt", [write_deal(offer) for offer in offers])
+    if office.unrecorded():
+        done = start("check")
+        assert (done.returncode, done.stdout) == (2, "") and "run `rights record`" in done.stderr, done
+        return
+
+    rights = {
+        deal.id: set(product(*(codes & office.live_codes(kind, deal) for kind, codes in zip(CODES, office.codes(deal)))))
+        for deal in office.deals + offers
+    }
+    code, lines = run("check")
+    clear = []
+    for offer, block in zip(offers, "\n".join(lines).split("\n\n"), strict=True):
+        if check_block(office, offer, offers, rights, block.split("\n")) == "clear":
+            clear.append(offer)
+    assert code == (0 if clear == offers else 1)
+    check_signing(office, clear)
+
+
 def check_compare(office):
     code, lines = run("compare")
     assert code == 0, lines
@@ -436,6 +543,8 @@ def check_office(seed):
     expanded = run("expand")
     office.edit_today()
     check_reports(office)
+    offers_rng = random.Random(f"offers {seed}")
+    check_offers(office, offers_rng)
     later = DAYS[-1] + timedelta(1)
     check_record(office, office.rng.choice(DAYS[-3:]))
     check_record(office, later)
@@ -444,6 +553,8 @@ def check_office(seed):
 
     office.sign_deals(5, [later])
     check_reports(office)
+    for _ in range(4):
+        check_offers(office, offers_rng)
     check_selling_the_list(office, later)
 
     # These deals are entered on the day of an edit, before it's recorded.
@@ -459,4 +570,4 @@ if __name__ == "__main__":
             print("passed seed", seed, flush=True)
             reached.update(cases)
     print(dict(reached))
-    assert len(reached) == 10 and all(reached.values())
+    assert len(reached) == 17 and all(reached.values())
