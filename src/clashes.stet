@@ -21,8 +21,24 @@ fn shared_code(codes: [Text], ours: Scope, theirs: Scope) -> read Text? {
   codes.first_where(code => ours.has(code) and theirs.has(code))
 }
 
+pub spec fn covers_on(deal: Deal, right: Right, day: Date) -> Bool {
+  deal.covers(right) and deal.contract.period.first <= day <= (deal.contract.period.last else day)
+}
+
 // Returns what the deals would clash over, were both exclusive.
 pub fn overlap_if_exclusive(ours: Deal, theirs: Deal, known: Rights) -> Overlap? {
+  claim if result is some(found) {
+    known.has(found.right)
+      and covers_on(ours, found.right, found.day)
+      and covers_on(theirs, found.right, found.day)
+  }
+
+  claim every right: Right, day: Date {
+    if known.has(right) and covers_on(ours, right, day) and covers_on(theirs, right, day) {
+      result is some(found) and found.day <= day
+    }
+  }
+
   day = try ours.contract.period.first_shared_day(theirs.contract.period)
   language = try shared_code(known.languages, ours.languages, theirs.languages)
   edition = try shared_code(known.editions, ours.editions, theirs.editions)

@@ -77,6 +77,8 @@ pub fn listed_rights(today: RegionList) -> Rights {
 
 // Returns those of `rights` that the deal covers.
 pub fn Deal.among(self, rights: Rights) -> Rights {
+  claim every right: Right { result.has(right) == (rights.has(right) and @covers(right)) }
+
   Rights {
     languages: rights.languages.filter(code => @languages.has(code)),
     countries: rights.countries.filter(code => @countries.has(code)),
