@@ -2,9 +2,10 @@
 import time { Date }
 import ./availability
 import ./books { title_key }
-import ./deals { Contract, Deal, Period, Rights }
-import ./meetings { Meeting }
-import ./rights_list { Market, Row }
+import ./deals { Contract, Deal, Period, Right, Rights }
+import ./meetings { Meeting, are_meetings_of, conflict }
+import ./regions { RegionList }
+import ./rights_list { Market, Row, is_on_list }
 
 pub table Verdict | words: Str {
   blocked         | "blocked"
@@ -38,12 +39,26 @@ table verdict(is_held: Bool, has_deals: Bool, is_met: Bool) -> Verdict {
 
 // Returns the offer's rights on today's list that none of `holders` has.
 fn free_rows(offer: Deal, holders: [Deal], market: Market) -> List<Row> {
+  claim every right: Right {
+    (any row in result { row.offers(right, market.today) })
+      == (is_on_list(right, market.today) and offer.covers(right) and not any deal in holders {
+        availability.holds_rights(deal, offer.contract.period.first) and deal.covers(right)
+      })
+  }
+
   availability.offers(holders, offer.among(market.rights), offer.contract.period.first)
     .map(rights => market.row(rights))
 }
 
 // Returns the first day of `period` by which all of `holders` have ended.
 fn first_day_after(holders: [Deal], period: Period) -> Date? {
+  claim every day: Date {
+    (period.has(day) and every deal in holders { deal.contract.period.ends_before(day) })
+      == (result is some(first) and first <= day and period.has(day))
+  }
+
+  claim if result is some(first) { period.has(first) }
+
   var day = period.first
   for deal in holders {
     last = try deal.contract.period.last
@@ -51,6 +66,60 @@ fn first_day_after(holders: [Deal], period: Period) -> Date? {
   }
 
   if period.has(day) { day } else { none }
+}
+
+spec fn is_blocked(offer: Deal, on_file: [Deal], known: Rights) -> Bool {
+  any deal in on_file { deal.contract.is_exclusive and conflict(deal, offer, known) }
+}
+
+spec fn is_contested(offer: Deal, on_file: [Deal], offers: [Deal], known: Rights) -> Bool {
+  (any deal in on_file { conflict(deal, offer, known) }) or any other in offers {
+    other.contract.id != offer.contract.id and conflict(other, offer, known)
+  }
+}
+
+pub spec fn Assessment.is_held(self, right: Right) -> Bool {
+  any meeting in @meetings { meeting.role == :holds and meeting.rival.covers(right) }
+}
+
+pub spec fn Assessment.is_free(self, right: Right, today: RegionList) -> Bool {
+  any row in @free { row.offers(right, today) }
+}
+
+// Whether this is the right answer for `offer`, beside its book's deals and offers.
+pub spec fn Assessment.is_for(
+  self,
+  offer: Deal,
+  on_file: [Deal],
+  offers: [Deal],
+  known: Rights,
+  today: RegionList,
+) -> Bool {
+  @offer == offer.contract
+    and are_meetings_of(@meetings, offer, on_file, offers, known)
+    and if is_blocked(offer, on_file, known) {
+      @verdict == :blocked
+        and (every right: Right {
+          @is_free(right, today)
+            == (is_on_list(right, today) and offer.covers(right) and not @is_held(right))
+        })
+        and (every day: Date {
+          (offer.contract.period.has(day) and every meeting in @meetings {
+            if meeting.role == :holds { meeting.rival.contract.period.ends_before(day) }
+          }) == (@unblocked_on is some(first) and first <= day and offer.contract.period.has(day))
+        })
+        and if @unblocked_on is some(first) { offer.contract.period.has(first) }
+    } else {
+      @free.is_empty()
+        and @unblocked_on is none
+        and if on_file.is_empty() {
+          @verdict == :unknown_title
+        } else if is_contested(offer, on_file, offers, known) {
+          @verdict == :contested
+        } else {
+          @verdict == :clear
+        }
+    }
 }
 
 // `on_file` and `offers` are those for the offer's book.
@@ -61,6 +130,8 @@ fn assess(
   known: Rights,
   market: Market,
 ) -> Assessment {
+  claim result.is_for(offer, on_file, offers, known, market.today)
+
   found = meetings.find(offer, on_file, offers, known)
   holders = found.filter(meeting => meeting.role == :holds).map(meeting => meeting.rival)
   is_held = not holders.is_empty()
@@ -73,8 +144,16 @@ fn assess(
   }
 }
 
+pub spec fn share_an_id(offers: [Deal], on_file: [Deal]) -> Bool {
+  any offer in offers {
+    any deal in on_file { deal.contract.id == offer.contract.id }
+  }
+}
+
 // Refuses offers that couldn't be added to the deals, for an ID or a near title.
 fn check_names(offers: [Deal], on_file: [Deal]) {
+  claim fails == (share_an_id(offers, on_file) or books.have_near_titles(on_file + offers))
+
   ids = Set.of(on_file.map(deal => deal.contract.id))
   if offers.first_where(offer => ids.has(offer.contract.id)) is some(reused) {
     fail ReusedId { id: reused.contract.id }
@@ -83,17 +162,46 @@ fn check_names(offers: [Deal], on_file: [Deal]) {
   _ = books.gather(on_file + offers)
 }
 
+// Those of `all` that are for the offer's book.
+pub spec fn beside(offer: Deal, all: [Deal]) -> [Deal] {
+  all.filter(deal => title_key(deal.contract.title) == title_key(offer.contract.title))
+}
+
 pub fn assess_all(
   offers: [Deal],
   on_file: [Deal],
   known: Rights,
   market: Market,
 ) -> List<Assessment> {
+  claim fails == (share_an_id(offers, on_file) or books.have_near_titles(on_file + offers))
+  claim if succeeds {
+    result.size == offers.size and every at, offer in offers {
+      result[at].is_for(offer, beside(offer, on_file), beside(offer, offers), known, market.today)
+    }
+  }
+
   check_names(offers, on_file)
   sold = on_file.group_by(deal => title_key(deal.contract.title))
   wanted = offers.group_by(offer => title_key(offer.contract.title))
-  offers.map(offer => {
+  var assessments = List<Assessment>()
+  for at, offer in offers {
+    invariant assessments.size == at
+    invariant every done in 0..at {
+      assessments[done].is_for(
+        offers[done],
+        beside(offers[done], on_file),
+        beside(offers[done], offers),
+        known,
+        market.today,
+      )
+    }
+
     key = title_key(offer.contract.title)
-    assess(offer, sold.get(key) else [], wanted[key], known, market)
-  })
+    book_deals = sold.get(key) else []
+    prove identical(book_deals, beside(offer, on_file))
+    prove identical(wanted[key], beside(offer, offers))
+    assessments.push(assess(offer, book_deals, wanted[key], known, market))
+  }
+
+  assessments
 }
