@@ -150,6 +150,36 @@ fn list_clashes(folder: Path) -> Outcome {
 }
 
 fn check(folder: Path) -> Outcome {
+  // All the offers are set against all the deals, over all the known codes and today's list.
+  claim before offer_check.assess_all(all_offers, all_deals, codes, for_sale) {
+    (last office.read_offers returned wanted and identical(wanted, all_offers))
+      and (last office.read_deals_for_clashes returned found and identical(found, all_deals))
+      and (last deals.known_rights returned rights and rights == codes)
+      and (last office.read_regions returned list and identical(list, for_sale.today))
+  }
+
+  claim before office.read_offers(_, past, today_list) {
+    (last office.read_history returned saved and identical(saved, past))
+      and (last office.read_regions returned list and identical(list, today_list))
+  }
+
+  claim before office.read_deals_for_clashes(_, past, today_list) {
+    (last office.read_history returned saved and identical(saved, past))
+      and (last office.read_regions returned list and identical(list, today_list))
+  }
+
+  claim before deals.known_rights(past, today_list) {
+    (last office.read_history returned saved and identical(saved, past))
+      and (last office.read_regions returned list and identical(list, today_list))
+  }
+
+  // The exit code is 0 just when every offer is clear.
+  claim if succeeds {
+    last offer_check.assess_all returned found
+      and result.exit_code
+        == if every each_one in found { each_one.verdict == :clear } { 0 } else { 1 }
+  }
+
   history = office.read_history(folder)
   regions = office.read_regions(folder)
 
@@ -192,6 +222,8 @@ fn run(command: Command) -> Outcome {
   claim if succeeds and command is :clashes(_) {
     last list_clashes returned found and result == found
   }
+
+  claim if succeeds and command is :check(_) { last check returned found and result == found }
 
   // `read_deals` is given the history, and never anything that's made from today's list.
   claim before office.read_deals(_, used) {

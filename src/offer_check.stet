@@ -2,6 +2,7 @@
 import time { Date }
 import ./availability
 import ./books { title_key }
+import ./clashes { covers_on }
 import ./deals { Contract, Deal, Period, Right, Rights }
 import ./meetings { Meeting, are_meetings_of, conflict }
 import ./regions { RegionList }
@@ -204,4 +205,33 @@ pub fn assess_all(
   }
 
   assessments
+}
+
+// What the verdict and the free rows say about any one deal or other offer for the book.
+pub proof fn rival_is_counted(
+  assessment: Assessment,
+  offer: Deal,
+  rival: Deal,
+  on_file: [Deal],
+  offers: [Deal],
+  known: Rights,
+  today: RegionList,
+  right: Right,
+  day: Date,
+) {
+  require assessment.is_for(offer, beside(offer, on_file), beside(offer, offers), known, today)
+  require title_key(rival.contract.title) == title_key(offer.contract.title)
+  require known.has(right) and covers_on(rival, right, day) and covers_on(offer, right, day)
+  require rival.contract.is_exclusive or offer.contract.is_exclusive
+  claim if any deal in on_file { identical(deal, rival) } {
+    assessment.verdict != :clear
+      and if rival.contract.is_exclusive { not assessment.is_free(right, today) }
+  }
+
+  claim if rival.contract.id != offer.contract.id
+      and any other in offers { identical(other, rival) } {
+    assessment.verdict != :clear
+  }
+
+  prove conflict(rival, offer, known)
 }

@@ -54,6 +54,11 @@ pub fn read_deals_for_clashes(folder: Path, history: History, today: RegionList)
 
 // Offers are read just as deals are for `clashes`.
 pub fn read_offers(folder: Path, history: History, today: RegionList) -> List<Deal> {
+  claim if succeeds {
+    last io.read_text returned contents
+      and identical(result, dropped_codes.read_for_clashes(contents, history, today))
+  }
+
   text = io.read_text("{folder}/offers.txt")
   in_file("offers.txt", () => dropped_codes.read_for_clashes(text, history, today))
 }

@@ -1,14 +1,15 @@
-// Joins the other modules' claims into the rules of NOTES.md, from the lines of deals.txt to the
-// rows and clashes that are reported. Nothing here runs. `title_key(…) returns _` only leaves out a
-// title that's too long to fit in memory.
+// Joins the other modules' claims into the rules of NOTES.md, from the lines of deals.txt and
+// offers.txt to the rows, clashes and verdicts that are reported. Nothing here runs.
+// `title_key(…) returns _` only leaves out a title that's too long to fit in memory.
 import time { Date }
 import ./books { title_key }
 import ./clash_list
 import ./deals { Entry, Right, is_known }
 import ./dropped_codes { has_obsolete_code, is_reading_for_clashes }
 import ./history { History }
+import ./offer_check
 import ./regions { RegionList }
-import ./rights_list
+import ./rights_list { Market }
 
 // Whether the line sells `right` exclusively, as its shorthand read at signing.
 spec fn sells(entry: Entry, right: Right, history: History) -> Bool {
@@ -114,6 +115,182 @@ pub proof fn no_clash_is_missed(
           any sale in sales { sale.names(ours.contract, theirs.contract) }
         }
       }
+    }
+  }
+}
+
+// Whether the line has `right` on `day`, exclusively or not, in the sense of rules 4 and 5.
+spec fn has_on(entry: Entry, right: Right, day: Date, history: History, today: RegionList) -> Bool {
+  entry.grants(right, history)
+    and not has_obsolete_code(right, entry, history, today)
+    and runs_on(entry, day)
+}
+
+spec fn stands_against(
+  rival: Entry,
+  offer: Entry,
+  right: Right,
+  day: Date,
+  history: History,
+  today: RegionList,
+) -> Bool {
+  title_key(rival.contract.title) == title_key(offer.contract.title)
+    and (rival.contract.is_exclusive or offer.contract.is_exclusive)
+    and has_on(rival, right, day, history, today)
+}
+
+// Rule 10: no other line of either file has a right of a clear offer on one of its days, unless
+// neither is exclusive.
+pub proof fn clear_offers_can_all_be_signed(
+  deals_text: Str,
+  offers_text: Str,
+  history: History,
+  market: Market,
+  right: Right,
+  day: Date,
+) {
+  require is_known(:languages, right.language, history, market.today)
+  require is_known(:countries, right.country, history, market.today)
+  require is_known(:editions, right.edition, history, market.today)
+  claim if deals.parse_entries(deals_text) returns sold
+      and deals.parse_entries(offers_text) returns wanted
+      and dropped_codes.read_for_clashes(deals_text, history, market.today) returns on_file
+      and dropped_codes.read_for_clashes(offers_text, history, market.today) returns offers
+      and deals.known_rights(history, market.today) returns known
+      and offer_check.assess_all(offers, on_file, known, market) returns assessments {
+    every at, offer in wanted {
+      if assessments[at].verdict == :clear and has_on(offer, right, day, history, market.today) {
+        (every deal in sold {
+          not stands_against(deal, offer, right, day, history, market.today)
+        })
+          and every other_at, other in wanted {
+            other_at == at or not stands_against(other, offer, right, day, history, market.today)
+          }
+      }
+    }
+  }
+
+  if deals.parse_entries(deals_text) returns sold
+      and deals.parse_entries(offers_text) returns wanted
+      and dropped_codes.read_for_clashes(deals_text, history, market.today) returns on_file
+      and dropped_codes.read_for_clashes(offers_text, history, market.today) returns offers
+      and deals.known_rights(history, market.today) returns known
+      and offer_check.assess_all(offers, on_file, known, market) returns assessments {
+    prove known.has(right)
+    prove every at, deal in on_file {
+      is_reading_for_clashes(deal, sold[at], history, market.today)
+    }
+
+    prove every at, offer in offers {
+      is_reading_for_clashes(offer, wanted[at], history, market.today)
+    }
+
+    prove every at in 0..offers.size, rival in 0..on_file.size {
+      if stands_against(sold[rival], wanted[at], right, day, history, market.today)
+          and has_on(wanted[at], right, day, history, market.today) {
+        assessments[at].verdict != :clear
+      }
+    } by {
+      offer_check.rival_is_counted(
+        assessments[at],
+        offers[at],
+        on_file[rival],
+        on_file,
+        offers,
+        known,
+        market.today,
+        right,
+        day,
+      )
+    }
+
+    prove every at in 0..offers.size, rival in 0..offers.size {
+      if rival != at
+          and stands_against(wanted[rival], wanted[at], right, day, history, market.today)
+          and has_on(wanted[at], right, day, history, market.today) {
+        assessments[at].verdict != :clear
+      }
+    } by {
+      offer_check.rival_is_counted(
+        assessments[at],
+        offers[at],
+        offers[rival],
+        on_file,
+        offers,
+        known,
+        market.today,
+        right,
+        day,
+      )
+    }
+  }
+}
+
+// Rule 11: each listed right of a blocked offer is held or free, and never both. And the harm: a
+// right is never called free if an exclusive deal has it on one of the offer's days.
+pub proof fn a_blocked_right_is_held_or_free(
+  deals_text: Str,
+  offers_text: Str,
+  history: History,
+  market: Market,
+  right: Right,
+  day: Date,
+) {
+  require rights_list.is_on_list(right, market.today)
+  claim if deals.parse_entries(deals_text) returns sold
+      and deals.parse_entries(offers_text) returns wanted
+      and dropped_codes.read_for_clashes(deals_text, history, market.today) returns on_file
+      and dropped_codes.read_for_clashes(offers_text, history, market.today) returns offers
+      and deals.known_rights(history, market.today) returns known
+      and offer_check.assess_all(offers, on_file, known, market) returns assessments {
+    every at, offer in wanted {
+      if assessments[at].verdict == :blocked and offer.grants(right, history) {
+        assessments[at].is_held(right) != assessments[at].is_free(right, market.today)
+          and every deal in sold {
+            if title_key(deal.contract.title) == title_key(offer.contract.title)
+                and sells(deal, right, history)
+                and runs_on(deal, day)
+                and runs_on(offer, day) {
+              not assessments[at].is_free(right, market.today)
+            }
+          }
+      }
+    }
+  }
+
+  if deals.parse_entries(deals_text) returns sold
+      and deals.parse_entries(offers_text) returns wanted
+      and dropped_codes.read_for_clashes(deals_text, history, market.today) returns on_file
+      and dropped_codes.read_for_clashes(offers_text, history, market.today) returns offers
+      and deals.known_rights(history, market.today) returns known
+      and offer_check.assess_all(offers, on_file, known, market) returns assessments {
+    prove known.has(right)
+    prove every at, deal in on_file {
+      is_reading_for_clashes(deal, sold[at], history, market.today)
+    }
+
+    prove every at, offer in offers {
+      is_reading_for_clashes(offer, wanted[at], history, market.today)
+    }
+
+    prove every at in 0..offers.size, rival in 0..on_file.size {
+      if sold[rival].contract.is_exclusive
+          and stands_against(sold[rival], wanted[at], right, day, history, market.today)
+          and has_on(wanted[at], right, day, history, market.today) {
+        not assessments[at].is_free(right, market.today)
+      }
+    } by {
+      offer_check.rival_is_counted(
+        assessments[at],
+        offers[at],
+        on_file[rival],
+        on_file,
+        offers,
+        known,
+        market.today,
+        right,
+        day,
+      )
     }
   }
 }
