@@ -1,7 +1,7 @@
 # Notes
 
 ## Open questions about the spec
-- **Should `check` warn when an offer names a code that's no longer listed?** Its notes are only about deals. So after GB is renamed UK, an offer for `GB` is clear, with no note, beside a later deal for `UK` or `WORLD`, since `clashes` wouldn't report the two.
+- **Should `check` warn when an offer names a code that's no longer listed?** Its notes are only about deals. So after GB is renamed UK, an offer for `GB` is clear, with no note, beside a deal for `UK` or `WORLD` that was signed after the renaming, since `clashes` wouldn't report the two.
 
 ## Rules that must always hold
 1. A right covered by a current exclusive deal is never listed as available.
@@ -46,7 +46,7 @@
 - An offer is read just as a deal with its signing date would be. Only `check` reads offers, so `record` may change what one means.
 - A deal or another offer meets an offer if `clashes` would report the two, were both exclusive deals, unless neither is exclusive. Rule 10 is about overlaps in that sense. Clashes among the deals on file don't count.
 - `check` looks only at an offer's own days, and never at today's date. So `free` means free on those days, even if `available` withholds the right for a deal that starts later (rule 1). A free right may still be shared or wanted.
-- Under an offer, the deals that meet it come in their order, and then the offers, even blocked ones. Each line has all the rights that the two could clash over: in each field, the codes on today's list as `available` writes them, and then any others in `expand`'s order.
+- Under an offer, the deals that meet it come in their order, and then the offers, even blocked ones. Each line has all the rights that the two could clash over: in each field, the codes on today's list as `available` writes them, and then any others in `expand`'s order. Those others are bare codes, even if a region has since taken the name.
 - The day that would unblock an offer is the earliest later first day on which no exclusive deal meets it, keeping its last day. It may still be contested then. No day comes after 9999-12-31.
 - An offer gets `available`'s notes on codes that are no longer listed, for each of its book's exclusive deals that shares a day with it, even one that has ended or doesn't meet it. Notes change no verdict.
 - `check` refuses unrecorded edits before it reads any deal or offer, since an offer may name a new region. Its refusals apply even if there are no offers.

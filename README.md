@@ -1,9 +1,10 @@
 # Foreign Rights Shorthand Reader
 
 `rights` reads a publisher's deals, with the regions that were in force when each was signed. It
-lists the languages, countries and editions that are still for sale, and finds exclusive deals that
-clash. It replaces the Python reader in legacy/rights_codes.py, which knows only today's regions.
-That module's `write_deal` still writes the lines.
+lists the languages, countries and editions that are still for sale, finds exclusive deals that
+clash, and checks offers before they're signed. It replaces the Python reader in
+legacy/rights_codes.py, which knows only today's regions. That module's `write_deal` still writes
+the lines.
 
 Build it with `stet release -o out/rights`, which needs Python 3.11 or later and a C compiler. Ship
 all of out/.
@@ -19,6 +20,18 @@ all of out/.
     $ out/rights clashes example
     The Salt Road: S1 (Ashgrove) and S3 (Cedar Street) both hold en | GB | hardback on 2021-09-01
 
+    $ out/rights check example
+    N1 (Nord) for The Salt Road: blocked
+      S2 (Birkenhaus, 2019-01-01..2028-12-31) holds de | DACH | PRINT
+      N2 (Ost, 2030-01-01..) wants fr | CH | hardback
+      free: fr | DACH | PRINT
+      unblocked if it starts on 2029-01-01
+
+    N2 (Ost) for The Salt Road: contested
+      N1 (Nord, 2028-01-01..2035-12-31) wants fr | CH | hardback
+
+    N3 (Sud) for Winter Tides: clear
+
     $ out/rights compare example
     S1: EU changed after signing. The old reader misses the countries GB and adds the countries HR.
     Unaffected and the same: 6. Affected by region changes: 1. Disagreements: 0.
@@ -27,16 +40,38 @@ all of out/.
 |-|-|
 | `available FOLDER [--title TITLE] [--on DATE]` | Lists what's for sale from today, or from DATE, written in today's regions |
 | `clashes FOLDER` | Names a right and a day for each pair of exclusive deals that overlap |
+| `check FOLDER` | Says whether each offer can be signed, and what stands in its way |
 | `expand FOLDER` | Prints each deal with its regions and nested exceptions spelled out |
 | `compare FOLDER` | Runs the old reader too. The two have to agree unless a deal's regions have changed |
 | `record FOLDER [--from DATE]` | Adds the edits in today's list to the history, for deals signed from today, or from DATE |
 
-The exit code is 1 for a clash or a disagreement, 2 for bad input, a refusal or a file that can't be
-read or saved, and 3 if output was lost.
+The exit code is 1 for a clash, an offer that isn't clear or a disagreement, 2 for bad input, a
+refusal or a file that can't be read or saved, and 3 if output was lost.
+
+## Checking offers
+A deal or another offer *meets* an offer if they share a book, a right and a day, as for a clash, and
+at least one of them is exclusive. Each offer gets the first verdict that applies.
+
+| Verdict | Why |
+|-|-|
+| `blocked` | An exclusive deal meets it |
+| `unknown title` | Its book has no deal, so the title may be a typo |
+| `contested` | A non-exclusive deal or another offer meets it |
+| `clear` | Nothing meets it |
+
+Whatever meets it gets a line, with the rights that they have in common. An exclusive deal `holds`
+them, a non-exclusive deal `shares` them, and an offer `wants` them. A blocked offer is then told
+which of its rights are `free`, or that `nothing is free`, and the earliest start that would unblock
+it, if there is one. **Free means only that no exclusive deal holds the right on the offer's days.**
+Somebody may still share it or want it, or hold it from a later day. Last come `available`'s notes on
+codes that are no longer listed, which change no verdict.
+
+`check` refuses to report if an ID is used twice among the deals and offers, if any of their titles
+are near, or if today's list has edits that aren't recorded. With no offers, it prints `No offers.`
 
 ## The files
-FOLDER has three files, as example/ does. Lines end with LF or CR LF. A line that starts with `#`
-and a space is a comment.
+FOLDER has three files, and a fourth for `check`, as example/ does. Lines end with LF or CR LF. A
+line that starts with `#` and a space is a comment.
 
 **deals.txt** has a deal on each line. Leave out the last day if the deal never ends, and write
 `non-exclusive` if it isn't exclusive.
@@ -53,6 +88,9 @@ matter. Titles that otherwise differ only in punctuation or accents are *near*, 
 all, print no report and exit with 2. Spell them alike or, if they're different books, add a word
 such as the author's name. **Any other typo still makes a second book,** which offers what the first
 has sold.
+
+**offers.txt** has the same form, and each offer is read as a deal with its signing date would be.
+Only `check` reads it. Once an offer is signed, move its line to deals.txt.
 
 **regions.txt** is today's list. `languages ALL`, `countries WORLD` and `editions ALL` list the
 codes, and the other lines group them. Edit it as you like, and then run `record`.
@@ -75,13 +113,14 @@ their date.
 for `WORLD ex (GB)` does. `available` has a note for each, so that you can check the contract.
 
 ## What's proved
-The numbers are those of the rules in NOTES.md, and src/rules.stet states 1, 2, 4 and 5 in full.
-The proofs are about runs that finish. They rely on three jobs that are only tested: parsing a field
-of shorthand, parsing a region's line, and deciding which titles are one book or near.
+The numbers are those of the rules in NOTES.md, and src/rules.stet states 1, 2, 4, 5, 10 and 11 in
+full. The proofs are about runs that finish. They rely on three jobs that are only tested: parsing a
+field of shorthand, parsing a region's line, and deciding which titles are one book or near.
 
-- **No line is skipped (7).** Each line of deals.txt that isn't blank or a one-line comment becomes
-  a deal with that line's fields, or else the file is refused. The other two files give as many
-  definitions as they have such lines. That a good file is accepted is only tested.
+- **No line is skipped (7).** Each line of deals.txt or offers.txt that isn't blank or a one-line
+  comment becomes a deal or an offer with that line's fields, or else the file is refused. The other
+  two files give as many definitions as they have such lines. That a good file is accepted is only
+  tested.
 - **A deal covers just what its shorthand meant on its signing date (3),** with its nested
   exceptions, by the latest definitions to have started by then. Today's list plays no part.
   `WORLD` and `ALL` mean every code, even one that's listed later. A parsed deal is refused just when
@@ -100,6 +139,16 @@ of shorthand, parsing a region's line, and deciding which titles are one book or
 - **Near titles get no rows and no clashes (8).** Working those out is refused just when two deals
   have near titles, whatever their dates and terms, and whichever title was asked for. The message
   and its exit code are only tested.
+- **Clear offers can all be signed (10).** No deal or other offer for the book has a right of a
+  clear offer on one of its days, unless neither is exclusive. That's over the same codes as for
+  clashes. Working out the verdicts is refused just when a deal and an offer have the same ID, or any
+  of their titles are near.
+- **Each offer gets the verdict in the table above,** and everything that meets it is found, and
+  nothing else. `check` exits with 0 only if every offer is clear.
+- **A blocked offer's listed rights are held or free, and never both (11).** Its free rows have just
+  its rights on today's list that no exclusive deal for the book has on any of its days. The day that
+  would unblock it is its first on which all the deals that block it have ended. Writing the report
+  from these answers, including the rights in a `holds`, `shares` or `wants` line, is only tested.
 - **What's worked out is what's printed,** apart from control characters, unless the exit code says
   that output was lost. `available` prints every row under its title. `clashes` prints a line for
   each clash, and its exit code is 0 only if there are none. The wording of that line is only tested.
@@ -108,8 +157,8 @@ of shorthand, parsing a region's line, and deciding which titles are one book or
 ## What's checked on every run
 It's proved that whatever passes these two checks keeps the rule. That a right answer passes is only
 tested.
-- Each piece of shorthand in an availability list is read back, and has to give just the codes that
-  it was made from.
+- Each piece of shorthand in an availability list or in `check`'s report is read back, and has to
+  give just the codes on today's list that it was made from.
 - Before `record` saves (9), every deal on file that the old history can read has to read the same with
   the new one. In any other deal, each name that had a meaning has to keep it.
 
@@ -122,10 +171,12 @@ tested.
   of about 3,500 typing slips.
 - Which lines `record` adds or shows in a refusal, and saving them. The tests kill it as it saves, and
   run other commands beside it.
+- The lines of `check`'s report and their order, and its refusal of edits that aren't recorded.
 - Reading the command line, choosing the files and today's date, the headings and notes, and what
   `expand` prints.
 
 test/model.py checks every command of the built program against a slow model, on random offices that
-add and drop codes and retire regions. It also sells each row that's offered, which must make no
-clash. test/large.py runs 40,000 deals, where each command takes about two seconds or less, and
-checks that sixty more regions don't slow `available` much.
+add and drop codes and retire regions. It also sells each row that's offered, and signs each offer
+that's clear, which must make no clash. test/large.py runs 40,000 deals and 10,000 offers, where each
+command takes about two seconds or less, and checks that sixty more regions don't slow `available`
+much.

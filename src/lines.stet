@@ -1,4 +1,4 @@
-// What the three input files have in common: an entry on each line, comments and dates.
+// What the input files have in common: an entry on each line, comments and dates.
 import time { Date }
 
 pub data Line { number: Int, text: Str }

@@ -32,6 +32,10 @@ expect_text out '  es, pt | WORLD ex (LATAM ex (BR)) | ALL'
 expect_exit 1 "$PROGRAM" clashes "$example"
 expect_text out 'S1 (Ashgrove) and S3 (Cedar Street) both hold en | GB | hardback on 2021-09-01'
 
+expect_exit 1 "$PROGRAM" check "$example"
+expect_text out '  unblocked if it starts on 2029-01-01'
+expect_text out 'N3 (Sud) for Winter Tides: clear'
+
 expect_exit 2 "$PROGRAM" expand missing
 expect_text err 'no such file or folder'
 
