@@ -1,7 +1,8 @@
 # Notes
 
 ## Open questions about the spec
-- **Should `check` warn when an offer names a code that's no longer listed?** Its notes are only about deals. So after GB is renamed UK, an offer for `GB` is clear, with no note, beside a deal for `UK` or `WORLD` that was signed after the renaming, since `clashes` wouldn't report the two.
+- **Is it right that `available` refuses a title in books.txt that's near a deal's?** The ticket makes any other title a new book. But `The Salt Road!` would then be listed with all the rights that `The Salt Road` has sold, against rule 8. So it's refused as two deals' near titles are, whatever the deal's dates and terms.
+- **Should two new books with near titles be refused too?** Neither has sold anything, so both are listed, as the ticket says. Once one has a deal, the other is refused.
 
 ## Rules that must always hold
 1. A right covered by a current exclusive deal is never listed as available.
@@ -15,21 +16,25 @@
 9. `record` never changes a deal on file.
 10. All the offers that `check` calls clear can be signed together, and none then overlaps anyone's exclusive rights, or sells as exclusive what someone shares.
 11. Each right of a blocked offer that's on today's list is either held or free, and never both.
+12. A book is listed only once, however many lines name it.
 
 ## Other rules
 - An exclusive deal is current until its last day has passed, even if it hasn't started, since its rights are sold.
 - A non-exclusive deal never makes a right unavailable, and never clashes.
 - `WORLD` and `ALL` mean every code, whenever it's listed. Every other name keeps the members that it had at signing. So adding a code to today's list changes no deal, but can show that two older ones clash.
 - Two deals don't clash over a code that nobody has listed yet, since a clash has to name one. `ALL ex (PRINT)` and `ALL ex (DIGITAL)` clash only once an edition outside both is listed.
-- A line ends with LF or CR LF. A comment with any other kind of line break in it stops the report, since it could hide the lines after it.
+- A line ends with LF or CR LF. A comment or a line of books.txt with any other kind of line break in it stops the report, since it could hide the lines after it.
 - Names are case-sensitive, and are made of ASCII letters, digits, `-` and `_`.
 - Shorthand nests at most 200 levels deep. An exception that removes nothing is allowed.
 - The history's lines may be in any order. Of two for one region and date, the later line counts.
 - The history announces no future changes. A definition that today's list doesn't have yet makes the list look edited, and `record` either refuses or, from that date, undoes it.
 - A deal may name any code that the history has ever listed, but only a region that was defined on its signing date.
 - Each deal's ID is used once. A deal whose exceptions leave nothing is accepted, and `expand` shows `nothing`.
-- A deal names its book only by title. Titles are one book if they differ only in case, spaces (`Now Here` and `Nowhere`), invisible characters, the encoding of an accent, the form of a character (`ﬁ` and `fi`, `１` and `1`), the dot on an i, or the kind or number of apostrophes, quotation marks or dashes in one place. `《` counts as a quotation mark, and `~` as a dash. Any other difference makes two books. `--title` refuses a title that has no deal, since it may be a typo.
+- A deal names its book only by title. Titles are one book if they differ only in case, spaces (`Now Here` and `Nowhere`), invisible characters, the encoding of an accent, the form of a character (`ﬁ` and `fi`, `１` and `1`), the dot on an i, or the kind or number of apostrophes, quotation marks or dashes in one place. `《` counts as a quotation mark, and `~` as a dash. Any other difference makes two books. `--title` refuses a title that's in neither deals.txt nor books.txt, since it may be a typo.
 - Two books' titles are near if they'd be one book without their punctuation and accents. Punctuation is what Unicode classes as such, including `&` and `#`, and whatever counts as a quotation mark or a dash. An accent is a mark from U+0300 to U+036F, typed apart or as part of its letter. Other marks and symbols make separate books, as in `Maths+` and `Øl`. Ended and non-exclusive deals count, and `--title` makes no difference.
+- A title in books.txt is a new book unless it's the same book as a deal's, even an ended or non-exclusive one, or as an earlier line's. `available` lists new books after the others, in the file's order and spelling.
+- In books.txt, `#Girlboss` is a title, since a comment needs a space after its `#`, and a comment may have a `|`. A line with only invisible characters, such as a no-break space, stops the report as it does in deals.txt. So does a books.txt that's there but can't be read.
+- `available` refuses a new book whose title is near a deal's, and names each such line. `check` refuses only if an offer has that title, since no other verdict depends on it. An offer whose title is only near a new book's is an `unknown title`.
 - The iota under a Greek letter is an accent, but its capital is a letter. So `ᾠδή` is near both `ωδη` and `ΩΙΔΗ`.
 - "Today" is the date in the machine's time zone. With `--on` in the past, deals that were signed later still hold their rights.
 - The history names no successors. An old deal for `SD` covers `SS` only if the history defines `SD = SD SS` for its signing date. A renamed code is another code, so `available` offers the successor of a held code and `clashes` finds no clash, while `WORLD ex (GB)` holds GB's successor.
@@ -48,5 +53,6 @@
 - `check` looks only at an offer's own days, and never at today's date. So `free` means free on those days, even if `available` withholds the right for a deal that starts later (rule 1). A free right may still be shared or wanted.
 - Under an offer, the deals that meet it come in their order, and then the offers, even blocked ones. Each line has all the rights that the two could clash over: in each field, the codes on today's list as `available` writes them, and then any others in `expand`'s order. Those others are bare codes, even if a region has since taken the name.
 - The day that would unblock an offer is the earliest later first day on which no exclusive deal meets it, keeping its last day. It may still be contested then. No day comes after 9999-12-31.
-- An offer gets `available`'s notes on codes that are no longer listed, for each of its book's exclusive deals that shares a day with it, even one that has ended or doesn't meet it. Notes change no verdict.
+- An offer's first note names the codes that it wants and that are no longer listed. They're those that `available` would say it holds, were it a current exclusive deal, so its own dates, terms and verdict don't matter. There's no note for the codes that it leaves out.
+- An offer then gets `available`'s notes on codes that are no longer listed, for each of its book's exclusive deals that shares a day with it, even one that has ended or doesn't meet it. Notes change no verdict.
 - `check` refuses unrecorded edits before it reads any deal or offer, since an offer may name a new region. Its refusals apply even if there are no offers.
