@@ -195,11 +195,12 @@ fn rename_gb() {
 
 test "offers meet over a dropped code only if each names it or was signed while it was listed"
     with scenarios {
-  (signed, countries, shared) = each(
-    ("2027-01-09", "WORLD", "DACH"),
-    ("2025-12-31", "WORLD", "DACH, GB"),
-    ("2027-01-09", "WORLD, GB", "DACH, GB"),
-    ("2027-01-09", "GB, US", "GB"),
+  wants_gb = "\n  note: N2 wants GB, no longer listed. Check any successor before you sell it"
+  (signed, countries, shared, note) = each(
+    ("2027-01-09", "WORLD", "DACH", ""),
+    ("2025-12-31", "WORLD", "DACH, GB", ""),
+    ("2027-01-09", "WORLD, GB", "DACH, GB", ""),
+    ("2027-01-09", "GB, US", "GB", wants_gb),
   )
   offers = """
     N1 | The Salt Road | Nord | 2027-01-09 | 2040-01-01.. | exclusive | fr | GB, DACH | ALL
@@ -208,10 +209,11 @@ test "offers meet over a dropped code only if each names it or was signed while 
   expected = """
     N1 (Nord) for The Salt Road: contested
       N2 (Ost, 2040-01-01..) wants fr | {shared} | ALL
+      note: N1 wants GB, no longer listed. Check any successor before you sell it
       note: S3 holds GB, no longer listed. Check any successor before you sell it
 
     N2 (Ost) for The Salt Road: contested
-      N1 (Nord, 2040-01-01..) wants fr | {shared} | ALL
+      N1 (Nord, 2040-01-01..) wants fr | {shared} | ALL{note}
       note: S3 holds GB, no longer listed. Check any successor before you sell it
     """
   in_office(() => {
@@ -238,6 +240,7 @@ test "an offer gets the notes on each exclusive deal that shares a day with it" 
     N2 (Ost) for The Salt Road: blocked
       S1 (Ashgrove, 2012-06-01..2032-05-31) holds en | IE, GB | paperback
       free: en | US | paperback
+      note: N2 wants GB, no longer listed. Check any successor before you sell it
       note: S1 holds GB, no longer listed. Check any successor before you sell it
 
     N3 (Sud) for The Salt Road: clear
@@ -266,6 +269,34 @@ test "notes are those that available would give on the offer's days, and leave i
     write_file("office/deals.txt", deals)
     expect check("N1 | Salt | Nord | 2026-05-01 | 2026-06-01.. | exclusive | fr | UK | ALL")
       == report(0, expected)
+  })
+}
+
+test "an offer is told of the dropped codes that it wants, whatever its terms and verdict"
+    with scenarios {
+  deals = "S1 | Salt | Ash | 2026-01-01 | 2026-01-01.. | exclusive | en | WORLD | ALL"
+  offers = """
+    N1 | Salt | Nord | 2027-01-09 | 2027-06-01.. | exclusive | en | GB | ALL
+    N2 | Salt | Ost | 2019-05-01 | 2019-06-01..2020-05-31 | non-exclusive | fr | EU | ALL
+    N3 | Slat | Sud | 2027-01-09 | 2027-06-01.. | exclusive | de | WORLD ex (WORLD ex (GB)) | ALL
+    N4 | Salt | West | 2019-05-01 | 2027-06-01.. | exclusive | it | EU ex (GB) | ALL
+    """
+  expected = """
+    N1 (Nord) for Salt: clear
+      note: N1 wants GB, no longer listed. Check any successor before you sell it
+
+    N2 (Ost) for Salt: clear
+      note: N2 wants GB, no longer listed. Check any successor before you sell it
+
+    N3 (Sud) for Slat: unknown title
+      note: N3 wants GB, no longer listed. Check any successor before you sell it
+
+    N4 (West) for Salt: clear
+    """
+  in_office(() => {
+    rename_gb()
+    write_file("office/deals.txt", deals)
+    expect check(offers) == report(1, expected)
   })
 }
 

@@ -195,7 +195,7 @@ fn check(folder: Path) -> Outcome {
   market = Market(regions)
   assessments = offer_check.assess_all(offers, on_file, known, market)
   exit_code: u8 = if assessments.all(assessment => assessment.verdict == :clear) { 0 } else { 1 }
-  lines = offer_report.lines(assessments, office.read_deals(folder, history), market, known)
+  lines = offer_report.lines(offers, assessments, office.read_deals(folder, history), market, known)
   Outcome { lines, exit_code }
 }
 

@@ -1,6 +1,6 @@
 // The report that `check` prints, with a block for each offer.
 import ./books { title_key }
-import ./deals { Deal, Period, Rights }
+import ./deals { Deal, Rights }
 import ./meetings { Meeting }
 import ./offer_check { Assessment }
 import ./rights_list { Market }
@@ -11,14 +11,15 @@ fn meeting_line(meeting: Meeting, market: Market, known: Rights) -> Text {
   "{rival.id} ({rival.buyer}, {rival.period}) {meeting.role.name} {rights}"
 }
 
-fn notes(deals: [Deal], period: Period, market: Market) -> List<Text> {
-  deals
-    .filter(deal => deal.contract.period.first_shared_day(period) is not none)
+// `noted` has those of the book's exclusive deals that hold or leave out a code that isn't listed.
+fn notes(offer: Deal, noted: [Deal], market: Market) -> List<Text> {
+  on_deals = noted
+    .filter(deal => deal.contract.period.first_shared_day(offer.contract.period) is not none)
     .flat_map(deal => market.unlisted_code_notes(deal))
+  if market.successor_note(offer, "wants") is some(own) { [own] + on_deals } else { on_deals }
 }
 
-// `noted` has those of the book's exclusive deals that hold or leave out a code that isn't listed.
-fn block(assessment: Assessment, noted: [Deal], market: Market, known: Rights) -> List<Text> {
+fn block(assessment: Assessment, its_notes: [Text], market: Market, known: Rights) -> List<Text> {
   offer = assessment.offer
   var details = assessment.meetings.map(meeting => meeting_line(meeting, market, known))
   for row in assessment.free { details.push("free: {row}") }
@@ -27,26 +28,31 @@ fn block(assessment: Assessment, noted: [Deal], market: Market, known: Rights) -
   }
 
   if assessment.unblocked_on is some(day) { details.push("unblocked if it starts on {day}") }
-  for note in notes(noted, offer.period, market) { details.push("note: {note}") }
+  for note in its_notes { details.push("note: {note}") }
 
   ["{offer.id} ({offer.buyer}) for {offer.title}: {assessment.verdict.words}"]
     + details.map(line => "  {line}")
 }
 
 // `on_file` has to be read as for `available`. As they're read for `clashes`, deals for WORLD would
-// seem to leave out each code that was dropped before signing.
+// seem to leave out each code that was dropped before signing. Either reading will do for
+// `offers`, since they get no note on what they leave out.
 pub fn lines(
+  offers: [Deal],
   assessments: [Assessment],
   on_file: [Deal],
   market: Market,
   known: Rights,
 ) -> List<Text> {
-  if assessments.is_empty() { return ["No offers."] }
+  require assessments.size == offers.size
+
+  if offers.is_empty() { return ["No offers."] }
   noted = on_file
     .filter(deal => deal.contract.is_exclusive and not market.unlisted_code_notes(deal).is_empty())
     .group_by(deal => title_key(deal.contract.title))
-  blocks = assessments.map(assessment => {
-    block(assessment, noted.get(title_key(assessment.offer.title)) else [], market, known)
+  blocks = List.filled_by(offers.size, at => {
+    in_book = noted.get(title_key(offers[at].contract.title)) else []
+    block(assessments[at], notes(offers[at], in_book, market), market, known)
   })
 
   blocks.join([""])

@@ -95,18 +95,20 @@ fn Market.notes(self, deal: Deal, today: Date) -> List<Text> {
   @unlisted_code_notes(deal)
 }
 
+// Notes the codes that a deal holds, or an offer wants, if any of them aren't on today's list.
+pub fn Market.successor_note(self, deal: Deal, verb: Str) -> Text? {
+  codes = deal.unlisted_codes(@rights)
+  if codes.is_empty() { return none }
+  "{deal.contract.id} {verb} {codes.join(", ")}, no longer listed."
+    + " Check any successor before you sell it"
+}
+
 // A code that was renamed or split leaves successors that look unsold if an exclusive deal holds
 // it, and sold if the deal leaves it out.
 pub fn Market.unlisted_code_notes(self, deal: Deal) -> List<Text> {
   contract = deal.contract
   var notes = List<Text>()
-  held = deal.unlisted_codes(@rights)
-  if not held.is_empty() {
-    notes.push(
-      "{contract.id} holds {held.join(", ")}, no longer listed."
-        + " Check any successor before you sell it"
-    )
-  }
+  if @successor_note(deal, "holds") is some(note) { notes.push(note) }
 
   left_out = deal.unlisted_exceptions(@rights)
   if not left_out.is_empty() {

@@ -377,7 +377,17 @@ def read_row(office, text):
     return sorted(product(*fields))
 
 
-def check_block(office, offer, offers, rights, lines):
+def notes_if_held(offers):
+    """Returns what `available` would say that each offer holds, were it a current exclusive deal, as "wants"."""
+    text = Path("deals.txt").read_bytes()
+    deals = [replace(offer, is_exclusive=True, last_day=None) for offer in offers]
+    Path("deals.txt").write_text("\n".join(map(write_deal, deals)), "utf-8")
+    lines = run("available")[1]
+    Path("deals.txt").write_bytes(text)
+    return {line.split()[1]: line.replace(" holds ", " wants ") for line in lines if " holds " in line}
+
+
+def check_block(office, offer, offers, rights, own_notes, lines):
     """Returns the offer's verdict. `rights` has those that each deal and offer could clash over."""
 
     def meets(other, offer):
@@ -416,6 +426,10 @@ def check_block(office, offer, offers, rights, lines):
         starts = [day for day in days_of(offer) if not holders(replace(offer, first_day=day))]
         reached["an offer that a later start unblocks"] += bool(starts)
         assert not starts or lines.pop(0) == f"  unblocked if it starts on {min(starts)}"
+
+    if offer.id in own_notes:
+        reached["several dropped codes that an offer wants"] += "," in own_notes[offer.id].split(", no longer")[0]
+        assert lines.pop(0) == own_notes[offer.id]
 
     noted = [deal for deal in deals if deal.is_exclusive and days_of(deal) & days_of(offer)]
     assert all(line.startswith("  note: ") for line in lines), lines
@@ -456,9 +470,9 @@ def check_offers(office, rng):
         for deal in office.deals + offers
     }
     code, lines = run("check")
-    clear = []
+    own_notes, clear = notes_if_held(offers), []
     for offer, block in zip(offers, "\n".join(lines).split("\n\n"), strict=True):
-        if check_block(office, offer, offers, rights, block.split("\n")) == "clear":
+        if check_block(office, offer, offers, rights, own_notes, block.split("\n")) == "clear":
             clear.append(offer)
     assert code == (0 if clear == offers else 1)
     check_signing(office, clear)
@@ -570,4 +584,4 @@ if __name__ == "__main__":
             print("passed seed", seed, flush=True)
             reached.update(cases)
     print(dict(reached))
-    assert len(reached) == 17 and all(reached.values())
+    assert len(reached) == 18 and all(reached.values())
