@@ -10,7 +10,7 @@ pub data BadInput { line: Int?, message: Text }
 fn is_comment(entry: Str) -> Bool { entry == "#" or entry.starts_with("# ") }
 
 // Besides LF, an editor may start a new line at any of these.
-fn has_line_break(entry: Str) -> Bool {
+pub fn has_line_break(entry: Str) -> Bool {
   entry.has('\r')
     or entry.has('\u{b}')
     or entry.has('\u{c}')

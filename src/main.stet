@@ -80,8 +80,9 @@ fn clash_notes(all_deals: [Deal], history: History, regions: RegionList) -> List
 
 fn available(folder: Path, options: Available) -> Outcome {
   // The listings are worked out from all that was read, for the day and title that were asked for.
-  claim before rights_list.listings(all_deals, today_list, day, title) {
+  claim before rights_list.listings(all_deals, all_titles, today_list, day, title) {
     (last office.read_deals returned found and identical(found, all_deals))
+      and (last office.read_titles returned named and named == all_titles)
       and (last office.read_regions returned list and identical(list, today_list))
       and day == (options.on else day)
       and title == options.title
@@ -97,7 +98,9 @@ fn available(folder: Path, options: Available) -> Outcome {
   today = options.on else local_date()
   regions = office.read_regions(folder)
   history = office.read_history(folder)
-  listings = rights_list.listings(office.read_deals(folder, history), regions, today, options.title)
+  on_file = office.read_deals(folder, history)
+  titles = office.read_titles(folder)
+  listings = rights_list.listings(on_file, titles, regions, today, options.title)
 
   // A mistyped title has no deals, so all of its rights would look unsold.
   if options.title is some(title) and listings.is_empty() { fail UnknownTitle { title } }

@@ -6,6 +6,7 @@ import ./deals { Deal }
 import ./dropped_codes
 import ./history { History }
 import ./lines { BadInput }
+import ./new_books { Title }
 import ./recording { Update }
 import ./regions { RegionList }
 
@@ -61,6 +62,12 @@ pub fn read_offers(folder: Path, history: History, today: RegionList) -> List<De
 
   text = io.read_text("{folder}/offers.txt")
   in_file("offers.txt", () => dropped_codes.read_for_clashes(text, history, today))
+}
+
+// An office needn't have a books.txt.
+pub fn read_titles(folder: Path) -> List<Title> {
+  text = io.read_text("{folder}/books.txt") catch io.Error { reason: :missing, .. } { return [] }
+  in_file("books.txt", () => new_books.parse(text))
 }
 
 pub fn compare_readers(folder: Path) -> List<Finding> {

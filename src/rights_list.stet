@@ -4,6 +4,7 @@ import ./abbreviation { Abbreviator }
 import ./availability
 import ./books { Book, title_key }
 import ./deals { Deal, Right, Rights }
+import ./new_books { Title }
 import ./regions { RegionList }
 
 // One line of a book's list. It offers every combination of what its three fields stand for.
@@ -142,7 +143,13 @@ fn Market.list(self, book: Book, day: Date) -> Listing {
 }
 
 // Lists what's for sale from `day`, in every book or in the one with this title.
-pub fn listings(deals: [Deal], today: RegionList, day: Date, title: Text?) -> List<Listing> {
+pub fn listings(
+  deals: [Deal],
+  titles: [Title],
+  today: RegionList,
+  day: Date,
+  title: Text?,
+) -> List<Listing> {
   claim fails == books.have_near_titles(deals)
 
   // A book's rows offer just the rights on today's list that aren't sold.
@@ -167,7 +174,7 @@ pub fn listings(deals: [Deal], today: RegionList, day: Date, title: Text?) -> Li
     }
   }
 
-  var chosen = books.gather(deals)
+  var chosen = books.gather(deals) + new_books.find(titles, deals)
   prove every book in chosen {
     every right: Right {
       is_held(book.deals, right, day) == any deal in deals {

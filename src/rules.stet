@@ -7,6 +7,7 @@ import ./clash_list
 import ./deals { Entry, Right, is_known }
 import ./dropped_codes { has_obsolete_code, is_reading_for_clashes }
 import ./history { History }
+import ./new_books { Title }
 import ./offer_check
 import ./regions { RegionList }
 import ./rights_list { Market }
@@ -23,6 +24,7 @@ spec fn runs_on(entry: Entry, day: Date) -> Bool {
 // Rules 1 and 2: a book's rows offer just the rights on today's list that no current deal sells.
 pub proof fn just_the_unsold_rights_are_listed(
   text: Str,
+  titles: [Title],
   history: History,
   today: RegionList,
   day: Date,
@@ -30,7 +32,7 @@ pub proof fn just_the_unsold_rights_are_listed(
 ) {
   claim if deals.parse_entries(text) returns entries
       and deals.read_all(text, history) returns all_deals
-      and rights_list.listings(all_deals, today, day, title) returns listings
+      and rights_list.listings(all_deals, titles, today, day, title) returns listings
       and (every entry in entries { title_key(entry.contract.title) returns _ })
       and (every listing in listings { title_key(listing.title) returns _ }) {
     every listing in listings {
