@@ -1,11 +1,14 @@
 // Gathers the deals for each book.
 import unicode
-import ./deals { Contract, Deal }
+import ./deals { Deal }
 
 pub data Book { title: Text, deals: List<Deal> }
 
-// Each set has the first deal of each of some books that may really be one.
-pub data NearTitles { sets: List<List<Contract>> }
+// `source` is a deal's ID, or a line of books.txt.
+pub data Spelling { title: Text, source: Text }
+
+// Each set has a spelling of each of some books that may really be one.
+pub data NearTitles { sets: List<List<Spelling>> }
 
 // Returns the characters that have a Unicode property, and others that people type for them.
 fn marks(property: Str, look_alikes: Str) -> Set<Char> {
@@ -157,6 +160,29 @@ fn near_keys(titles: [Text]) -> List<List<Text>> {
   Set.of(shared.map(keys => keys.keys())).keys()
 }
 
+// Returns the first deal's spelling for each of these keys of `groups`.
+fn spellings(keys: [Text], groups: Map<Text, List<Deal>>) -> List<Spelling> {
+  keys.map(key => {
+    first = groups[key][0].contract
+    Spelling { title: first.title, source: first.id }
+  })
+}
+
+// Refuses any of `new`, which have no deal, that's near a deal's title.
+pub fn check_apart(new: [Spelling], deals: [Deal]) {
+  on_file = by_bare_key(Set.of(deals.map(deal => deal.contract.title)).keys())
+  near = new.filter(spelling => bare_keys(spelling.title).any(bare => on_file.has(bare)))
+  if near.is_empty() { return }
+
+  groups = deals.group_by(deal => title_key(deal.contract.title))
+  sets = near.map(spelling => {
+    keys = bare_keys(spelling.title).flat_map(bare => on_file.get(bare)?.keys() else [])
+    spellings(Set.of(keys).keys(), groups) + [spelling]
+  })
+
+  fail NearTitles { sets }
+}
+
 // A book is spelled as in its first deal, and comes in that deal's order. Near titles are refused,
 // since the files can't say whether they're one book.
 pub fn gather(deals: [Deal]) -> List<Book> {
@@ -189,7 +215,7 @@ pub fn gather(deals: [Deal]) -> List<Book> {
   groups = deals.group_by(deal => title_key(deal.contract.title))
   near = near_keys(Set.of(deals.map(deal => deal.contract.title)).keys())
   if not near.is_empty() {
-    fail NearTitles { sets: near.map(keys => keys.map(key => groups[key][0].contract)) }
+    fail NearTitles { sets: near.map(keys => spellings(keys, groups)) }
   }
 
   groups.map((_, group) => Book { title: group[0].contract.title, deals: group })

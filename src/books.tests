@@ -88,7 +88,7 @@ fn near_ids(titles: [Text]) -> List<Text> {
 
   all_deals = deals.read_all(text, History.parse(history_text)) catch _ { panic("they're valid") }
   _ = gather(all_deals) catch near {
-    return near.sets.map(set => set.map(first => first.id).join(" "))
+    return near.sets.map(set => set.map(first => first.source).join(" "))
   }
 
   []

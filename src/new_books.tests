@@ -66,6 +66,32 @@ test "--title finds a new book, and refuses a title that's in neither file" with
   })
 }
 
+fn near_titles(sets: [Text]) -> CommandResult {
+  refusal("""
+    the titles on each line differ only in punctuation or accents, so they may be one book:
+      {sets.join("\n  ")}
+    Spell them alike or, if they are different books, add a word such as the author's name.
+    """)
+}
+
+test "a title that's near a deal's stops the list, whatever that deal's terms" with scenarios {
+  ended = "E1 | L'Été | Ost | 2020-01-01 | 2020-01-01..2020-12-31 | non-exclusive | de | DE | ALL"
+  in_office("L'Ete\nAsh and Amber\n\nThe Salt-Road", () => {
+    write_file("office/deals.txt", "{salt_road}\n{ended}")
+    expect available(each("", "--title 'The Salt-Road'", "--title 'Ash and Amber'"))
+      == near_titles([
+        "\"L'Été\" (E1), \"L'Ete\" (books.txt:1)",
+        "\"The Salt Road\" (S2), \"The Salt-Road\" (books.txt:4)",
+      ])
+  })
+}
+
+test "new books with near titles are both listed, since neither has sold anything" with scenarios {
+  in_office("Résumé\nResume", () => {
+    expect available() == listing([partly_sold, unsold("Résumé"), unsold("Resume")])
+  })
+}
+
 test "comments and line endings are as in deals.txt" with scenarios {
   in_office("\u{feff}# title | year\r\n#\r\n\t#Girlboss\r\nNo # 9", () => {
     expect available() == listing([partly_sold, unsold("#Girlboss"), unsold("No # 9")])

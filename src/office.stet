@@ -1,12 +1,13 @@
 // The folder that holds an office's files. No other module touches them.
 import io
 import time { Date }
+import ./books { Spelling }
 import ./comparison { Finding }
 import ./deals { Deal }
 import ./dropped_codes
 import ./history { History }
 import ./lines { BadInput }
-import ./new_books { Title }
+import ./new_books
 import ./recording { Update }
 import ./regions { RegionList }
 
@@ -65,7 +66,7 @@ pub fn read_offers(folder: Path, history: History, today: RegionList) -> List<De
 }
 
 // An office needn't have a books.txt.
-pub fn read_titles(folder: Path) -> List<Title> {
+pub fn read_titles(folder: Path) -> List<Spelling> {
   text = io.read_text("{folder}/books.txt") catch io.Error { reason: :missing, .. } { return [] }
   in_file("books.txt", () => new_books.parse(text))
 }

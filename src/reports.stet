@@ -38,7 +38,7 @@ pub fn doubt_line(doubt: Doubt) -> Text {
 }
 
 pub fn near_titles(near: NearTitles) -> List<Text> {
-  sets = near.sets.map(set => set.map(first => "\"{first.title}\" ({first.id})").join(", "))
+  sets = near.sets.map(set => set.map(book => "\"{book.title}\" ({book.source})").join(", "))
   ["the titles on each line differ only in punctuation or accents, so they may be one book:"]
     + sets.map(set => "  {set}")
     + ["Spell them alike or, if they are different books, add a word such as the author's name."]

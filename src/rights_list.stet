@@ -2,9 +2,9 @@
 import time { Date }
 import ./abbreviation { Abbreviator }
 import ./availability
-import ./books { Book, title_key }
+import ./books { Book, Spelling, title_key }
 import ./deals { Deal, Right, Rights }
-import ./new_books { Title }
+import ./new_books
 import ./regions { RegionList }
 
 // One line of a book's list. It offers every combination of what its three fields stand for.
@@ -145,7 +145,7 @@ fn Market.list(self, book: Book, day: Date) -> Listing {
 // Lists what's for sale from `day`, in every book or in the one with this title.
 pub fn listings(
   deals: [Deal],
-  titles: [Title],
+  titles: [Spelling],
   today: RegionList,
   day: Date,
   title: Text?,

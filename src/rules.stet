@@ -2,12 +2,11 @@
 // offers.txt to the rows, clashes and verdicts that are reported. Nothing here runs.
 // `title_key(…) returns _` only leaves out a title that's too long to fit in memory.
 import time { Date }
-import ./books { title_key }
+import ./books { Spelling, title_key }
 import ./clash_list
 import ./deals { Entry, Right, is_known }
 import ./dropped_codes { has_obsolete_code, is_reading_for_clashes }
 import ./history { History }
-import ./new_books { Title }
 import ./offer_check
 import ./regions { RegionList }
 import ./rights_list { Market }
@@ -24,7 +23,7 @@ spec fn runs_on(entry: Entry, day: Date) -> Bool {
 // Rules 1 and 2: a book's rows offer just the rights on today's list that no current deal sells.
 pub proof fn just_the_unsold_rights_are_listed(
   text: Str,
-  titles: [Title],
+  titles: [Spelling],
   history: History,
   today: RegionList,
   day: Date,

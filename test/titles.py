@@ -60,6 +60,29 @@ def check(deals):
     return bool(near)
 
 
+def check_new_books(deals, books):
+    """Lists the titles of `books` beside `deals`, which has no near titles. Returns whether it's refused."""
+    assert not check(deals)
+    Path("books.txt").write_text("\n".join(book.title for book in books), "utf-8")
+    done = run("available", "--on", "2027-01-01")
+    Path("books.txt").unlink()
+
+    firsts = {deal.stem: (at, deal) for at, deal in reversed(list(enumerate(deals)))}
+    near, new = [], {}
+    for number, book in enumerate(books, 1):
+        at, deal = firsts.get(book.stem, (None, None))
+        if not deal:
+            new.setdefault((book.stem, book.mark), book.title)
+        elif deal.mark != book.mark:
+            near.append(f'  "{deal.title}" (D{at}), "{book.title}" (books.txt:{number})')
+    if near:
+        assert (done.returncode, done.stdout, done.stderr.splitlines()[1:-1]) == (2, "", near), done
+    else:
+        added = "".join(f"\n{title}\n  ALL | WORLD | ALL\n" for title in new.values())
+        assert (done.returncode, done.stdout) == (0, run("available", "--on", "2027-01-01").stdout + added), done
+    return bool(near)
+
+
 def random_office(rng):
     # A mark goes before the stem, after its first letter or at its end.
     marks = [("", "", ""), (rng.choice(PUNCTUATION), "", ""), ("", rng.choice(ACCENTS), "")]
@@ -77,6 +100,12 @@ def random_office(rng):
 outcomes = Counter(check(random_office(random.Random(seed))) for seed in range(150))
 assert outcomes[True] > 30 and outcomes[False] > 30, outcomes
 
+outcomes = Counter()
+for seed in range(40):
+    first, *others = random_office(random.Random(seed))
+    outcomes[check_new_books([first], others)] += 1
+assert outcomes[True] > 5 and outcomes[False] > 5, outcomes
+
 # One office has a pair of titles for each mark, and for each letter that has an accent in it.
 # The dot on an i doesn't make a second book either.
 pairs = [("ab", f"a{mark}b") for mark in PUNCTUATION + ACCENTS]
@@ -84,3 +113,4 @@ for letter in (c for c in CHARS if c.isalpha() and c != "İ"):
     if parts := re.fullmatch("(.)[\u0300-\u036f]+", unicodedata.normalize("NFD", letter)):
         pairs.append((parts[1], letter))
 assert check([Deal(f"{stem} {title}", stem, title) for stem, pair in enumerate(pairs) for title in pair])
+assert check_new_books(*([Deal(f"{stem} {pair[side]}", stem, side) for stem, pair in enumerate(pairs)] for side in [0, 1]))
