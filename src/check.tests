@@ -186,6 +186,38 @@ test "a right that's only shared is free, and no day comes after 9999-12-31" wit
   })
 }
 
+test "an offer for a new book is contested or clear" with scenarios {
+  titles =
+    "# Spring list\nThe Glass Orchard\n\nthe salt  road\n  Ash and Amber  \nTHE GLASS ORCHARD\n"
+  offers = """
+    N1 | the glass orchard | Nord | 2027-01-09 | 2027-06-01..2034-05-31 | exclusive | de | WORLD | ALL
+    N2 | Ash and Amber | Ost | 2027-01-09 | 2027-06-01.. | exclusive | fr | CH, FR | PRINT
+    N3 | Ash and Amber | Sud | 2027-01-09 | 2028-01-01..2030-12-31 | non-exclusive | fr | DACH | hardback
+    N4 | The Grass Orchard | West | 2027-01-09 | 2027-06-01.. | exclusive | it | WORLD | ALL
+    N5 | The Salt Road | West | 2027-01-09 | 2028-01-01.. | exclusive | de | DE | ebook
+    """
+  expected = """
+    N1 (Nord) for the glass orchard: clear
+
+    N2 (Ost) for Ash and Amber: contested
+      N3 (Sud, 2028-01-01..2030-12-31) wants fr | CH | hardback
+
+    N3 (Sud) for Ash and Amber: contested
+      N2 (Ost, 2027-06-01..) wants fr | CH | hardback
+
+    N4 (West) for The Grass Orchard: unknown title
+
+    N5 (West) for The Salt Road: blocked
+      S2 (Birkenhaus, 2019-01-01..2028-12-31) holds de | DE | ebook
+      nothing is free
+      unblocked if it starts on 2029-01-01
+    """
+  in_office(() => {
+    write_file("office/books.txt", titles)
+    expect check(offers) == report(1, expected)
+  })
+}
+
 // From 2026, GB is called UK.
 fn rename_gb() {
   world = "countries WORLD = AT AU CH DE FR HR IE JP UK US"
@@ -300,6 +332,29 @@ test "an offer is told of the dropped codes that it wants, whatever its terms an
   })
 }
 
+test "an offer for a new book is told of a dropped code, and is still clear" with scenarios {
+  offers = """
+    N1 | The Glass Orchard | Nord | 2027-01-09 | 2027-06-01.. | non-exclusive | en | GB, US | audio
+    N2 | The Glass Orchard | Ost | 2027-01-09 | 2027-06-01.. | exclusive | de | WORLD ex (GB) | ALL
+    N3 | The Glass Orchard | Sud | 2019-05-01 | 2027-06-01.. | exclusive | fr | EU | ALL
+    """
+  expected = """
+    N1 (Nord) for The Glass Orchard: clear
+      note: N1 wants GB, no longer listed. Check any successor before you sell it
+
+    N2 (Ost) for The Glass Orchard: clear
+
+    N3 (Sud) for The Glass Orchard: clear
+      note: N3 wants GB, no longer listed. Check any successor before you sell it
+    """
+  in_office(() => {
+    rename_gb()
+    write_file("office/deals.txt", "")
+    write_file("office/books.txt", "The Glass Orchard\n")
+    expect check(offers) == report(0, expected)
+  })
+}
+
 test "a file with no offers says so" with scenarios {
   in_office(() => {
     expect check(each("", "# None yet\n\n")) == report(0, "No offers.")
@@ -313,6 +368,9 @@ test "a missing file or a bad line is refused by name" with scenarios {
       == refusal("offers.txt:2: expected 9 fields, but found 2")
     expect check(clear_offer.replace("EU", "UE"))
       == refusal("offers.txt:1: countries: the history doesn't say what UE meant on 2027-01-09")
+
+    write_file("office/books.txt", "The Glass Orchard\nAsh and Amber | Nord")
+    expect check(each("", clear_offer)) == refusal("books.txt:2: a title can't have a | in it")
 
     write_file("office/deals.txt", "S1 | Salt")
     expect check(clear_offer) == refusal("deals.txt:1: expected 9 fields, but found 2")
@@ -345,6 +403,17 @@ test "near titles are refused, among deals, offers or both" with scenarios {
 
     write_file("office/deals.txt", pair)
     expect check("") == near_titles("\"L'Été\" (N1), \"L'Ete\" (N2)")
+  })
+}
+
+test "a near title in books.txt never makes an offer clear" with scenarios {
+  terms = "Nord | 2027-01-09 | 2027-02-01.. | exclusive | de | WORLD | ALL"
+  in_office(() => {
+    write_file("office/books.txt", "The Salt Road!\nL'Été")
+    expect check("N1 | The Salt Road! | {terms}")
+      == near_titles("\"The Salt Road\" (S1), \"The Salt Road!\" (N1)")
+    expect check("N1 | L'Ete | {terms}") == report(1, "N1 (Nord) for L'Ete: unknown title")
+    expect check(clear_offer) == report(0, "N1 (Nord) for The Salt Road: clear")
   })
 }
 

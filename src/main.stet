@@ -154,9 +154,10 @@ fn list_clashes(folder: Path) -> Outcome {
 
 fn check(folder: Path) -> Outcome {
   // All the offers are set against all the deals, over all the known codes and today's list.
-  claim before offer_check.assess_all(all_offers, all_deals, codes, for_sale) {
+  claim before offer_check.assess_all(all_offers, all_deals, all_titles, codes, for_sale) {
     (last office.read_offers returned wanted and identical(wanted, all_offers))
       and (last office.read_deals_for_clashes returned found and identical(found, all_deals))
+      and (last office.read_titles returned named and named == all_titles)
       and (last deals.known_rights returned rights and rights == codes)
       and (last office.read_regions returned list and identical(list, for_sale.today))
   }
@@ -194,9 +195,10 @@ fn check(folder: Path) -> Outcome {
 
   on_file = office.read_deals_for_clashes(folder, history, regions)
   offers = office.read_offers(folder, history, regions)
+  titles = office.read_titles(folder)
   known = deals.known_rights(history, regions)
   market = Market(regions)
-  assessments = offer_check.assess_all(offers, on_file, known, market)
+  assessments = offer_check.assess_all(offers, on_file, titles, known, market)
   exit_code: u8 = if assessments.all(assessment => assessment.verdict == :clear) { 0 } else { 1 }
   lines = offer_report.lines(offers, assessments, office.read_deals(folder, history), market, known)
   Outcome { lines, exit_code }

@@ -1,7 +1,7 @@
 // Decides whether each offer can be signed.
 import time { Date }
 import ./availability
-import ./books { title_key }
+import ./books { Spelling, title_key }
 import ./clashes { covers_on }
 import ./deals { Contract, Deal, Period, Right, Rights }
 import ./meetings { Meeting, are_meetings_of, conflict }
@@ -31,7 +31,7 @@ ReusedId is Shown {
   fn text(self) -> Text { "both a deal and an offer have the ID {@id}" }
 }
 
-table verdict(is_held: Bool, has_deals: Bool, is_met: Bool) -> Verdict {
+table verdict(is_held: Bool, is_known_title: Bool, is_met: Bool) -> Verdict {
   true  | _     | _     => :blocked
   false | false | _     => :unknown_title
   false | true  | true  => :contested
@@ -87,12 +87,14 @@ pub spec fn Assessment.is_free(self, right: Right, today: RegionList) -> Bool {
   any row in @free { row.offers(right, today) }
 }
 
-// Whether this is the right answer for `offer`, beside its book's deals and offers.
+// Whether this is the right answer for `offer`, beside its book's deals and offers. `is_listed`
+// says whether books.txt has its book.
 pub spec fn Assessment.is_for(
   self,
   offer: Deal,
   on_file: [Deal],
   offers: [Deal],
+  is_listed: Bool,
   known: Rights,
   today: RegionList,
 ) -> Bool {
@@ -113,7 +115,7 @@ pub spec fn Assessment.is_for(
     } else {
       @free.is_empty()
         and @unblocked_on is none
-        and if on_file.is_empty() {
+        and if on_file.is_empty() and not is_listed {
           @verdict == :unknown_title
         } else if is_contested(offer, on_file, offers, known) {
           @verdict == :contested
@@ -128,17 +130,18 @@ fn assess(
   offer: Deal,
   on_file: [Deal],
   offers: [Deal],
+  is_listed: Bool,
   known: Rights,
   market: Market,
 ) -> Assessment {
-  claim result.is_for(offer, on_file, offers, known, market.today)
+  claim result.is_for(offer, on_file, offers, is_listed, known, market.today)
 
   found = meetings.find(offer, on_file, offers, known)
   holders = found.filter(meeting => meeting.role == :holds).map(meeting => meeting.rival)
   is_held = not holders.is_empty()
   Assessment {
     offer: offer.contract,
-    verdict: verdict(is_held, not on_file.is_empty(), not found.is_empty()),
+    verdict: verdict(is_held, is_listed or not on_file.is_empty(), not found.is_empty()),
     meetings: found,
     free: if is_held { free_rows(offer, holders, market) } else { [] },
     unblocked_on: if is_held { first_day_after(holders, offer.contract.period) } else { none },
@@ -168,22 +171,35 @@ pub spec fn beside(offer: Deal, all: [Deal]) -> [Deal] {
   all.filter(deal => title_key(deal.contract.title) == title_key(offer.contract.title))
 }
 
+pub spec fn is_among(offer: Deal, titles: [Spelling]) -> Bool {
+  any line in titles { title_key(line.title) == title_key(offer.contract.title) }
+}
+
 pub fn assess_all(
   offers: [Deal],
   on_file: [Deal],
+  titles: [Spelling],
   known: Rights,
   market: Market,
 ) -> List<Assessment> {
   claim fails == (share_an_id(offers, on_file) or books.have_near_titles(on_file + offers))
   claim if succeeds {
     result.size == offers.size and every at, offer in offers {
-      result[at].is_for(offer, beside(offer, on_file), beside(offer, offers), known, market.today)
+      result[at].is_for(
+        offer,
+        beside(offer, on_file),
+        beside(offer, offers),
+        is_among(offer, titles),
+        known,
+        market.today,
+      )
     }
   }
 
   check_names(offers, on_file)
   sold = on_file.group_by(deal => title_key(deal.contract.title))
   wanted = offers.group_by(offer => title_key(offer.contract.title))
+  listed = Set.of(titles.map(line => title_key(line.title)))
   var assessments = List<Assessment>()
   for at, offer in offers {
     invariant assessments.size == at
@@ -192,6 +208,7 @@ pub fn assess_all(
         offers[done],
         beside(offers[done], on_file),
         beside(offers[done], offers),
+        is_among(offers[done], titles),
         known,
         market.today,
       )
@@ -201,7 +218,7 @@ pub fn assess_all(
     book_deals = sold.get(key) else []
     prove identical(book_deals, beside(offer, on_file))
     prove identical(wanted[key], beside(offer, offers))
-    assessments.push(assess(offer, book_deals, wanted[key], known, market))
+    assessments.push(assess(offer, book_deals, wanted[key], listed.has(key), known, market))
   }
 
   assessments
@@ -214,12 +231,20 @@ pub proof fn rival_is_counted(
   rival: Deal,
   on_file: [Deal],
   offers: [Deal],
+  titles: [Spelling],
   known: Rights,
   today: RegionList,
   right: Right,
   day: Date,
 ) {
-  require assessment.is_for(offer, beside(offer, on_file), beside(offer, offers), known, today)
+  require assessment.is_for(
+    offer,
+    beside(offer, on_file),
+    beside(offer, offers),
+    is_among(offer, titles),
+    known,
+    today,
+  )
   require title_key(rival.contract.title) == title_key(offer.contract.title)
   require known.has(right) and covers_on(rival, right, day) and covers_on(offer, right, day)
   require rival.contract.is_exclusive or offer.contract.is_exclusive

@@ -145,6 +145,7 @@ spec fn stands_against(
 pub proof fn clear_offers_can_all_be_signed(
   deals_text: Str,
   offers_text: Str,
+  titles: [Spelling],
   history: History,
   market: Market,
   right: Right,
@@ -158,7 +159,7 @@ pub proof fn clear_offers_can_all_be_signed(
       and dropped_codes.read_for_clashes(deals_text, history, market.today) returns on_file
       and dropped_codes.read_for_clashes(offers_text, history, market.today) returns offers
       and deals.known_rights(history, market.today) returns known
-      and offer_check.assess_all(offers, on_file, known, market) returns assessments {
+      and offer_check.assess_all(offers, on_file, titles, known, market) returns assessments {
     every at, offer in wanted {
       if assessments[at].verdict == :clear and has_on(offer, right, day, history, market.today) {
         (every deal in sold {
@@ -176,7 +177,7 @@ pub proof fn clear_offers_can_all_be_signed(
       and dropped_codes.read_for_clashes(deals_text, history, market.today) returns on_file
       and dropped_codes.read_for_clashes(offers_text, history, market.today) returns offers
       and deals.known_rights(history, market.today) returns known
-      and offer_check.assess_all(offers, on_file, known, market) returns assessments {
+      and offer_check.assess_all(offers, on_file, titles, known, market) returns assessments {
     prove known.has(right)
     prove every at, deal in on_file {
       is_reading_for_clashes(deal, sold[at], history, market.today)
@@ -198,6 +199,7 @@ pub proof fn clear_offers_can_all_be_signed(
         on_file[rival],
         on_file,
         offers,
+        titles,
         known,
         market.today,
         right,
@@ -218,6 +220,7 @@ pub proof fn clear_offers_can_all_be_signed(
         offers[rival],
         on_file,
         offers,
+        titles,
         known,
         market.today,
         right,
@@ -232,6 +235,7 @@ pub proof fn clear_offers_can_all_be_signed(
 pub proof fn a_blocked_right_is_held_or_free(
   deals_text: Str,
   offers_text: Str,
+  titles: [Spelling],
   history: History,
   market: Market,
   right: Right,
@@ -243,7 +247,7 @@ pub proof fn a_blocked_right_is_held_or_free(
       and dropped_codes.read_for_clashes(deals_text, history, market.today) returns on_file
       and dropped_codes.read_for_clashes(offers_text, history, market.today) returns offers
       and deals.known_rights(history, market.today) returns known
-      and offer_check.assess_all(offers, on_file, known, market) returns assessments {
+      and offer_check.assess_all(offers, on_file, titles, known, market) returns assessments {
     every at, offer in wanted {
       if assessments[at].verdict == :blocked and offer.grants(right, history) {
         assessments[at].is_held(right) != assessments[at].is_free(right, market.today)
@@ -264,7 +268,7 @@ pub proof fn a_blocked_right_is_held_or_free(
       and dropped_codes.read_for_clashes(deals_text, history, market.today) returns on_file
       and dropped_codes.read_for_clashes(offers_text, history, market.today) returns offers
       and deals.known_rights(history, market.today) returns known
-      and offer_check.assess_all(offers, on_file, known, market) returns assessments {
+      and offer_check.assess_all(offers, on_file, titles, known, market) returns assessments {
     prove known.has(right)
     prove every at, deal in on_file {
       is_reading_for_clashes(deal, sold[at], history, market.today)
@@ -287,6 +291,7 @@ pub proof fn a_blocked_right_is_held_or_free(
         on_file[rival],
         on_file,
         offers,
+        titles,
         known,
         market.today,
         right,
