@@ -48,6 +48,12 @@ assert len(run(1, "clashes")) > 2000
 assert sum(line.startswith("N") for line in run(1, "check")) == 10_000
 assert run(0, "compare")[-1].endswith("Disagreements: 0.")
 
+# The first 2,000 of these have deals, and each is named twice.
+Path("books.txt").write_text("".join(f"Book {number % 20_000}\n" for number in range(40_000)))
+assert sum(line.startswith("Book") for line in run(0, "available", "--on", "2027-01-01")) == 20_000
+assert sum(line.startswith("N") for line in run(1, "check")) == 10_000
+Path("books.txt").unlink()
+
 with open("regions.txt", "a") as regions:
     print("countries ISLES = GB IE", file=regions)
 assert run(0, "record", "--from", "2027-01-01") == ["2027-01-01 countries ISLES = GB IE"]

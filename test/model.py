@@ -81,7 +81,7 @@ class Office:
 
         self.today = {key: codes for key, codes in self.latest().items() if key[1] not in CODES[key[0]]}
         self.save_today()
-        self.deals = []
+        self.deals, self.titles = [], []
         self.sign_deals(30, DAYS[:rng.randint(1, len(DAYS))])
 
     def set_history(self, history):
@@ -116,6 +116,13 @@ class Office:
         for _ in range(count):
             self.deals.append(self.random_deal(f"D{len(self.deals)}", self.rng.choice(days)))
         self.save("deals.txt", [write_deal(deal) for deal in self.deals])
+
+    def list_books(self, rng):
+        """Writes a books.txt with old books, new ones and repeats. It leaves the office's random numbers alone."""
+        self.titles = [rng.choice(SPELLINGS).format(rng.randrange(3, 8)) for _ in range(rng.randint(0, 6))]
+        writer = copy(self)
+        writer.rng = rng
+        writer.save("books.txt", [rng.choice(["{}", " {}\t"]).format(title) for title in self.titles])
 
     def some_of(self, codes, at_least=1):
         return self.rng.sample(codes, self.rng.randint(at_least, len(codes)))
@@ -265,7 +272,14 @@ def check_available(office, today):
         elif line.startswith("  ") and "|" in line:
             rights += product(*(read_terms(text, regions[kind]) for kind, text in zip(CODES, line.split("|"))))
 
-    expected = {book_number(deal.title): set(product(*map(office.listed_today, CODES))) for deal in office.deals}
+    titles = {}
+    for title in [deal.title for deal in office.deals] + office.titles:
+        titles.setdefault(book_number(title), title)
+    # A book is spelled as in the first line that names it.
+    printed = [line for previous, line in zip(lines, lines[1:]) if previous == ""]
+    assert printed == list(titles.values()), (printed, titles)
+
+    expected = {book: set(product(*map(office.listed_today, CODES))) for book in titles}
     for deal in office.deals:
         expected[book_number(deal.title)] -= {held[:3] for held in office.held(deal) if held[3] >= today}
     assert {book: sorted(rights) for book, rights in listed.items()} == {
@@ -403,8 +417,9 @@ def check_block(office, offer, offers, rights, own_notes, lines):
     deals = [deal for deal in office.deals if book_number(deal.title) == book_number(offer.title)]
     met = [(deal, "holds" if deal.is_exclusive else "shares") for deal in deals if meets(deal, offer)]
     met += [(other, "wants") for other in offers if meets(other, offer)]
-    verdict = "blocked" if holders(offer) else "unknown title" if not deals else "contested" if met else "clear"
-    reached[f"the verdict {verdict}"] += 1
+    is_new = not deals and book_number(offer.title) in map(book_number, office.titles)
+    verdict = "blocked" if holders(offer) else "unknown title" if not (deals or is_new) else "contested" if met else "clear"
+    reached[f"the verdict {verdict}{' for a new book' * is_new}"] += 1
     assert lines.pop(0) == f"{offer.id} (Buyer) for {offer.title}: {verdict}"
 
     held = set()
@@ -456,7 +471,7 @@ def check_offers(office, rng):
     office = copy(office)
     office.rng = rng
 
-    # The last book has no deal. Many offers are signed after the last edit, as they would be at a fair.
+    # The last book has no deal, but may be in books.txt. Many offers are signed after the last edit, as they would be at a fair.
     days = rng.choices(DAYS + [DAYS[-1] + timedelta(1)] * 4, k=20)
     offers = [office.random_deal(f"O{number}", signed, books=6) for number, signed in enumerate(days)]
     office.save("offers.txt", [write_deal(offer) for offer in offers])
@@ -566,6 +581,8 @@ def check_office(seed):
     assert not office.unrecorded() and run("expand") == expanded
 
     office.sign_deals(5, [later])
+    if seed % 4:
+        office.list_books(random.Random(f"books {seed}"))
     check_reports(office)
     for _ in range(4):
         check_offers(office, offers_rng)
@@ -584,4 +601,4 @@ if __name__ == "__main__":
             print("passed seed", seed, flush=True)
             reached.update(cases)
     print(dict(reached))
-    assert len(reached) == 18 and all(reached.values())
+    assert len(reached) == 20 and all(reached.values())
