@@ -96,8 +96,11 @@ fn by_bare_key(titles: [Text]) -> Map<Text, Set<Text>> {
     (result.get(bare) is some(keys) and keys.has(key)) == has_keys(titles, bare, key)
   }
 
+  claim every _, keys in result { keys.size > 0 }
+
   var found = Map<Text, Set<Text>>()
   for at, title in titles {
+    invariant every _, keys in found { keys.size > 0 }
     invariant every bare: Text, key: Text {
       (found.get(bare) is some(keys) and keys.has(key)) == has_keys(titles[..at], bare, key)
     }
@@ -105,6 +108,7 @@ fn by_bare_key(titles: [Text]) -> Map<Text, Set<Text>> {
     own_key = title_key(title)
     bares = bare_keys(title)
     for done, each_bare in bares {
+      invariant every _, keys in found { keys.size > 0 }
       invariant every bare: Text, key: Text {
         (found.get(bare) is some(keys) and keys.has(key))
           == (has_keys(titles[..at], bare, key) or (key == own_key and bares[..done].has(bare)))
@@ -168,10 +172,47 @@ fn spellings(keys: [Text], groups: Map<Text, List<Deal>>) -> List<Spelling> {
   })
 }
 
-// Refuses any of `new`, which have no deal, that's near a deal's title.
+pub spec fn are_distinct(books: [Book]) -> Bool {
+  every at, book in books {
+    every earlier in 0..at { title_key(books[earlier].title) != title_key(book.title) }
+  }
+}
+
+pub spec fn has_deal(title: Text, deals: [Deal]) -> Bool {
+  any deal in deals { title_key(deal.contract.title) == title_key(title) }
+}
+
+pub spec fn is_near_a_deal(title: Text, deals: [Deal]) -> Bool {
+  any deal in deals { are_near(title, deal.contract.title) }
+}
+
+// Refuses any of `new` that's near a deal's title.
 pub fn check_apart(new: [Spelling], deals: [Deal]) {
-  on_file = by_bare_key(Set.of(deals.map(deal => deal.contract.title)).keys())
+  proved require every spelling in new { not has_deal(spelling.title, deals) }
+  claim fails == any spelling in new { is_near_a_deal(spelling.title, deals) }
+
+  titles = Set.of(deals.map(deal => deal.contract.title)).keys()
+  on_file = by_bare_key(titles)
+
+  // Each bare key of a deal's title is in the map.
+  prove every deal in deals {
+    every bare: Text {
+      if bare_keys(deal.contract.title).has(bare) {
+        has_keys(titles, bare, title_key(deal.contract.title)) and on_file.has(bare)
+      }
+    }
+  }
+
+  // Each bare key in the map comes from a deal's title.
+  prove every bare: Text {
+    if on_file.has(bare) {
+      has_keys(titles, bare, on_file[bare].keys()[0])
+        and any deal in deals { bare_keys(deal.contract.title).has(bare) }
+    }
+  }
+
   near = new.filter(spelling => bare_keys(spelling.title).any(bare => on_file.has(bare)))
+  prove every spelling in near { is_near_a_deal(spelling.title, deals) }
   if near.is_empty() { return }
 
   groups = deals.group_by(deal => title_key(deal.contract.title))
@@ -209,6 +250,12 @@ pub fn gather(deals: [Deal]) -> List<Book> {
     every at, book in result {
       not book.deals.is_empty()
         and every earlier in 0..at { title_key(result[earlier].title) != title_key(book.title) }
+    }
+  }
+
+  claim if succeeds {
+    every book in result {
+      any deal in deals { deal.contract.title == book.title }
     }
   }
 

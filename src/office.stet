@@ -67,6 +67,10 @@ pub fn read_offers(folder: Path, history: History, today: RegionList) -> List<De
 
 // An office needn't have a books.txt.
 pub fn read_titles(folder: Path) -> List<Spelling> {
+  claim every io.read_text returned contents {
+    if succeeds { result == new_books.parse(contents) }
+  }
+
   text = io.read_text("{folder}/books.txt") catch io.Error { reason: :missing, .. } { return [] }
   in_file("books.txt", () => new_books.parse(text))
 }

@@ -150,7 +150,7 @@ pub fn listings(
   day: Date,
   title: Text?,
 ) -> List<Listing> {
-  claim fails == books.have_near_titles(deals)
+  claim fails == (books.have_near_titles(deals) or new_books.may_be_sold(titles, deals))
 
   // A book's rows offer just the rights on today's list that aren't sold.
   claim if succeeds {
@@ -174,6 +174,34 @@ pub fn listings(
     }
   }
 
+  // So is the book on each line of books.txt.
+  claim if succeeds {
+    every line in titles {
+      (any listing in result { title_key(listing.title) == title_key(line.title) })
+        == (title is none or title_key(line.title) == title_key(title else ""))
+    }
+  }
+
+  // Nothing is listed under a title that's in neither file.
+  claim if succeeds {
+    every listing in result {
+      (any deal in deals { deal.contract.title == listing.title })
+        or any line in titles { line.title == listing.title }
+    }
+  }
+
+  // Rule 12: no book is listed twice.
+  claim if succeeds {
+    every at, listing in result {
+      every earlier in 0..at { title_key(result[earlier].title) != title_key(listing.title) }
+    }
+  }
+
+  // The harm behind rule 8: no rights are offered under a title that's near a deal's.
+  claim if succeeds {
+    every listing in result { not books.is_near_a_deal(listing.title, deals) }
+  }
+
   var chosen = books.gather(deals) + new_books.find(titles, deals)
   prove every book in chosen {
     every right: Right {
@@ -185,7 +213,10 @@ pub fn listings(
     }
   }
 
+  prove every book in chosen { not books.is_near_a_deal(book.title, deals) }
+  prove books.are_distinct(chosen)
   if title is some(wanted) { chosen.retain(book => books.is_one_book(book.title, wanted)) }
+  prove books.are_distinct(chosen)
   market = Market(today)
   chosen.map(book => market.list(book, day))
 }
