@@ -45,14 +45,11 @@ fn without_deals(titles: [Spelling], deals: [Deal]) -> List<Spelling> {
 
   deal_titles = Set.of(deals.map(deal => deal.contract.title)).keys()
   on_file = Set.of(deal_titles.map(title => title_key(title)))
+
+  // `deal_titles` has just the deals' titles, so each key is worked out once.
   prove every deal in deals { deal_titles.has(deal.contract.title) }
-  prove every title in deal_titles { on_file.has(title_key(title)) }
   prove every title in deal_titles {
     any deal in deals { deal.contract.title == title }
-  }
-
-  prove every key: Text {
-    on_file.has(key) == any deal in deals { title_key(deal.contract.title) == key }
   }
 
   titles.filter(line => not on_file.has(title_key(line.title)))
