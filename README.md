@@ -17,6 +17,12 @@ all of out/.
       NORDIC | WORLD | PRINT
       es, pt | WORLD ex (LATAM ex (BR)) | ALL
 
+    $ out/rights available example --title "The Glass Orchard" --on 2027-01-09
+    Available from 2027-01-09, as languages | countries | editions
+
+    The Glass Orchard
+      ALL | WORLD | ALL
+
     $ out/rights clashes example
     The Salt Road: S1 (Ashgrove) and S3 (Cedar Street) both hold en | GB | hardback on 2021-09-01
 
@@ -55,7 +61,7 @@ at least one of them is exclusive. Each offer gets the first verdict that applie
 | Verdict | Why |
 |-|-|
 | `blocked` | An exclusive deal meets it |
-| `unknown title` | Its book has no deal, so the title may be a typo |
+| `unknown title` | Its book is in neither deals.txt nor books.txt, so the title may be a typo |
 | `contested` | A non-exclusive deal or another offer meets it |
 | `clear` | Nothing meets it |
 
@@ -63,15 +69,17 @@ Whatever meets it gets a line, with the rights that they have in common. An excl
 them, a non-exclusive deal `shares` them, and an offer `wants` them. A blocked offer is then told
 which of its rights are `free`, or that `nothing is free`, and the earliest start that would unblock
 it, if there is one. **Free means only that no exclusive deal holds the right on the offer's days.**
-Somebody may still share it or want it, or hold it from a later day. Last come `available`'s notes on
-codes that are no longer listed, which change no verdict.
+Somebody may still share it or want it, or hold it from a later day. Last come the notes on codes that
+are no longer listed, which change no verdict: first those that the offer itself wants, and then
+`available`'s notes on the deals.
 
 `check` refuses to report if an ID is used twice among the deals and offers, if any of their titles
 are near, or if today's list has edits that aren't recorded. With no offers, it prints `No offers.`
 
 ## The files
-FOLDER has three files, and a fourth for `check`, as example/ does. Lines end with LF or CR LF. A
-line that starts with `#` and a space is a comment.
+FOLDER has deals.txt, regions.txt and history.txt. It needs offers.txt for `check`, and may have a
+books.txt. example/ has all five. Lines end with LF or CR LF. A line that starts with `#` and a space
+is a comment.
 
 **deals.txt** has a deal on each line. Leave out the last day if the deal never ends, and write
 `non-exclusive` if it isn't exclusive.
@@ -92,6 +100,18 @@ has sold.
 **offers.txt** has the same form, and each offer is read as a deal with its signing date would be.
 Only `check` reads it. Once an offer is signed, move its line to deals.txt.
 
+**books.txt** has a title on each line, for books that have no deal yet. Only `available` and `check`
+read it, and they refuse a line with a `|` in it.
+
+    # Spring list
+    The Glass Orchard
+
+`available` lists these new books after the others, in the file's order and spelling, and `check`
+takes offers for them. A title that's the same book as a deal's, or as an earlier line's, changes
+nothing, so you can leave it there after the first sale. If a new book's title is near a deal's,
+`available` names both, prints no report and exits with 2, since it would otherwise offer what that
+deal has sold.
+
 **regions.txt** is today's list. `languages ALL`, `countries WORLD` and `editions ALL` list the
 codes, and the other lines group them. Edit it as you like, and then run `record`.
 
@@ -111,6 +131,7 @@ their date.
 
 **Successors are never worked out.** If GB is renamed UK, a deal for `GB` doesn't hold UK, and a deal
 for `WORLD ex (GB)` does. `available` has a note for each, so that you can check the contract.
+`check` has one for an offer that wants GB.
 
 ## What's proved
 The numbers are those of the rules in NOTES.md, and src/rules.stet states 1, 2, 4, 5, 10 and 11 in
@@ -118,9 +139,9 @@ full. The proofs are about runs that finish. They rely on three jobs that are on
 field of shorthand, parsing a region's line, and deciding which titles are one book or near.
 
 - **No line is skipped (7).** Each line of deals.txt or offers.txt that isn't blank or a one-line
-  comment becomes a deal or an offer with that line's fields, or else the file is refused. The other
-  two files give as many definitions as they have such lines. That a good file is accepted is only
-  tested.
+  comment becomes a deal or an offer with that line's fields, or else the file is refused. Each
+  such line of books.txt becomes a title, and the other two files give as many definitions as they
+  have such lines. That a good file is accepted is only tested.
 - **A deal covers just what its shorthand meant on its signing date (3),** with its nested
   exceptions, by the latest definitions to have started by then. Today's list plays no part.
   `WORLD` and `ALL` mean every code, even one that's listed later. A parsed deal is refused just when
@@ -128,17 +149,19 @@ field of shorthand, parsing a region's line, and deciding which titles are one b
 - **Later definitions keep an older deal (3).** If definitions are added with a date after a deal
   was signed, a deal that could be read still can, and it covers the same rights.
 - **A book's rows offer just its unsold rights (1, 2).** Read beside today's list, they have each
-  right on it that no exclusive deal for the book holds on that day or later, and no other. Every
-  book that has a deal is listed, unless `--title` names another. The step from a row's codes to its
-  shorthand is checked on every run, as below.
+  right on it that no exclusive deal for the book holds on that day or later, and no other. The step
+  from a row's codes to its shorthand is checked on every run, as below.
+- **Each book is listed once (12)** if it has a deal or a line in books.txt, unless `--title` names
+  another, and no other book is listed. Their order, and which spelling is shown, are only tested.
 - **Every clash is real (4).** It has two different exclusive deals for one book, and a country,
   language, edition and date that both cover. Here `WORLD` and `ALL` leave out a code that was
   dropped before signing and hasn't been listed since, unless the deal has it by another name.
 - **No clash is missed (5)** over a code that both deals cover in that sense, if it's on today's list
   or was ever in the history. A renamed code counts as another code, and just gets a note.
 - **Near titles get no rows and no clashes (8).** Working those out is refused just when two deals
-  have near titles, whatever their dates and terms, and whichever title was asked for. The message
-  and its exit code are only tested.
+  have near titles, whatever their dates and terms, and whichever title was asked for. The rows
+  are also refused when a new book's title is near a deal's, so no rows come under such a title. The
+  message and its exit code are only tested.
 - **Clear offers can all be signed (10).** No deal or other offer for the book has a right of a
   clear offer on one of its days, unless neither is exclusive. That's over the same codes as for
   clashes. Working out the verdicts is refused just when a deal and an offer have the same ID, or any
@@ -172,11 +195,13 @@ tested.
 - Which lines `record` adds or shows in a refusal, and saving them. The tests kill it as it saves, and
   run other commands beside it.
 - The lines of `check`'s report and their order, and its refusal of edits that aren't recorded.
+- That books.txt counts as empty only if it's missing, and that a new book's row is written as
+  `ALL | WORLD | ALL`.
 - Reading the command line, choosing the files and today's date, the headings and notes, and what
   `expand` prints.
 
 test/model.py checks every command of the built program against a slow model, on random offices that
 add and drop codes and retire regions. It also sells each row that's offered, and signs each offer
-that's clear, which must make no clash. test/large.py runs 40,000 deals and 10,000 offers, where each
-command takes about two seconds or less, and checks that sixty more regions don't slow `available`
-much.
+that's clear, which must make no clash. test/large.py runs 40,000 deals, 10,000 offers and 40,000
+titles, where each command takes about three seconds or less, and checks that sixty more regions
+don't slow `available` much.

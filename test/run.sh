@@ -28,6 +28,7 @@ expect_text out 'S1: EU changed after signing. The old reader misses the countri
 
 expect_exit 0 "$PROGRAM" available "$example" --on 2027-01-09
 expect_text out '  es, pt | WORLD ex (LATAM ex (BR)) | ALL'
+expect_text out 'The Glass Orchard'
 
 expect_exit 1 "$PROGRAM" clashes "$example"
 expect_text out 'S1 (Ashgrove) and S3 (Cedar Street) both hold en | GB | hardback on 2021-09-01'

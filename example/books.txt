@@ -1,0 +1,3 @@
+# One title on each line. A book can stay here after its first sale.
+Winter Tides
+The Glass Orchard
