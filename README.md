@@ -95,7 +95,7 @@ matter. Titles that otherwise differ only in punctuation or accents are *near*, 
 `L'Ete` are. The files can't say whether those are one book, so `available` and `clashes` name them
 all, print no report and exit with 2. Spell them alike or, if they're different books, add a word
 such as the author's name. **Any other typo still makes a second book,** which offers what the first
-has sold.
+has sold. That includes `L` for `Ł` and `O` for `Ø`, whose strokes don't count as accents.
 
 **offers.txt** has the same form, and each offer is read as a deal with its signing date would be.
 Only `check` reads it. Once an offer is signed, move its line to deals.txt.
@@ -134,56 +134,63 @@ for `WORLD ex (GB)` does. `available` has a note for each, so that you can check
 `check` has one for an offer that wants GB.
 
 ## What's proved
-The numbers are those of the rules in NOTES.md, and src/rules.stet states 1, 2, 4, 5, 10 and 11 in
-full. The proofs are about runs that finish. They rely on three jobs that are only tested: parsing a
-field of shorthand, parsing a region's line, and deciding which titles are one book or near.
+The numbers are those of the rules in NOTES.md, and src/rules.stet has the claims for 1, 2, 4, 5, 10
+and 11. The proofs are about runs that finish. They rely on three jobs that are only tested: parsing a
+field of shorthand, parsing a line of regions.txt or history.txt, and deciding which titles are one
+book or near.
+
+**Dropped codes are a special case.** In `clashes` and `check`, a deal's `WORLD` or `ALL` leaves out a
+code that was dropped before signing and hasn't been listed since, unless the deal has it by another
+name. The proofs of rules 4, 5 and 10 allow for that. Those of rules 3 and 9 don't cover it, so editing
+today's list, or recording the edit, can add or remove a clash over such a code. REVIEWS.md has a case.
 
 - **No line is skipped (7).** Each line of deals.txt or offers.txt that isn't blank or a one-line
   comment becomes a deal or an offer with that line's fields, or else the file is refused. Each
   such line of books.txt becomes a title, and the other two files give as many definitions as they
   have such lines. That a good file is accepted is only tested.
-- **A deal covers just what its shorthand meant on its signing date (3),** with its nested
-  exceptions, by the latest definitions to have started by then. Today's list plays no part.
-  `WORLD` and `ALL` mean every code, even one that's listed later. A parsed deal is refused just when
-  it has a name that the history can't explain.
+- **A deal covers just what its shorthand meant on its signing date (3),** by the history's
+  definitions for that date. Today's list plays no part. `WORLD` and `ALL` mean every code, even one
+  that's listed later. A well-formed deal is refused just when the history can't explain one of its
+  names.
 - **Later definitions keep an older deal (3).** If definitions are added with a date after a deal
   was signed, a deal that could be read still can, and it covers the same rights.
-- **A book's rows offer just its unsold rights (1, 2).** Read beside today's list, they have each
-  right on it that no exclusive deal for the book holds on that day or later, and no other. The step
-  from a row's codes to its shorthand is checked on every run, as below.
+- **A book's rows offer just its unsold rights (1, 2).** Those are the rights on today's list that no
+  exclusive deal for the book holds on or after the report's date. A region in a row means what
+  today's list says. The step from a row's codes to its shorthand is checked on every run, as below.
 - **Each book is listed once (12)** if it has a deal or a line in books.txt, unless `--title` names
   another, and no other book is listed. Their order, and which spelling is shown, are only tested.
 - **Every clash is real (4).** It has two different exclusive deals for one book, and a country,
-  language, edition and date that both cover. Here `WORLD` and `ALL` leave out a code that was
-  dropped before signing and hasn't been listed since, unless the deal has it by another name.
-- **No clash is missed (5)** over a code that both deals cover in that sense, if it's on today's list
-  or was ever in the history. A renamed code counts as another code, and just gets a note.
-- **Near titles get no rows and no clashes (8).** Working those out is refused just when two deals
-  have near titles, whatever their dates and terms, and whichever title was asked for. The rows
-  are also refused when a new book's title is near a deal's, so no rows come under such a title. The
-  message and its exit code are only tested.
+  language, edition and date that both cover.
+- **No clash is missed (5)** over a code that's on today's list or was ever in the history. A renamed
+  code counts as another code, and just gets a note.
+- **Near titles stop the report (8).** No rows or clashes are worked out if two deals have near
+  titles, whatever their dates and terms, and whichever title was asked for. No rows are worked out
+  if a new book's title is near a deal's, either.
 - **Clear offers can all be signed (10).** No deal or other offer for the book has a right of a
-  clear offer on one of its days, unless neither is exclusive. That's over the same codes as for
-  clashes. Working out the verdicts is refused just when a deal and an offer have the same ID, or any
-  of their titles are near.
+  clear offer on one of its days, unless neither is exclusive. That's over the same codes as in rule
+  5. No verdicts are worked out if a deal and an offer have the same ID, or any of their titles are
+  near.
 - **Each offer gets the verdict in the table above,** and everything that meets it is found, and
-  nothing else. `check` exits with 0 only if every offer is clear.
-- **A blocked offer's listed rights are held or free, and never both (11).** Its free rows have just
+  nothing else.
+- **A blocked offer's listed rights are held or free, and never both (11).** The free ones are just
   its rights on today's list that no exclusive deal for the book has on any of its days. The day that
-  would unblock it is its first on which all the deals that block it have ended. Writing the report
-  from these answers, including the rights in a `holds`, `shares` or `wants` line, is only tested.
-- **What's worked out is what's printed,** apart from control characters, unless the exit code says
-  that output was lost. `available` prints every row under its title. `clashes` prints a line for
-  each clash, and its exit code is 0 only if there are none. The wording of that line is only tested.
-- **Only `record` changes a file,** and the history that it makes begins with all of the old one.
+  would unblock it is the first of its days on which all the deals that block it have ended.
+- **`available` writes every row under its title, and `clashes` a line for each clash,** with any
+  control characters replaced. What a clash's line says is only tested, and so is the whole text of
+  `check`'s report, including the verdicts and rights that it shows.
+- **After a report, the exit code is 0 only if there's no clash,** or for `check`, if every offer is
+  clear. That a refusal exits with 2 is only tested. That lost output exits with 3 has no proof or test.
+- **Only `record` changes a file,** and the history that it works out begins with all of the old one.
 
 ## What's checked on every run
-It's proved that whatever passes these two checks keeps the rule. That a right answer passes is only
+It's proved that whatever passes these two checks is as described. That a right answer passes is only
 tested.
 - Each piece of shorthand in an availability list or in `check`'s report is read back, and has to
   give just the codes on today's list that it was made from.
-- Before `record` saves (9), every deal on file that the old history can read has to read the same with
-  the new one. In any other deal, each name that had a meaning has to keep it.
+- Before `record` saves (9), each deal that the old history can read has to cover the same rights with
+  the new one, as `expand` shows them. In any other deal, each name that had a meaning has to keep it.
+  That the check gets every deal on file, and that the checked history is the one that's saved, are
+  only tested.
 
 ## What's only tested
 - Parsing shorthand and regions, on examples and on generated shorthand.
