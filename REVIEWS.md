@@ -60,3 +60,67 @@ Most of these follow from a rule in NOTES.md or README.md. The costliest come fi
    books drop off the list without a word. NOTES.md refuses one "that's there but can't be read".
 7. **Should a deals.txt with no final line break get a note?** If it's cut after the `PRINT` of
    `PRINT, ebook`, the shorter deal is accepted, and any later deals are gone.
+
+## 2027-01-09, a second review, of c1ea758
+One new bug, and six more points for the owner. Each was seen in the built program. The code hasn't
+changed since the review above, so its bug and its points are still open.
+
+I looked where that review didn't: codes that are merged, or that become a region; a `record` that's
+undone; non-exclusive deals and older offers beside an edit; the program's own output pasted back;
+odd spaces and control characters; odd arguments and folder names; links that leave the folder; and a
+release that's moved, linked to and run among stray Python files. Five commands on 3,000 damaged
+copies of example/ gave no panic and no disagreement, and no refused `record` changed the history.
+Both readers agreed on 5,000 odd lines from `write_deal`. I also ran large offices with 140 editions,
+500 regions, 500 dropped codes, or 300 offers for one book. The slowest run, on a busy machine, was
+16 seconds, for `check` with 140 editions, 10,000 deals and 1,000 offers.
+
+### Bug: no note when a deal holds a dropped code through `ALL ex (…)`
+regions.txt has these lines, and history.txt has the same, each after `2000-01-01`.
+
+    languages ALL = de en
+    countries WORLD = DE GB US
+    editions ALL = hardback paperback mass-market ebook
+
+deals.txt has the first of these lines, and offers.txt has the second.
+
+    A1 | Tides | Ash | 2020-01-01 | 2020-01-01.. | exclusive | en | WORLD | ALL ex (paperback)
+    N1 | Tides | Birk | 2027-01-09 | 2027-02-01.. | exclusive | en | WORLD | paperback
+
+The office now counts `mass-market` as `paperback`, so take it off regions.txt and run `record`. Run
+`available` and `check`. Then move N1 to deals.txt, and run `clashes`.
+
+**The right answer:** all three note that `A1 holds mass-market, no longer listed`, as they do if A1
+is written as `hardback, mass-market, ebook`. NOTES.md promises a note for each exclusive deal that
+holds a code that has left today's list. A1 does hold it: beside a 2020 deal for `mass-market`,
+`clashes` says that both hold `en | DE | mass-market`.
+
+**What it did:** `available` offered `en | WORLD | paperback`, `check` called N1 `clear`, and `clashes`
+printed `No clashes.` None had a note, so the mass-market rights are sold twice with no warning.
+
+The owner's examples give no note to a deal for plain `WORLD` or `ALL`, and it needs none, since it
+holds any successor too. A1 doesn't.
+
+### For the owner to decide
+These go on from the seven above. The costliest come first.
+
+8. **Should `check` note a non-exclusive deal's dropped codes?** A non-exclusive deal has `en | GB | ALL`,
+   and GB is renamed UK. An exclusive offer for `en | UK | ALL` is `clear`. Unlike point 3, there's no
+   note at all, so what someone shares is sold as exclusive.
+9. **Should `check` warn that an offer is dated before an edit to its regions?** A deal holds
+   `en | US | ALL`, and an offer for `en | EU | ALL` is dated 2026-10-01. Add US to EU, and run `record`.
+   The offer is `clear` with no note, though it's still unsigned, and is `blocked` with today's date.
+10. **Should a title that `available` prints always name the same book?** A tab or an invisible
+    direction mark, which often comes with pasted text, is printed as `�`. So `The Salt Road` and U+200E
+    prints as `The Salt Road�`, which `--title` refuses. Copied into a new deal, it makes a second book.
+    `clashes` misses the double sale, and `available` lists that title twice, once with sold rights.
+11. **Should a split count if the old code becomes a region?** Replace `ebook` with `epub kindle`, add
+    `editions ebook = epub kindle`, and run `record`. Beside a deal for `en | WORLD | ebook`, an offer in
+    the very same words is `clear`, and `available` lists `ALL | WORLD | ALL`. Each has only a note that
+    `ebook` is no longer listed, though regions.txt says what it became.
+12. **Should a code that's recorded by mistake, and undone that day, still count?** Add `oops` to the
+    editions, `record`, take it out, and `record` again. Older deals for `ALL ex (PRINT)` and
+    `ALL ex (DIGITAL)` now clash over `oops` until somebody edits history.txt, though the line that
+    listed it was never in force. Two such deals that ended in 2005 also clash over a `podcast` that's
+    first listed in 2027, "on 2001-01-01".
+13. **Should two offices be able to share a regions.txt?** A file that's a link to somewhere outside
+    its folder is refused with exit 2, and with advice to edit package.stet. README.md doesn't say so.
