@@ -194,6 +194,15 @@ class Office:
         named = [self.meaning(*key, deal.signed) for key in names_in(deal) if key[0] == kind and key != everything]
         return set(self.listed_today(kind)).union(self.latest(deal.signed).get(everything, []), *later, *named)
 
+    def doubtful_codes(self, kind, deal):
+        """Returns the dropped codes that the deal could clash over, unless it has every possible successor."""
+        codes, listed = self.codes(deal)[list(CODES).index(kind)], set(self.listed_today(kind))
+        if all(successor in codes for successor in [*listed, NEVER_LISTED]):
+            return set()
+        dropped = (codes & self.live_codes(kind, deal)) - listed
+        reached["a dropped code that's held through WORLD or ALL"] += bool(dropped) and NEVER_LISTED in codes
+        return dropped
+
     def is_affected(self, deal):
         return any(
             name != EVERYTHING[kind] and self.meaning(kind, name, deal.signed) != self.meaning_today(kind, name)
@@ -229,7 +238,7 @@ def check_expand(office):
 
 
 def check_deal_notes(office, deals, notes, today):
-    """A note names each dropped code that a current deal treats differently from a code it never heard of."""
+    """A note names each dropped code whose successor a current deal may be wrongly taken to hold, or not to."""
     expected = []
     for deal in deals:
         if (deal.last_day or today) < today:
@@ -240,9 +249,9 @@ def check_deal_notes(office, deals, notes, today):
 
         held, left_out = [], []
         for kind, codes in zip(CODES, office.codes(deal)):
-            for code in sorted(set(CODES[kind]) - set(office.listed_today(kind))):
-                if (code in codes) != (NEVER_LISTED in codes):
-                    (held if code in codes else left_out).append(code)
+            held += office.doubtful_codes(kind, deal)
+            if NEVER_LISTED in codes:
+                left_out += sorted(set(CODES[kind]) - set(office.listed_today(kind)) - codes)
         if held:
             expected.append((deal.id, sorted(held)))
         if left_out:
@@ -291,17 +300,13 @@ def check_available(office, today):
 
 def check_clash_notes(office, notes):
     """There's a note for each pair that would clash if some listed code succeeded each dropped one."""
-
-    def dropped(kind, codes):
-        return set() if NEVER_LISTED in codes else codes - set(office.listed_today(kind))
-
     at_risk, holds_dropped = {}, {}
     for deal in office.deals:
-        by_kind = list(zip(CODES, office.codes(deal)))
-        holds_dropped[deal.id] = {code for kind, codes in by_kind for code in dropped(kind, codes)}
+        dropped = {kind: office.doubtful_codes(kind, deal) for kind in CODES}
+        holds_dropped[deal.id] = set().union(*dropped.values())
         reach = [
-            [code for code in office.listed_today(kind) if code in codes or dropped(kind, codes)]
-            for kind, codes in by_kind
+            [code for code in office.listed_today(kind) if code in codes or dropped[kind]]
+            for kind, codes in zip(CODES, office.codes(deal))
         ]
         at_risk[deal.id] = set(product(*reach, office.days_held(deal)))
 
@@ -601,4 +606,4 @@ if __name__ == "__main__":
             print("passed seed", seed, flush=True)
             reached.update(cases)
     print(dict(reached))
-    assert len(reached) == 20 and all(reached.values())
+    assert len(reached) == 21 and all(reached.values())
