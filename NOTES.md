@@ -17,6 +17,7 @@
 10. All the offers that `check` calls clear can be signed together, and none then overlaps anyone's exclusive rights, or sells as exclusive what someone shares.
 11. Each right of a blocked offer that's on today's list is either held or free, and never both.
 12. A book is listed only once, however many lines name it.
+13. `available` notes each dropped code that a current exclusive deal could clash over, unless it holds every possible successor.
 
 ## Other rules
 - An exclusive deal is current until its last day has passed, even if it hasn't started, since its rights are sold.
@@ -39,6 +40,7 @@
 - "Today" is the date in the machine's time zone. With `--on` in the past, deals that were signed later still hold their rights.
 - The history names no successors. An old deal for `SD` covers `SS` only if the history defines `SD = SD SS` for its signing date. A renamed code is another code, so `available` offers the successor of a held code and `clashes` finds no clash, while `WORLD ex (GB)` holds GB's successor.
 - Under each book, `available` has notes on the deals that haven't ended, in the order of the deals. It notes each non-exclusive deal. For an exclusive one, it notes the codes that it holds and that aren't on today's list, and then those that `expand` shows it leaving out of `WORLD` or `ALL`, in `expand`'s order. `clashes` has no note for the codes that are left out.
+- In the notes, a field that `expand` shows as `WORLD ex (…)` or `ALL ex (…)` holds each dropped code that it could clash over, in `expand`'s order, but only if it leaves out a code on today's list. That goes for `available`, `clashes` and `check`, and for what an offer wants.
 - Each pair of clashing deals gets one line, with their first shared day and the first shared codes in the history's order and then today's. Clashes that are wholly in the past are reported too.
 - A clash may name a code that's on today's list, even if it isn't recorded, or one that the history has ever listed. So `clashes` stops if it can't read today's list.
 - A deal's `WORLD` or `ALL` doesn't clash over a code that was dropped before signing and hasn't been listed since, unless the deal also names that code or a region that had it.
@@ -47,7 +49,7 @@
 - `record` can't tell a deal that was written with an unrecorded edit from an older one, so it refuses both. It names the first such deal in the file, and shows every line that it would have added.
 - `record` never backdates a definition that's already in the history. It notes each region whose last definition starts after the date that was asked for.
 - While today's list has edits that aren't recorded, `available` says so at the top, and `clashes` after its clashes.
-- `clashes` notes each exclusive deal that holds a code that has left today's list, with the deals that could clash with it over a successor. A note doesn't change the exit code.
+- `clashes` notes each exclusive deal that holds a code that has left today's list, as `available` would say, with the deals that could clash with it over a successor. A note doesn't change the exit code.
 - An offer is read just as a deal with its signing date would be. Only `check` reads offers, so `record` may change what one means.
 - A deal or another offer meets an offer if `clashes` would report the two, were both exclusive deals, unless neither is exclusive. Rule 10 is about overlaps in that sense. Clashes among the deals on file don't count.
 - `check` looks only at an offer's own days, and never at today's date. So `free` means free on those days, even if `available` withholds the right for a deal that starts later (rule 1). A free right may still be shared or wanted.

@@ -131,7 +131,8 @@ their date.
 
 **Successors are never worked out.** If GB is renamed UK, a deal for `GB` doesn't hold UK, and a deal
 for `WORLD ex (GB)` does. `available` has a note for each, so that you can check the contract.
-`check` has one for an offer that wants GB.
+`check` has one for an offer that wants GB. If `mass-market` is folded into `paperback`, a deal for
+`ALL ex (paperback)` gets the note too. One for plain `ALL` needs none, since it holds any successor.
 
 ## What's proved
 The numbers are those of the rules in NOTES.md, and src/rules.stet has the claims for 1, 2, 4, 5, 10
@@ -157,6 +158,9 @@ today's list, or recording the edit, can add or remove a clash over such a code.
 - **A book's rows offer just its unsold rights (1, 2).** Those are the rights on today's list that no
   exclusive deal for the book holds on or after the report's date. A region in a row means what
   today's list says. The step from a row's codes to its shorthand is checked on every run, as below.
+- **A deal's dropped codes are all found (13).** The codes that are worked out for its note have each
+  dropped code that it could clash over, in any field that lacks a code on today's list. That they
+  have no others, and that the note is printed, are only tested.
 - **Each book is listed once (12)** if it has a deal or a line in books.txt, unless `--title` names
   another, and no other book is listed. Their order, and which spelling is shown, are only tested.
 - **Every clash is real (4).** It has two different exclusive deals for one book, and a country,

@@ -66,6 +66,14 @@ pub fn Rights.has(self, right: Right) -> Bool {
   @languages.has(right.language) and @countries.has(right.country) and @editions.has(right.edition)
 }
 
+pub fn Rights.codes(self, kind: Kind) -> [Text] {
+  match kind {
+    :languages => @languages
+    :countries => @countries
+    :editions => @editions
+  }
+}
+
 // Every combination of the codes that are on today's list.
 pub fn listed_rights(today: RegionList) -> Rights {
   Rights {
@@ -86,11 +94,11 @@ pub fn Deal.among(self, rights: Rights) -> Rights {
   }
 }
 
-// Returns the codes that the deal holds by name, but that aren't in `listed`.
-pub fn Deal.unlisted_codes(self, listed: Rights) -> List<Text> {
-  @languages.named_outside(listed.languages)
-    + @countries.named_outside(listed.countries)
-    + @editions.named_outside(listed.editions)
+// Returns the deal's codes that aren't in `listed`, and whose successors it may not cover. It has
+// to have been read for clashes, or WORLD and ALL would have those that were dropped before
+// signing.
+pub fn Deal.unlisted_codes(self, listed: Rights, dropped: Rights) -> List<Text> {
+  Kind.all.flat_map(kind => @scope(kind).held_outside(listed.codes(kind), dropped.codes(kind)))
 }
 
 // Returns the codes that the deal leaves out of WORLD or ALL, but that aren't in `listed`.

@@ -1,6 +1,6 @@
 // WORLD and ALL cover codes that are listed later, but a clash mustn't hold them to a code that
-// had already been dropped at signing. Such a code isn't for sale, so only clashes are affected.
-import ./deals { Deal, Entry, Right, are_entries_of, have_unique_ids }
+// had already been dropped at signing. Such a code isn't for sale, so it affects no row.
+import ./deals { Deal, Entry, Right, Rights, are_entries_of, have_unique_ids }
 import ./history { History }
 import ./regions { Kind, RegionList }
 import ./scope { Scope }
@@ -47,6 +47,14 @@ fn dropped(kind: Kind, history: History, today: RegionList) -> Set<Text> {
   }
 
   history.codes(kind).difference(Set.of(today.codes(kind)))
+}
+
+pub fn dropped_rights(history: History, today: RegionList) -> Rights {
+  Rights {
+    languages: dropped(:languages, history, today).keys(),
+    countries: dropped(:countries, history, today).keys(),
+    editions: dropped(:editions, history, today).keys(),
+  }
 }
 
 fn named_codes(entry: Entry, kind: Kind, history: History) -> Scope {
@@ -121,4 +129,95 @@ pub fn read_for_clashes(text: Str, history: History, today: RegionList) -> List<
     prove is_reading_for_clashes(narrowed, entry, history, today)
     narrowed
   })
+}
+
+// The codes in each deal's "holds" note, by its ID.
+pub type HeldCodes = Map<Text, List<Text>>
+
+pub data NotedDeals { deals: List<Deal>, held: HeldCodes }
+
+// Whether the deal could clash over `code`, which has been dropped, and lacks a possible successor.
+spec fn is_in_doubt(
+  entry: Entry,
+  kind: Kind,
+  code: Text,
+  history: History,
+  today: RegionList,
+) -> Bool {
+  terms = entry.terms(kind)
+  signed = entry.contract.signed
+  history.ever_listed(kind, code)
+    and not today.lists(kind, code)
+    and history.covered(kind, terms, signed, code)
+    and not is_obsolete(entry, kind, code, history, today)
+    and any successor: Text {
+      today.lists(kind, successor) and not history.covered(kind, terms, signed, successor)
+    }
+}
+
+spec fn has_doubts_of(held: HeldCodes, entry: Entry, history: History, today: RegionList) -> Bool {
+  held.get(entry.contract.id) is some(codes) and every kind: Kind, code: Text {
+    if is_in_doubt(entry, kind, code, history, today) { codes.has(code) }
+  }
+}
+
+// `covered` is the deal's field of this kind, as `expand` shows it.
+fn held_in(
+  entry: Entry,
+  kind: Kind,
+  covered: Scope,
+  listed: [Text],
+  gone: [Text],
+  history: History,
+) -> List<Text> {
+  claim every code: Text {
+    if gone.has(code)
+        and not listed.has(code)
+        and covered.has(code)
+        and (history.listed_since(kind, code, entry.contract.signed)
+          or is_named(entry, kind, code, history))
+        and any successor in listed { not covered.has(successor) } {
+      result.has(code)
+    }
+  }
+
+  codes = covered.held_outside(listed, gone)
+  left_out = obsolete(entry, kind, Set.of(codes), history)
+  codes.filter(code => not left_out.has(code))
+}
+
+// Reads deals as `deals.read_all` does, with the `unlisted_codes` that each would have for clashes.
+pub fn read_for_notes(text: Str, history: History, today: RegionList) -> NotedDeals {
+  claim if succeeds {
+    deals.parse_entries(text) returns entries
+      and result.deals.size == entries.size
+      and every at, entry in entries { result.deals[at].is_reading_of(entry, history) }
+  }
+
+  // Rule 13: no code that a deal could clash over is left out, unless it has every successor.
+  claim if succeeds {
+    deals.parse_entries(text) returns entries
+      and every entry in entries { has_doubts_of(result.held, entry, history, today) }
+  }
+
+  listed = deals.listed_rights(today)
+  gone = dropped_rights(history, today)
+  entries = deals.parse_entries(text)
+  all_deals = entries.map(entry => entry.expand(history))
+  var held: HeldCodes = Map()
+  for at, deal in all_deals {
+    invariant every done in 0..at { has_doubts_of(held, entries[done], history, today) }
+
+    entry = entries[at]
+    codes = held_in(entry, :languages, deal.languages, listed.languages, gone.languages, history)
+      + held_in(entry, :countries, deal.countries, listed.countries, gone.countries, history)
+      + held_in(entry, :editions, deal.editions, listed.editions, gone.editions, history)
+    prove every kind: Kind, code: Text {
+      if is_in_doubt(entry, kind, code, history, today) { codes.has(code) }
+    }
+
+    held[entry.contract.id] = codes
+  }
+
+  NotedDeals { deals: all_deals, held }
 }

@@ -8,6 +8,7 @@ import zone
 import ./books { NearTitles }
 import ./clash_list
 import ./deals { Deal }
+import ./dropped_codes
 import ./history { History }
 import ./offer_check
 import ./offer_report
@@ -74,18 +75,26 @@ fn heading(day: Date, history: History, regions: RegionList) -> List<Text> {
 
 // What may hide a clash.
 fn clash_notes(all_deals: [Deal], history: History, regions: RegionList) -> List<Text> {
-  doubts = successors.doubts(all_deals, deals.listed_rights(regions))
+  dropped = dropped_codes.dropped_rights(history, regions)
+  doubts = successors.doubts(all_deals, deals.listed_rights(regions), dropped)
   unrecorded_note(history, regions) + doubts.map(doubt => reports.doubt_line(doubt))
 }
 
 fn available(folder: Path, options: Available) -> Outcome {
   // The listings are worked out from all that was read, for the day and title that were asked for.
-  claim before rights_list.listings(all_deals, all_titles, today_list, day, title) {
-    (last office.read_deals returned found and identical(found, all_deals))
+  claim before rights_list.listings(all_deals, held, all_titles, today_list, day, title) {
+    (last office.read_deals_for_notes returned found
+        and identical(found.deals, all_deals)
+        and identical(found.held, held))
       and (last office.read_titles returned named and named == all_titles)
       and (last office.read_regions returned list and identical(list, today_list))
       and day == (options.on else day)
       and title == options.title
+  }
+
+  claim before office.read_deals_for_notes(_, past, today_list) {
+    (last office.read_history returned saved and identical(saved, past))
+      and (last office.read_regions returned list and identical(list, today_list))
   }
 
   // Every listing follows the heading, and nothing else does.
@@ -98,9 +107,10 @@ fn available(folder: Path, options: Available) -> Outcome {
   today = options.on else local_date()
   regions = office.read_regions(folder)
   history = office.read_history(folder)
-  on_file = office.read_deals(folder, history)
+  on_file = office.read_deals_for_notes(folder, history, regions)
   titles = office.read_titles(folder)
-  listings = rights_list.listings(on_file, titles, regions, today, options.title)
+  listings =
+    rights_list.listings(on_file.deals, on_file.held, titles, regions, today, options.title)
 
   // A mistyped title has no deals, so all of its rights would look unsold.
   if options.title is some(title) and listings.is_empty() { fail UnknownTitle { title } }
@@ -200,7 +210,9 @@ fn check(folder: Path) -> Outcome {
   market = Market(regions)
   assessments = offer_check.assess_all(offers, on_file, titles, known, market)
   exit_code: u8 = if assessments.all(assessment => assessment.verdict == :clear) { 0 } else { 1 }
-  lines = offer_report.lines(offers, assessments, office.read_deals(folder, history), market, known)
+  noted = office.read_deals_for_notes(folder, history, regions)
+  dropped = dropped_codes.dropped_rights(history, regions)
+  lines = offer_report.lines(offers, assessments, noted, market, known, dropped)
   Outcome { lines, exit_code }
 }
 

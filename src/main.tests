@@ -351,13 +351,22 @@ test "deals clash over a new code, whether or not it's recorded" with scenarios 
   })
 }
 
+fn both_hold(edition: Str) -> Text {
+  """
+    note: Salt: D1 holds {edition}, no longer listed. Check any successor against D2
+    note: Salt: D2 holds {edition}, no longer listed. Check any successor against D1
+
+    """
+}
+
 test "deals still clash over a code that has been dropped" with scenarios {
   in_office(() => {
     write_rival_deals("ALL ex (PRINT)", "ALL ex (PRINT)")
     write_file("office/regions.txt", regions_text.replace(" ebook", ""))
-    expect run_command("clashes office") == clash_over("ebook", unrecorded_editions)
+    expect run_command("clashes office")
+      == clash_over("ebook", unrecorded_editions + both_hold("ebook"))
     expect run_command("record office").exit_code == 0
-    expect run_command("clashes office") == clash_over("ebook")
+    expect run_command("clashes office") == clash_over("ebook", both_hold("ebook"))
   })
 }
 
@@ -395,7 +404,7 @@ test "ALL doesn't clash over a code that was dropped before signing" with scenar
 test "a deal that names a dropped code still clashes over it" with scenarios {
   in_office(() => {
     write_deals_around_a_drop("ALL ex (PRINT), paperback")
-    expect run_command("clashes office") == clash_over("paperback", paperback_note)
+    expect run_command("clashes office") == clash_over("paperback", both_hold("paperback"))
   })
 }
 

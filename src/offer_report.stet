@@ -1,9 +1,10 @@
 // The report that `check` prints, with a block for each offer.
 import ./books { title_key }
 import ./deals { Deal, Rights }
+import ./dropped_codes { HeldCodes, NotedDeals }
 import ./meetings { Meeting }
 import ./offer_check { Assessment }
-import ./rights_list { Market }
+import ./rights_list { Market, successor_note }
 
 fn meeting_line(meeting: Meeting, market: Market, known: Rights) -> Text {
   rival = meeting.rival.contract
@@ -12,11 +13,22 @@ fn meeting_line(meeting: Meeting, market: Market, known: Rights) -> Text {
 }
 
 // `noted` has those of the book's exclusive deals that hold or leave out a code that isn't listed.
-fn notes(offer: Deal, noted: [Deal], market: Market) -> List<Text> {
+fn notes(
+  offer: Deal,
+  noted: [Deal],
+  held: HeldCodes,
+  market: Market,
+  dropped: Rights,
+) -> List<Text> {
   on_deals = noted
     .filter(deal => deal.contract.period.first_shared_day(offer.contract.period) is not none)
-    .flat_map(deal => market.unlisted_code_notes(deal))
-  if market.successor_note(offer, "wants") is some(own) { [own] + on_deals } else { on_deals }
+    .flat_map(deal => market.unlisted_code_notes(deal, held))
+  wanted = offer.unlisted_codes(market.rights, dropped)
+  if successor_note(offer.contract.id, "wants", wanted) is some(own) {
+    [own] + on_deals
+  } else {
+    on_deals
+  }
 }
 
 fn block(assessment: Assessment, its_notes: [Text], market: Market, known: Rights) -> List<Text> {
@@ -34,25 +46,29 @@ fn block(assessment: Assessment, its_notes: [Text], market: Market, known: Right
     + details.map(line => "  {line}")
 }
 
-// `on_file` has to be read as for `available`. As they're read for `clashes`, deals for WORLD would
-// seem to leave out each code that was dropped before signing. Either reading will do for
-// `offers`, since they get no note on what they leave out.
+// `on_file` is read as for `available`. As they're read for `clashes`, deals for WORLD would seem
+// to leave out each code that was dropped before signing. `offers` are read as for `clashes`, since
+// they get no note on what they leave out.
 pub fn lines(
   offers: [Deal],
   assessments: [Assessment],
-  on_file: [Deal],
+  on_file: NotedDeals,
   market: Market,
   known: Rights,
+  dropped: Rights,
 ) -> List<Text> {
   require assessments.size == offers.size
 
   if offers.is_empty() { return ["No offers."] }
-  noted = on_file
-    .filter(deal => deal.contract.is_exclusive and not market.unlisted_code_notes(deal).is_empty())
+  noted = on_file.deals
+    .filter(deal => {
+      deal.contract.is_exclusive and not market.unlisted_code_notes(deal, on_file.held).is_empty()
+    })
     .group_by(deal => title_key(deal.contract.title))
   blocks = List.filled_by(offers.size, at => {
     in_book = noted.get(title_key(offers[at].contract.title)) else []
-    block(assessments[at], notes(offers[at], in_book, market), market, known)
+    its_notes = notes(offers[at], in_book, on_file.held, market, dropped)
+    block(assessments[at], its_notes, market, known)
   })
 
   blocks.join([""])

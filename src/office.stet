@@ -4,7 +4,7 @@ import time { Date }
 import ./books { Spelling }
 import ./comparison { Finding }
 import ./deals { Deal }
-import ./dropped_codes
+import ./dropped_codes { NotedDeals }
 import ./history { History }
 import ./lines { BadInput }
 import ./new_books
@@ -42,6 +42,16 @@ pub fn read_deals(folder: Path, history: History) -> List<Deal> {
 
   text = io.read_text("{folder}/deals.txt")
   in_file("deals.txt", () => deals.read_all(text, history))
+}
+
+pub fn read_deals_for_notes(folder: Path, history: History, today: RegionList) -> NotedDeals {
+  claim if succeeds {
+    last io.read_text returned contents
+      and identical(result, dropped_codes.read_for_notes(contents, history, today))
+  }
+
+  text = io.read_text("{folder}/deals.txt")
+  in_file("deals.txt", () => dropped_codes.read_for_notes(text, history, today))
 }
 
 pub fn read_deals_for_clashes(folder: Path, history: History, today: RegionList) -> List<Deal> {

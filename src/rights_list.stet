@@ -4,6 +4,7 @@ import ./abbreviation { Abbreviator }
 import ./availability
 import ./books { Book, Spelling, title_key }
 import ./deals { Deal, Right, Rights }
+import ./dropped_codes { HeldCodes }
 import ./new_books
 import ./regions { RegionList }
 
@@ -86,30 +87,28 @@ fn Market.rows(self, deals: [Deal], day: Date) -> List<Row> {
 }
 
 // What a seller should know about a deal, beyond the rights that it takes off the list.
-fn Market.notes(self, deal: Deal, today: Date) -> List<Text> {
+fn Market.notes(self, deal: Deal, held: HeldCodes, today: Date) -> List<Text> {
   contract = deal.contract
   if contract.period.ends_before(today) { return [] }
   if not contract.is_exclusive {
     return ["{contract.id} is non-exclusive, and runs {contract.period}"]
   }
 
-  @unlisted_code_notes(deal)
+  @unlisted_code_notes(deal, held)
 }
 
-// Notes the codes that a deal holds, or an offer wants, if any of them aren't on today's list.
-pub fn Market.successor_note(self, deal: Deal, verb: Str) -> Text? {
-  codes = deal.unlisted_codes(@rights)
+// Notes the codes that a deal holds, or an offer wants, and that aren't on today's list.
+pub fn successor_note(id: Str, verb: Str, codes: [Text]) -> Text? {
   if codes.is_empty() { return none }
-  "{deal.contract.id} {verb} {codes.join(", ")}, no longer listed."
-    + " Check any successor before you sell it"
+  "{id} {verb} {codes.join(", ")}, no longer listed. Check any successor before you sell it"
 }
 
 // A code that was renamed or split leaves successors that look unsold if an exclusive deal holds
 // it, and sold if the deal leaves it out.
-pub fn Market.unlisted_code_notes(self, deal: Deal) -> List<Text> {
+pub fn Market.unlisted_code_notes(self, deal: Deal, held: HeldCodes) -> List<Text> {
   contract = deal.contract
   var notes = List<Text>()
-  if @successor_note(deal, "holds") is some(note) { notes.push(note) }
+  if successor_note(contract.id, "holds", held[contract.id]) is some(note) { notes.push(note) }
 
   left_out = deal.unlisted_exceptions(@rights)
   if not left_out.is_empty() {
@@ -128,7 +127,7 @@ pub spec fn Listing.offers(self, right: Right, today: RegionList) -> Bool {
   any row in @rows { row.offers(right, today) }
 }
 
-fn Market.list(self, book: Book, day: Date) -> Listing {
+fn Market.list(self, book: Book, held: HeldCodes, day: Date) -> Listing {
   claim result.title == book.title
   claim every right: Right {
     result.offers(right, @today)
@@ -138,13 +137,14 @@ fn Market.list(self, book: Book, day: Date) -> Listing {
   Listing {
     title: book.title,
     rows: @rows(book.deals, day),
-    notes: book.deals.flat_map(deal => @notes(deal, day)),
+    notes: book.deals.flat_map(deal => @notes(deal, held, day)),
   }
 }
 
 // Lists what's for sale from `day`, in every book or in the one with this title.
 pub fn listings(
   deals: [Deal],
+  held: HeldCodes,
   titles: [Spelling],
   today: RegionList,
   day: Date,
@@ -218,7 +218,7 @@ pub fn listings(
   if title is some(wanted) { chosen.retain(book => books.is_one_book(book.title, wanted)) }
   prove books.are_distinct(chosen)
   market = Market(today)
-  chosen.map(book => market.list(book, day))
+  chosen.map(book => market.list(book, held, day))
 }
 
 pub fn Listing.lines(self) -> List<Text> {

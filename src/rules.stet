@@ -30,8 +30,10 @@ pub proof fn just_the_unsold_rights_are_listed(
   title: Text?,
 ) {
   claim if deals.parse_entries(text) returns entries
-      and deals.read_all(text, history) returns all_deals
-      and rights_list.listings(all_deals, titles, today, day, title) returns listings
+      and dropped_codes.read_for_notes(text, history, today) returns on_file
+      and rights_list.listings(
+        on_file.deals, on_file.held, titles, today, day, title,
+      ) returns listings
       and (every entry in entries { title_key(entry.contract.title) returns _ })
       and (every listing in listings { title_key(listing.title) returns _ }) {
     every listing in listings {
@@ -46,8 +48,9 @@ pub proof fn just_the_unsold_rights_are_listed(
     }
   }
 
-  if deals.parse_entries(text) returns entries and deals.read_all(text, history) returns all_deals {
-    prove every at, deal in all_deals { deal.is_reading_of(entries[at], history) }
+  if deals.parse_entries(text) returns entries
+      and dropped_codes.read_for_notes(text, history, today) returns on_file {
+    prove every at, deal in on_file.deals { deal.is_reading_of(entries[at], history) }
   }
 }
 

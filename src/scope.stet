@@ -21,10 +21,16 @@ pub fn Scope.spell_out(self, listed: [Text]) -> Set<Text> {
   }
 }
 
-// Returns the codes that are covered by name, but aren't in `listed`.
-pub fn Scope.named_outside(self, listed: [Text]) -> List<Text> {
-  :only(codes) = self else return []
-  codes.keys().filter(code => not listed.has(code))
+// Returns the covered codes that aren't in `listed`, taking "everything" to include `dropped`. It
+// returns none if "everything" leaves out nothing that's listed, and so covers any successor too.
+pub fn Scope.held_outside(self, listed: [Text], dropped: [Text]) -> List<Text> {
+  match self {
+    :only(codes) => codes.keys().filter(code => not listed.has(code))
+    :all_but(codes) => {
+      held = dropped.filter(code => not codes.has(code))
+      if held.is_empty() or not listed.any(code => codes.has(code)) { [] } else { held.sorted() }
+    }
+  }
 }
 
 // Returns the codes that are left out of "everything", but aren't in `listed`. They're sorted.

@@ -9,19 +9,19 @@ import ./scope { Scope }
 pub data Doubt { title: Text, id: Text, codes: List<Text>, rivals: List<Text> }
 
 // Any listed code could be the successor of one that has left the list.
-fn widened(covered: Scope, listed: [Text]) -> Scope {
-  if covered.named_outside(listed).is_empty() { covered } else { scope.everything() }
+fn widened(covered: Scope, listed: [Text], dropped: [Text]) -> Scope {
+  if covered.held_outside(listed, dropped).is_empty() { covered } else { scope.everything() }
 }
 
-fn in_book(book: Book, listed: Rights) -> List<Doubt> {
-  unlisted = book.deals.map(deal => deal.unlisted_codes(listed))
+fn in_book(book: Book, listed: Rights, dropped: Rights) -> List<Doubt> {
+  unlisted = book.deals.map(deal => deal.unlisted_codes(listed, dropped))
   if unlisted.all(codes => codes.is_empty()) { return [] }
 
   at_most = book.deals.map(deal => Deal {
     contract: deal.contract,
-    languages: widened(deal.languages, listed.languages),
-    countries: widened(deal.countries, listed.countries),
-    editions: widened(deal.editions, listed.editions),
+    languages: widened(deal.languages, listed.languages, dropped.languages),
+    countries: widened(deal.countries, listed.countries, dropped.countries),
+    editions: widened(deal.editions, listed.editions, dropped.editions),
   })
 
   var rivals = List.filled(book.deals.size, List<Text>())
@@ -44,6 +44,6 @@ fn in_book(book: Book, listed: Rights) -> List<Doubt> {
   found
 }
 
-pub fn doubts(deals: [Deal], listed: Rights) -> List<Doubt> {
-  books.gather(deals).flat_map(book => in_book(book, listed))
+pub fn doubts(deals: [Deal], listed: Rights, dropped: Rights) -> List<Doubt> {
+  books.gather(deals).flat_map(book => in_book(book, listed, dropped))
 }
