@@ -13,6 +13,13 @@ test "the readers agree on a deal whose regions haven't changed" {
     == Finding { id: "D", changed_names: [], differences: [] }
 }
 
+test "the readers agree on a title that has unprintable characters" {
+  line = "D | \u{200e}Salt\tRoad | B | 2015-01-01 | 2015-01-01.. | exclusive | de | DE | ebook"
+  today = RegionList.parse(regions_text)
+  findings = compare(deals.parse_entries(line), History.parse(history_text), today, regions_text)
+  expect findings[0].differences == []
+}
+
 test "the readers agree on the deepest shorthand" {
   expect finding_for("DACH ex (".repeat(199) + "CH" + ")".repeat(199)).differences == []
 }

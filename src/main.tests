@@ -31,7 +31,57 @@ test "expand spells out each deal, whatever today's list says" with scenarios {
 test "a title can't send control codes to the terminal" with scenarios {
   in_office(() => {
     write_file("office/deals.txt", deals_text.replace("Tides", "Ti\u{1b}des"))
-    expect run_command("expand office").stdout.contains("Ti\u{fffd}des")
+    expect run_command("expand office") == CommandResult { stdout: expanded_deals }
+  })
+}
+
+test "a buyer can't send control codes to the terminal" with scenarios {
+  in_office(() => {
+    write_file("office/deals.txt", deals_text.replace("Cedar", "Ce\u{1b}\tdar"))
+    expect run_command("expand office").stdout.contains("Ce\u{fffd}\u{fffd}dar")
+  })
+}
+
+test "a title is printed with a space for a tab, and no direction marks" with scenarios {
+  alike = "2020-01-01 | 2020-01-01.. | exclusive"
+  in_office(() => {
+    write_file(
+      "office/deals.txt",
+      """
+        A1 | The Salt Road\u{200e} | Ash | {alike} | en | WORLD | ALL
+        A2 | The Salt Road | Birk | {alike} | de | WORLD | ALL
+        B1 | Winter\tTides | Ash | {alike} | en | WORLD | ALL
+        """,
+    )
+    write_file("office/books.txt", "\u{202a}The Glass\tOrchard\u{202c}\n")
+    expect run_command("available office --on 2027-01-09") == listing("2027-01-09", [
+      "The Salt Road\n  fr | WORLD | ALL\n",
+      "Winter Tides\n  de, fr | WORLD | ALL\n",
+      "The Glass Orchard\n  ALL | WORLD | ALL",
+    ])
+    expect run_command("available office --title 'Autumn\tTides\u{200e}'")
+      == CommandResult { exit_code: 2, stderr: "rights: no deal has the title \"Autumn Tides\"\n" }
+  })
+}
+
+test "a title with nothing visible in it is refused, like an empty one" with scenarios {
+  (name, command) = each(
+    ("deals.txt", "available"),
+    ("deals.txt", "clashes"),
+    ("deals.txt", "expand"),
+    ("deals.txt", "compare"),
+    ("deals.txt", "record"),
+    ("offers.txt", "check"),
+  )
+  title = each("\u{200e}", "\u{1b}\t\u{a0}\u{200b}")
+  message = "field 2 is empty, apart from invisible characters"
+  in_office(() => {
+    write_file(
+      "office/{name}",
+      "N1 | {title} | B | 2021-01-01 | 2021-01-01.. | exclusive | en | GB | ALL",
+    )
+    expect run_command("{command} office")
+      == CommandResult { exit_code: 2, stderr: "rights: {name}:1: {message}\n" }
   })
 }
 
@@ -197,7 +247,7 @@ test "titles that differ only in punctuation or accents stop the report" with sc
 test "a near title can't send control codes to the terminal" with scenarios {
   in_office(() => {
     write_file("office/deals.txt", near_titles.replace("L'Ete", "L'\u{1b}Ete"))
-    expect run_command("clashes office").stderr.contains("\"L'\u{fffd}Ete\" (E2)")
+    expect run_command("clashes office").stderr.contains("\"L'Ete\" (E2)")
   })
 }
 
