@@ -1,0 +1,54 @@
+#!/usr/bin/env python3
+"""Checks that a printed title, pasted back, names the same book, whatever characters it has."""
+
+import os
+import re
+import subprocess
+import sys
+import unicodedata
+from pathlib import Path
+
+# These are all that a field can have.
+CHARS = [c for c in map(chr, range(sys.maxunicode + 1)) if c not in "\n|" and unicodedata.category(c) != "Cs"]
+
+# Each character that may not show goes at both ends, inside an accented letter and between two dashes.
+UNSEEN = [c for c in CHARS if unicodedata.category(c) in ["Cc", "Cf", "Zs", "Zl", "Zp"] or c == "\ufffd"]
+TITLES = [f"{c}{number} e{c}\u0301 -{c}-{c}" for number, c in enumerate(UNSEEN)]
+TITLES += [f"x{at} {''.join(CHARS[at:at + 500])}" for at in range(0, len(CHARS), 500)]
+
+REGIONS = ["languages ALL = de", "countries WORLD = DE", "editions ALL = print"]
+Path("regions.txt").write_text("\n".join(REGIONS))
+Path("history.txt").write_text("\n".join(f"2000-01-01 {line}" for line in REGIONS))
+
+
+def deals(prefix, titles):
+    terms = "B | 2020-01-01 | 2020-01-01.. | exclusive | de | DE | print"
+    return [f"{prefix}{at} | {title} | {terms}" for at, title in enumerate(titles)]
+
+
+def find(pattern, command, **files):
+    """Returns what the pattern finds in the lines that the command prints."""
+    for name in ["deals", "offers", "books"]:
+        Path(f"{name}.txt").write_bytes("\n".join(files.get(name, [])).encode())
+    done = subprocess.run([os.environ["PROGRAM"], command, "."], capture_output=True)
+    return re.findall(f"(?m)^{pattern}", (done.stdout + done.stderr).decode())
+
+
+def check(titles, printed):
+    """The harm: somebody sells a book again under its printed title, and is told of no clash."""
+    assert len(printed) == len(titles), (len(printed), len(titles))
+    pairs = find(r".*: A(\d+) \(B\) and P(\d+) ", "clashes", deals=deals("A", titles) + deals("P", printed))
+    missed = [(titles[at], printed[at]) for at in range(len(titles)) if (str(at), str(at)) not in pairs]
+    assert not missed, f"{len(missed)} titles made a second book, such as {missed[0]!a}"
+
+
+sold = deals("A", TITLES)
+check(TITLES, find("\n(.+)\n", "available", deals=sold))
+check(TITLES, find(r"A\d+ \| (.*) \| B \| ", "expand", deals=sold))
+check(TITLES, find(r"(.*): A\d+ \(B\) and ", "clashes", deals=sold + deals("B", TITLES)))
+check(TITLES, find(r"N\d+ \(B\) for (.*): blocked", "check", deals=sold, offers=deals("N", TITLES)))
+check(TITLES, find(r'  "(.*)" \(A\d+\), ', "clashes", deals=sold + deals("B", [f"!{title}" for title in TITLES])))
+
+# books.txt refuses a title with a line break in it.
+new = [title for title in TITLES if not re.search("[\r\v\f\x85\u2028\u2029]", title)]
+check(new, find("\n(.+)\n", "available", books=new))
