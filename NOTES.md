@@ -18,6 +18,7 @@
 11. Each right of a blocked offer that's on today's list is either held or free, and never both.
 12. A book is listed only once, however many lines name it.
 13. `available` notes each dropped code that a current exclusive deal could clash over, unless it holds every possible successor.
+14. A printed title, pasted back, names the same book.
 
 ## Other rules
 - An exclusive deal is current until its last day has passed, even if it hasn't started, since its rights are sold.
@@ -32,6 +33,8 @@
 - A deal may name any code that the history has ever listed, but only a region that was defined on its signing date.
 - Each deal's ID is used once. A deal whose exceptions leave nothing is accepted, and `expand` shows `nothing`.
 - A deal names its book only by title. Titles are one book if they differ only in case, spaces (`Now Here` and `Nowhere`), invisible characters, the encoding of an accent, the form of a character (`ﬁ` and `fi`, `１` and `1`), the dot on an i, or the kind or number of apostrophes, quotation marks or dashes in one place. `《` counts as a quotation mark, and `~` as a dash. Any other difference makes two books. `--title` refuses a title that's in neither deals.txt nor books.txt, since it may be a typo.
+- Wherever a title is printed, a tab is a space, and other control characters, line breaks and direction marks are left out. In an ID or a buyer, they're all printed as `�`.
+- A deal or an offer whose title has only spaces and invisible characters stops every command that reads it, though the old reader takes it. Rule 6 is about the lines that are accepted.
 - Two books' titles are near if they'd be one book without their punctuation and accents. Punctuation is what Unicode classes as such, including `&` and `#`, and whatever counts as a quotation mark or a dash. An accent is a mark from U+0300 to U+036F, typed apart or as part of its letter. Other marks and symbols make separate books, as in `Maths+` and `Øl`. Ended and non-exclusive deals count, and `--title` makes no difference.
 - A title in books.txt is a new book unless it's the same book as a deal's, even an ended or non-exclusive one, or as an earlier line's. `available` lists new books after the others, in the file's order and spelling.
 - In books.txt, `#Girlboss` is a title, since a comment needs a space after its `#`, and a comment may have a `|`. A line with only invisible characters, such as a no-break space, stops the report as it does in deals.txt. So does a books.txt that's there but can't be read.

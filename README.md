@@ -97,6 +97,9 @@ all, print no report and exit with 2. Spell them alike or, if they're different 
 such as the author's name. **Any other typo still makes a second book,** which offers what the first
 has sold. That includes `L` for `Ł` and `O` for `Ø`, whose strokes don't count as accents.
 
+A title is printed with a space for a tab, and without other control characters or direction marks,
+so you can paste it into a new deal. A title with nothing visible in it is refused.
+
 **offers.txt** has the same form, and each offer is read as a deal with its signing date would be.
 Only `check` reads it. Once an offer is signed, move its line to deals.txt.
 
@@ -148,7 +151,8 @@ today's list, or recording the edit, can add or remove a clash over such a code.
 - **No line is skipped (7).** Each line of deals.txt or offers.txt that isn't blank or a one-line
   comment becomes a deal or an offer with that line's fields, or else the file is refused. Each
   such line of books.txt becomes a title, and the other two files give as many definitions as they
-  have such lines. That a good file is accepted is only tested.
+  have such lines. That a good file is accepted is only tested, and so is which characters a title
+  loses as it's read.
 - **A deal covers just what its shorthand meant on its signing date (3),** by the history's
   definitions for that date. Today's list plays no part. `WORLD` and `ALL` mean every code, even one
   that's listed later. A well-formed deal is refused just when the history can't explain one of its
@@ -201,6 +205,8 @@ tested.
 - Matching titles, on examples and on every space, invisible character, quotation mark, dash and
   cased letter in Unicode. Telling which are near, on every punctuation mark, accent and accented
   letter, and on random offices in test/titles.py.
+- Rule 14. test/pasting.py pastes back what each command prints, for titles with every character in
+  Unicode.
 - Rule 6, the comparison and all of the Python. Both readers get random deals, and a line with each
   of about 3,500 typing slips.
 - Which lines `record` adds or shows in a refusal, and saving them. The tests kill it as it saves, and

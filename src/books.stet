@@ -50,6 +50,19 @@ fn plain(text: Str) -> Text {
   kept
 }
 
+pub fn is_invisible(title: Str) -> Bool { title.char_list().all(c => plain_char(c) is none) }
+
+// Titles are kept in this form from when they're read. Printing would put U+FFFD for the characters
+// that it leaves out, and that would name another book if it were pasted back.
+pub fn printable_title(written: Str) -> Text {
+  var kept = ""
+  for c in written.chars {
+    if c == '\t' { kept.push(' ') } else if not c.is_unsafe_to_print() { kept.push_char(c) }
+  }
+
+  kept
+}
+
 // Two spellings of a title must not make two books, or each would offer the other's sold rights.
 pub fn title_key(title: Str) -> Text {
   // NFKC would take ´ for an accent, and can itself produce spaces, quotes and dashes.

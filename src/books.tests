@@ -1,3 +1,4 @@
+import printf
 import ./samples { history_text }
 import ./history { History }
 
@@ -54,6 +55,16 @@ test "no space or invisible character makes another title" {
   unseen = chars_with(["White_Space", "Cc", "Default_Ignorable_Code_Point"])
   expect unseen.has('\u{200b}')
   expect unseen.filter(c => not is_one_book("{c}Sa{c}lt{c}", "Salt")) == []
+}
+
+test "a title loses just the characters that printing would replace, and is invisible if its key is" {
+  all = chars_with(["Any"]).map(c => "{c}")
+  expect all.size > 1_000_000
+  expect all.filter(c => {
+    printable_title(c) != if printf.replace_control_chars(c) == c { c } else { "" }
+  }) == ["\t"]
+
+  expect all.filter(c => is_invisible(c) != title_key(c).is_empty()) == []
 }
 
 test "no mark that Unicode calls a quotation mark or a dash makes another title" {

@@ -1,4 +1,5 @@
 // Sets the old reader's answers beside ours. They have to match unless a region has changed.
+import ./books
 import ./deals { Deal, Entry }
 import ./history { History }
 import ./old_reader { OldReader, Reading }
@@ -38,6 +39,12 @@ fn changed_names(entry: Entry, history: History, today: [Meanings]) -> List<Text
   changed
 }
 
+// The old reader keeps a title just as it was written.
+fn with_printable_title(contract: Str) -> Text {
+  fields = contract.split('|').list()
+  "{fields[0]}|{books.printable_title(fields[1])}|{fields[2..].join("|")}"
+}
+
 fn differences(deal: Deal, reading: Reading, today: RegionList) -> List<Difference> {
   old_deal = match reading {
     :accepted(accepted) => accepted
@@ -45,7 +52,8 @@ fn differences(deal: Deal, reading: Reading, today: RegionList) -> List<Differen
   }
 
   var found = List<Difference>()
-  if old_deal.contract != "{deal.contract}" { found.push(:misreads(old_deal.contract)) }
+  contract = with_printable_title(old_deal.contract)
+  if contract != "{deal.contract}" { found.push(:misreads(contract)) }
   for kind in Kind.all {
     ours = deal.scope(kind).spell_out(today.codes(kind))
     theirs = Set.of(old_deal.codes(kind))

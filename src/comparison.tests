@@ -42,10 +42,9 @@ test "after any one slip in a line, both readers refuse it or they read it alike
   // No region ever changes, so a slip in the signing date doesn't affect the deal.
   history = History.parse(regions_text.lines().map(line => "0001-01-01 {line}").join("\n"))
   today = RegionList.parse(regions_text)
-  slips = slips_of(
-    "D | T | B | 2021-02-28 | 2021-03-01..2021-03-10 | non-exclusive"
-      + " | de, en | WORLD ex (EU ex (IE), US) | PRINT"
-  )
+  written = "D | T | B | 2021-02-28 | 2021-03-01..2021-03-10 | non-exclusive"
+    + " | de, en | WORLD ex (EU ex (IE), US) | PRINT"
+  slips = slips_of(written)
   var accepted = 0, only_old = List<Text>()
   for at, reading in OldReader.read_deals(regions_text, slips) {
     line = Line { number: 1, text: slips[at] }
@@ -59,7 +58,8 @@ test "after any one slip in a line, both readers refuse it or they read it alike
     accepted += 1
   }
 
-  expect only_old == []
+  // Only the old reader takes a title with nothing visible in it.
+  expect only_old == ["\u{b}", "\u{a0}"].map(title => written.replace("| T |", "| {title} |"))
   expect 0 < accepted < slips.size
 }
 

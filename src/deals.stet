@@ -1,5 +1,6 @@
 // Reads deals, with the definitions that were in force when each was signed.
 import time { Date }
+import ./books { printable_title }
 import ./history { History }
 import ./lines { BadInput, Line }
 import ./regions { Kind, RegionList }
@@ -169,7 +170,7 @@ pub spec fn Entry.is_written_as(self, line: [u8]) -> Bool {
   fields = line.parts('|')
   fields.size == 9
     and @contract.id == fields[0].trim()
-    and @contract.title == fields[1].trim()
+    and is_title_of(@contract.title, fields[1].trim())
     and @contract.buyer == fields[2].trim()
     and time.date_text(@contract.signed) == fields[3].trim()
     and @contract.period.is_written_as(fields[4].trim())
@@ -177,6 +178,12 @@ pub spec fn Entry.is_written_as(self, line: [u8]) -> Bool {
     and spells(fields[6].trim(), @languages)
     and spells(fields[7].trim(), @countries)
     and spells(fields[8].trim(), @editions)
+}
+
+spec fn is_title_of(title: Text, field: [u8]) -> Bool {
+  any text: Text {
+    text == field and printable_title(text) returns _ and printable_title(text) == title
+  }
 }
 
 spec fn spells(field: [u8], terms: [Term]) -> Bool {
@@ -201,6 +208,10 @@ pub fn Entry.parse(line: Line) -> Entry {
     fail line.error("field {at + 1} is empty")
   }
 
+  if books.is_invisible(title) {
+    fail line.error("field 2 is empty, apart from invisible characters")
+  }
+
   is_exclusive = match exclusivity {
     "exclusive" => true
     "non-exclusive" => false
@@ -212,7 +223,7 @@ pub fn Entry.parse(line: Line) -> Entry {
     line_number: line.number,
     contract: Contract {
       id,
-      title,
+      title: printable_title(title),
       buyer,
       signed: line.date(signed),
       period: parse_period(line, period),

@@ -47,7 +47,7 @@ Record is cli.Cli { since as "--from DATE" }
 data UnknownTitle { title: Text }
 
 UnknownTitle is Shown {
-  fn text(self) -> Text { "no deal has the title \"{@title}\"" }
+  fn text(self) -> Text { "no deal has the title \"{books.printable_title(@title)}\"" }
 }
 
 data UnrecordedEdits { names: List<Text> }

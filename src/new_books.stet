@@ -1,5 +1,5 @@
 // The books that are in books.txt, and have no deal yet.
-import ./books { Book, Spelling, has_deal, is_near_a_deal, title_key }
+import ./books { Book, Spelling, has_deal, is_near_a_deal, printable_title, title_key }
 import ./deals { Deal }
 import ./lines
 
@@ -7,14 +7,17 @@ pub fn parse(text: Str) -> List<Spelling> {
   // Each line that isn't blank or a comment is a title, and nothing else is.
   claim if succeeds {
     every written in text.lines() {
-      lines.is_ignorable(written) or any line in result { line.title == written.trim() }
+      lines.is_ignorable(written)
+        or any line in result { line.title == printable_title(written.trim()) }
     }
   }
 
   claim if succeeds {
     every line in result {
-      not line.title.has('|') and any written in text.lines() {
-        not lines.is_ignorable(written) and line.title == written.trim()
+      any written in text.lines() {
+        not lines.is_ignorable(written)
+          and not written.trim().has('|')
+          and line.title == printable_title(written.trim())
       }
     }
   }
@@ -28,8 +31,8 @@ pub fn parse(text: Str) -> List<Spelling> {
     }
 
     // With no title to see, its row would seem to belong to the book above.
-    if title_key(line.text).is_empty() { fail line.error("the line has only invisible characters") }
-    Spelling { title: line.text, source: "books.txt:{line.number}" }
+    if books.is_invisible(line.text) { fail line.error("the line has only invisible characters") }
+    Spelling { title: printable_title(line.text), source: "books.txt:{line.number}" }
   })
 }
 
