@@ -562,6 +562,40 @@ test "record gives both ways out for a deal that was signed on the day of an edi
   })
 }
 
+test "record won't take a code from a deal for ALL, and a later date keeps the clash"
+    with scenarios {
+  lists: List<Text> = [
+    "languages ALL = de en fr",
+    "countries WORLD = DE FR GB US",
+    "editions ALL = print ebook audio",
+  ]
+  history = lists.map(list => "2000-01-01 {list}\n").join("")
+  clash = """
+    Tides: A1 (Ash) and A2 (Birk) both hold en | DE | audio on 2027-02-01
+    note: Tides: A1 holds audio, no longer listed. Check any successor against A2
+    note: Tides: A2 holds audio, no longer listed. Check any successor against A1
+
+    """
+  in_office(() => {
+    write_file("office/history.txt", history)
+    write_file("office/regions.txt", lists.join("\n").replace(" audio", ""))
+    write_file(
+      "office/deals.txt",
+      """
+        A1 | Tides | Ash | 2020-01-01 | 2020-01-01.. | exclusive | en | WORLD | ALL ex (print)
+        A2 | Tides | Birk | 2027-01-09 | 2027-02-01.. | exclusive | en | WORLD | ALL ex (ebook)
+        """,
+    )
+    expect run_command("record office --from 2027-01-09")
+      == refusal("A2", "2027-01-09", "2027-01-09", ["2027-01-09 editions ALL = print ebook"])
+    expect read_file("office/history.txt") == history
+
+    expect run_command("record office --from 2027-01-10")
+      == CommandResult { stdout: "2027-01-10 editions ALL = print ebook\n" }
+    expect run_command("clashes office") == CommandResult { exit_code: 1, stdout: clash }
+  })
+}
+
 test "record's refusal shows every line whole, however long it is" with scenarios {
   var world = "countries WORLD = AT CH DE FR GB HR IE US"
   for number in 0..500 { world.add(" C{number}") }

@@ -50,6 +50,39 @@ test "a name that can't be read yet doesn't let the rest of a deal change" {
   expect record(history_text, today, day("2021-01-02"), entries) succeeds
 }
 
+// Whether `record` can drop ebook and add UK on the day that a deal was signed.
+fn can_drop_ebook(terms: Str) -> Bool {
+  entries = deals.parse_entries("D | T | B | 2021-01-01 | 2021-01-01..2021-12-31 | {terms}")
+  today = RegionList.parse(regions_text.replace(" ebook", "").replace(" US", " UK US"))
+  _ = record(history_text, today, day("2021-01-01"), entries) catch Refusal(_) { return false }
+  true
+}
+
+test can_drop_ebook {
+  "exclusive | en | GB | ALL"                => false
+  "non-exclusive | en | GB | ALL ex (PRINT)" => false
+  "exclusive | en | GB | ALL ex (ebook)"     => true
+  "exclusive | en | GB | ALL, ebook"         => true
+  "exclusive | en | WORLD | PRINT, ebook"    => true
+
+  // These can't be read yet.
+  "exclusive | en | UK | ALL"                => false
+  "exclusive | en | UK | ALL ex (ebook)"     => true
+  "exclusive | enn | GB | ALL"               => false
+  "exclusive | en | GB | ALL ex (PRNIT)"     => false
+  "exclusive | en | GB | PRNIT"              => true
+}
+
+test "a region can't lose a dropped code while a deal for WORLD has it only by that name" {
+  history = "{history_text}\n2015-01-01 countries WORLD = AT DE FR GB HR IE US"
+  entries = deals.parse_entries(
+    "D | T | B | 2021-01-01 | 2021-01-01.. | exclusive | en | WORLD, DACH | ALL"
+  )
+  today = RegionList.parse(regions_text.replace(" CH", ""))
+  expect record(history, today, day("2021-01-01"), entries) fails Refusal.would_change(_, _, _)
+  expect record(history, today, day("2021-01-02"), entries) succeeds
+}
+
 test "a first history has all of today's list" {
   today = RegionList.parse(regions_text)
   history = History.parse(record("", today, day("2027-01-01"), []).history_text)
