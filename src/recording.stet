@@ -1,6 +1,7 @@
 // Carries edits of today's list into the history, which is the only way that they reach a deal.
 import time { Date }
 import ./deals { Contract, Entry, Right }
+import ./dropped_codes { has_obsolete_code }
 import ./history { Definition, History }
 import ./regions { Kind, Region, RegionList }
 import ./shorthand
@@ -68,6 +69,13 @@ pub fn keeps_meaning(entry: Entry, before: History, after: History) -> Bool {
   (entry.expand(after) catch _ { return false }) == deal
 }
 
+// Whether `clashes` would count `right` as the deal's.
+spec fn could_clash_over(entry: Entry, right: Right, history: History, today: RegionList) -> Bool {
+  entry.is_readable(history)
+    and entry.grants(right, history)
+    and not has_obsolete_code(right, entry, history, today)
+}
+
 // `later` has the definitions that bring a region up to date only after the day that was asked for.
 pub data Update { added: List<Text>, later: List<Definition>, history_text: Text }
 
@@ -77,6 +85,17 @@ pub fn record(history_text: Str, today: RegionList, since: Date, entries: [Entry
   claim if succeeds {
     every entry in entries {
       is_unchanged(entry, History.parse(history_text), History.parse(result.history_text))
+    }
+  }
+
+  // Rule 15: no deal loses a right that it could clash over, so no clash disappears.
+  claim if succeeds {
+    every entry in entries {
+      every right: Right {
+        if could_clash_over(entry, right, History.parse(history_text), today) {
+          could_clash_over(entry, right, History.parse(result.history_text), today)
+        }
+      }
     }
   }
 

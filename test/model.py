@@ -112,6 +112,11 @@ class Office:
                 self.today[kind, rng.choice(REGIONS[kind])] = members
         self.save_today()
 
+    def drop_a_code(self):
+        kind = self.rng.choice(list(CODES))
+        self.today[kind, EVERYTHING[kind]] = self.listed_today(kind)[1:]
+        self.save_today()
+
     def sign_deals(self, count, days):
         for _ in range(count):
             self.deals.append(self.random_deal(f"D{len(self.deals)}", self.rng.choice(days)))
@@ -193,6 +198,9 @@ class Office:
         later = [codes for since, *key, codes in self.history if tuple(key) == everything and since > deal.signed]
         named = [self.meaning(*key, deal.signed) for key in names_in(deal) if key[0] == kind and key != everything]
         return set(self.listed_today(kind)).union(self.latest(deal.signed).get(everything, []), *later, *named)
+
+    def clashable_codes(self, deal):
+        return [codes & self.live_codes(kind, deal) for kind, codes in zip(CODES, self.codes(deal))]
 
     def doubtful_codes(self, kind, deal):
         """Returns the dropped codes that the deal could clash over, unless it has every possible successor."""
@@ -466,7 +474,7 @@ def check_signing(office, clear):
 
     # With every deal made exclusive, `clashes` shows the overlaps with shared rights too.
     office.save("deals.txt", [write_deal(replace(deal, is_exclusive=True)) for deal in deals.values()])
-    for pair in re.findall(r"(\w+) \(Buyer\) and (\w+) \(Buyer\)", "\n".join(run("clashes")[1])):
+    for pair in clashing_pairs():
         assert signed.isdisjoint(pair) or not any(deals[id].is_exclusive for id in pair), pair
     Path("deals.txt").write_bytes(text)
 
@@ -485,10 +493,7 @@ def check_offers(office, rng):
         assert (done.returncode, done.stdout) == (2, "") and "run `rights record`" in done.stderr, done
         return
 
-    rights = {
-        deal.id: set(product(*(codes & office.live_codes(kind, deal) for kind, codes in zip(CODES, office.codes(deal)))))
-        for deal in office.deals + offers
-    }
+    rights = {deal.id: set(product(*office.clashable_codes(deal))) for deal in office.deals + offers}
     code, lines = run("check")
     own_notes, clear = notes_if_held(offers), []
     for offer, block in zip(offers, "\n".join(lines).split("\n\n"), strict=True):
@@ -521,17 +526,27 @@ def check_advice(office, message, added):
     Path("history.txt").write_bytes(text)
 
 
+def clashing_pairs():
+    return set(re.findall(r"(\w+) \(Buyer\) and (\w+) \(Buyer\)", "\n".join(run("clashes")[1])))
+
+
 def check_record(office, since):
     """The edits are saved, unless they'd change a deal or a later definition would hide them."""
     text, history, codes = Path("history.txt").read_bytes(), office.history, list(map(office.codes, office.deals))
+    clashable, pairs = list(map(office.clashable_codes, office.deals)), clashing_pairs()
     added = [(since, *key, members) for key, members in office.unrecorded().items()]
     office.set_history(history + added)
     is_superseded = bool(office.unrecorded())
     would_change = codes != list(map(office.codes, office.deals))
+    if not would_change:
+        after = map(office.clashable_codes, office.deals)
+        would_change = any(had - has for fields in zip(clashable, after) for had, has in zip(*fields))
+        reached["a refusal for a lost code alone"] += would_change and not is_superseded
     reached["a refusal for a later definition"] += is_superseded
     reached["a refusal for a deal"] += would_change and not is_superseded
 
     done = start("record", "--from", str(since))
+    assert pairs <= clashing_pairs(), "record made a clash disappear"
     if is_superseded or would_change:
         assert done.returncode == 2 and ("later definition" if is_superseded else "would change") in done.stderr
         assert Path("history.txt").read_bytes() == text
@@ -597,6 +612,12 @@ def check_office(seed):
     office.edit_today()
     office.sign_deals(5, [later + timedelta(1)])
     check_record(office, later + timedelta(1))
+
+    # So are these, but the edit only drops a code, which may change nothing that `expand` shows.
+    check_record(office, later + timedelta(2))
+    office.drop_a_code()
+    office.sign_deals(3, [later + timedelta(3)])
+    check_record(office, later + timedelta(3))
     return reached
 
 
@@ -606,4 +627,4 @@ if __name__ == "__main__":
             print("passed seed", seed, flush=True)
             reached.update(cases)
     print(dict(reached))
-    assert len(reached) == 21 and all(reached.values())
+    assert len(reached) == 22 and all(reached.values())
