@@ -19,6 +19,7 @@
 12. A book is listed only once, however many lines name it.
 13. `available` notes each dropped code that a current exclusive deal could clash over, unless it holds every possible successor.
 14. A printed title, pasted back, names the same book.
+15. `record` never makes a clash disappear.
 
 ## Other rules
 - An exclusive deal is current until its last day has passed, even if it hasn't started, since its rights are sold.
@@ -48,6 +49,7 @@
 - A clash may name a code that's on today's list, even if it isn't recorded, or one that the history has ever listed. So `clashes` stops if it can't read today's list.
 - A deal's `WORLD` or `ALL` doesn't clash over a code that was dropped before signing and hasn't been listed since, unless the deal also names that code or a region that had it.
 - `record` treats a region that has left today's list as retired, so later deals can't name it. It refuses a date before the latest definition of a region that it would change. If a deal can't be read yet, for a typo or a new region, `record` refuses to change any of its other names.
+- Losing a code that it could clash over changes a deal, even one that's ended, is non-exclusive or has no clash yet. So `record` won't drop a code from a day on or before the signing of a deal that has it only through `WORLD` or `ALL`. In a field that can't be read even with the edit, those count as having every code.
 - When the history has a later definition of a region, `record` says only "Give a later --from". It offers no lines to copy, since the later definition would override them.
 - `record` can't tell a deal that was written with an unrecorded edit from an older one, so it refuses both. It names the first such deal in the file, and shows every line that it would have added.
 - `record` never backdates a definition that's already in the history. It notes each region whose last definition starts after the date that was asked for.

@@ -123,7 +123,8 @@ codes, and the other lines group them. Edit it as you like, and then run `record
 
 **history.txt** has the same lines, each after the date from which it's in force. Deals are read
 with this file alone. `record` starts it and adds to it, and refuses an edit that would change a
-deal on file. Write in past definitions by hand, knowing that those do change older deals.
+deal on file. That includes dropping a code that its `WORLD` or `ALL` could clash over. Write in past
+definitions by hand, knowing that those do change older deals.
 
     2013-07-01 countries DACH = AT CH DE
 
@@ -145,8 +146,8 @@ book or near.
 
 **Dropped codes are a special case.** In `clashes` and `check`, a deal's `WORLD` or `ALL` leaves out a
 code that was dropped before signing and hasn't been listed since, unless the deal has it by another
-name. The proofs of rules 4, 5 and 10 allow for that. Those of rules 3 and 9 don't cover it, so editing
-today's list, or recording the edit, can add or remove a clash over such a code. REVIEWS.md has a case.
+name. The proofs of rules 4, 5 and 10 allow for that. That of rule 3 doesn't cover it, so editing
+today's list can add or remove a clash over such a code. `record` never removes one, as below.
 
 - **No line is skipped (7).** Each line of deals.txt or offers.txt that isn't blank or a one-line
   comment becomes a deal or an offer with that line's fields, or else the file is refused. Each
@@ -195,9 +196,10 @@ It's proved that whatever passes these two checks is as described. That a right 
 tested.
 - Each piece of shorthand in an availability list or in `check`'s report is read back, and has to
   give just the codes on today's list that it was made from.
-- Before `record` saves (9), each deal that the old history can read has to cover the same rights with
-  the new one, as `expand` shows them. In any other deal, each name that had a meaning has to keep it.
-  That the check gets every deal on file, and that the checked history is the one that's saved, are
+- Before `record` saves (9, 15), each deal that the old history can read has to cover the same rights
+  with the new one, as `expand` shows them, and keep each right that it could clash over. In any other
+  deal, each name that had a meaning has to keep it. That such a deal's `WORLD` or `ALL` loses no code,
+  that the check gets every deal on file, and that the checked history is the one that's saved, are
   only tested.
 
 ## What's only tested

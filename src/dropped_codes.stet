@@ -71,7 +71,9 @@ fn named_codes(entry: Entry, kind: Kind, history: History) -> Scope {
     }
 
     if name == kind.everything { continue }
-    named = named.union(history.meaning(kind, name, signed) else panic("the deal has been read"))
+
+    // `record` also asks about deals that can't be read yet, where a name may be a new code.
+    named = named.union(history.meaning(kind, name, signed) else Scope.only(Set.of([name])))
   }
 
   named
@@ -89,6 +91,64 @@ fn obsolete(entry: Entry, kind: Kind, dropped_codes: Set<Text>, history: History
   if dropped_codes.is_empty() { return scope.nothing() }
   unlisted = history.unlisted_since(kind, dropped_codes, entry.contract.signed)
   Scope.only(unlisted).without(named_codes(entry, kind, history))
+}
+
+fn may_cover_any(entry: Entry, kind: Kind, codes: Scope, history: History) -> Bool {
+  if codes == scope.nothing() { return false }
+
+  // If the field can't be read yet, its WORLD or ALL may have any code.
+  covered = history.expand(kind, entry.terms(kind), entry.contract.signed) catch _ {
+    return shorthand.names_in(entry.terms(kind)).has(kind.everything)
+  }
+
+  codes.intersection(covered) != scope.nothing()
+}
+
+// Returns the IDs of the deals that have a code that's obsolete with `after`, and wasn't `before`.
+fn losers_in(
+  entries: [Entry],
+  kind: Kind,
+  before: History,
+  after: History,
+  today: RegionList,
+) -> Set<Text> {
+  claim every entry in entries {
+    every code: Text {
+      if after.can_read(kind, entry.terms(kind), entry.contract.signed)
+          and after.covered(kind, entry.terms(kind), entry.contract.signed, code)
+          and is_obsolete(entry, kind, code, after, today)
+          and not is_obsolete(entry, kind, code, before, today) {
+        result.has(entry.contract.id)
+      }
+    }
+  }
+
+  was = dropped(kind, before, today)
+  now = dropped(kind, after, today)
+  found = entries.filter(entry => {
+    lost = obsolete(entry, kind, now, after).without(obsolete(entry, kind, was, before))
+    may_cover_any(entry, kind, lost, after)
+  })
+
+  Set.of(found.map(entry => entry.contract.id))
+}
+
+// Returns the IDs of the deals that would lose a code that they could clash over.
+pub fn losers(entries: [Entry], before: History, after: History, today: RegionList) -> Set<Text> {
+  claim every entry in entries {
+    every right: Right {
+      if entry.is_readable(after)
+          and entry.grants(right, after)
+          and has_obsolete_code(right, entry, after, today)
+          and not has_obsolete_code(right, entry, before, today) {
+        result.has(entry.contract.id)
+      }
+    }
+  }
+
+  losers_in(entries, :languages, before, after, today)
+    .union(losers_in(entries, :countries, before, after, today))
+    .union(losers_in(entries, :editions, before, after, today))
 }
 
 pub spec fn is_reading_for_clashes(

@@ -112,8 +112,16 @@ pub fn record(history_text: Str, today: RegionList, since: Date, entries: [Entry
 
   after = History.parse(text)
   if unrecorded(after, today).first() is some(region) { fail Refusal.superseded(region.name) }
-  if entries.first_where(entry => not keeps_meaning(entry, before, after)) is some(changed) {
-    fail Refusal.would_change(changed.contract, since, added)
+
+  losers = dropped_codes.losers(entries, before, after, today)
+  first_changed = entries.first_where(
+    entry => losers.has(entry.contract.id) or not keeps_meaning(entry, before, after)
+  )
+  if first_changed is some(changed) { fail Refusal.would_change(changed.contract, since, added) }
+
+  // Every deal has passed both checks.
+  prove every entry in entries {
+    not losers.has(entry.contract.id) and is_unchanged(entry, before, after)
   }
 
   later = after.latest_definitions().filter(definition => definition.since > since)
