@@ -274,10 +274,30 @@ def check_deal_notes(office, deals, notes, today):
     assert list(map(in_any_order, notes)) == expected, (notes, expected)
 
 
+def check_heading_notes(office, notes, today):
+    # The harm: a deal for a row is signed on that day or later, reads a region differently, and nobody is told.
+    for kind, name in office.today:
+        days = [today, *(since for since, *_ in office.history if since > today)]
+        if name != EVERYTHING[kind] and any(office.meaning(kind, name, day) != office.meaning_today(kind, name) for day in days):
+            reached["a recorded region that a new deal would misread"] += (kind, name) not in office.unrecorded()
+            assert re.search(rf"\b{name}\b", " ".join(notes)), f"no warning of {kind} {name} on {today}"
+
+    if office.unrecorded():
+        assert notes and notes.pop(0).startswith("note: no deal follows the edits to "), notes
+    last_days = {(kind, name): since for since, kind, name, _ in sorted(office.history)}
+    assert notes == [
+        f"note: the last definition of {kind} {name} applies only from {last_days[kind, name]}."
+        " Spell it out in a deal signed earlier"
+        for kind, name in office.today
+        if name != EVERYTHING[kind] and last_days.get((kind, name), today) > today
+    ], notes
+
+
 def check_available(office, today):
     regions = read_regions(Path("regions.txt").read_text("utf-8-sig"))
     code, lines = run("available", "--on", str(today))
-    assert code == 0 and lines[1].startswith("note:") == bool(office.unrecorded())
+    assert code == 0
+    check_heading_notes(office, lines[1:lines.index("")], today)
     listed, notes = {}, {}
     for previous, line in zip(lines, lines[1:]):
         if previous == "":
@@ -627,4 +647,4 @@ if __name__ == "__main__":
             print("passed seed", seed, flush=True)
             reached.update(cases)
     print(dict(reached))
-    assert len(reached) == 22 and all(reached.values())
+    assert len(reached) == 23 and all(reached.values())
