@@ -54,6 +54,7 @@
 - `record` can't tell a deal that was written with an unrecorded edit from an older one, so it refuses both. It names the first such deal in the file, and shows every line that it would have added.
 - `record` never backdates a definition that's already in the history. It notes each region whose last definition starts after the date that was asked for.
 - While today's list has edits that aren't recorded, `available` says so at the top, and `clashes` after its clashes.
+- After its heading and any note on edits, `available` notes each region in regions.txt, apart from `WORLD` and `ALL`, whose last definition in the history starts after the report's date. They come in that file's order, whether or not a row uses them. No other report has them.
 - `clashes` notes each exclusive deal that holds a code that has left today's list, as `available` would say, with the deals that could clash with it over a successor. A note doesn't change the exit code.
 - An offer is read just as a deal with its signing date would be. Only `check` reads offers, so `record` may change what one means.
 - A deal or another offer meets an offer if `clashes` would report the two, were both exclusive deals, unless neither is exclusive. Rule 10 is about overlaps in that sense. Clashes among the deals on file don't count.

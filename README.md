@@ -133,6 +133,10 @@ give a later `--from`, which leaves it with the old ones. If it was signed under
 the lines in the message to the end of history.txt, which applies them to every deal signed from
 their date.
 
+Rows are always written in today's regions. If a region's last definition starts after the report's
+date, `available` says so at the top. Spell that region out in a deal that's signed before then, or
+the deal gets its old members.
+
 **Successors are never worked out.** If GB is renamed UK, a deal for `GB` doesn't hold UK, and a deal
 for `WORLD ex (GB)` does. `available` has a note for each, so that you can check the contract.
 `check` has one for an offer that wants GB. If `mass-market` is folded into `paperback`, a deal for

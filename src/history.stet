@@ -44,7 +44,7 @@ pub fn History.codes(self, kind: Kind) -> Set<Text> {
   codes
 }
 
-fn Definition.defines(self, kind: Kind, name: Str) -> Bool {
+pub fn Definition.defines(self, kind: Kind, name: Str) -> Bool {
   @region.kind == kind and @region.name == name
 }
 

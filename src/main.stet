@@ -70,7 +70,9 @@ fn unrecorded_note(history: History, regions: RegionList) -> List<Text> {
 
 fn heading(day: Date, history: History, regions: RegionList) -> List<Text> {
   first: List<Text> = ["Available from {day}, as languages | countries | editions"]
-  first + unrecorded_note(history, regions)
+  later = recording.not_yet_in_force(history, regions, day)
+    .map(definition => reports.later_note(definition, "Spell it out in a deal signed earlier"))
+  first + unrecorded_note(history, regions) + later
 }
 
 // What may hide a clash.

@@ -145,9 +145,9 @@ test "compare exits with 1 if the readers disagree about an unaffected deal" wit
   })
 }
 
-fn listing(date: Str, lines: [Text]) -> CommandResult {
+fn listing(date: Str, lines: [Text], notes: Str = "") -> CommandResult {
   heading = "Available from {date}, as languages | countries | editions"
-  CommandResult { stdout: "{heading}\n\n{lines.join("\n")}\n" }
+  CommandResult { stdout: "{heading}\n{notes}\n{lines.join("\n")}\n" }
 }
 
 test "available lists each book's unsold rights" with scenarios {
@@ -556,8 +556,11 @@ test "record gives both ways out for a deal that was signed on the day of an edi
     } else {
       expect run_command("record office --from 2027-03-02")
         == CommandResult { stdout: "2027-03-02 countries EU = CH AT DE FR HR IE\n" }
-      expect run_command("available office")
-        == listing("2027-03-01", ["Salt", "  ALL | CH, GB, US | ALL"])
+      expect run_command("available office") == listing(
+        "2027-03-01",
+        ["Salt", "  ALL | CH, GB, US | ALL"],
+        notes: "{later_definition("countries EU", "2027-03-02")}\n",
+      )
     }
   })
 }

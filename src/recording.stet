@@ -19,6 +19,15 @@ pub fn unrecorded(history: History, today: RegionList) -> List<Region> {
   edited + dropped.map(region => Region { ..region, members: Set() })
 }
 
+// Returns the last definition of each of today's regions, if it starts after `day`. WORLD and ALL
+// are left out, since they mean every code on any day.
+pub fn not_yet_in_force(history: History, today: RegionList, day: Date) -> List<Definition> {
+  later = history.latest_definitions().filter(definition => definition.since > day)
+  today.regions
+    .filter(region => not region.lists_codes())
+    .flat_map(region => later.filter(definition => definition.defines(region.kind, region.name)))
+}
+
 spec fn is_name_kept(kind: Kind, name: Text, date: Date, before: History, after: History) -> Bool {
   not before.knows(kind, name, date)
     or (after.knows(kind, name, date) and every code: Text {

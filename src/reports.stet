@@ -3,6 +3,7 @@ import ./books { NearTitles }
 import ./clash_list { DoubleSale }
 import ./comparison { Difference, Finding }
 import ./deals { Deal }
+import ./history { Definition }
 import ./recording { Refusal, Update }
 import ./regions { Kind }
 import ./scope { Scope }
@@ -91,13 +92,14 @@ pub fn not_recorded(refusal: Refusal) -> List<Text> {
   }
 }
 
-pub fn recorded(update: Update) -> List<Text> {
-  notes = update.later.map(definition => {
-    region = definition.region
-    "note: the last definition of {region.kind.name} {region.name} applies only from"
-      + " {definition.since}. To backdate it, edit history.txt"
-  })
+pub fn later_note(definition: Definition, advice: Str) -> Text {
+  region = definition.region
+  "note: the last definition of {region.kind.name} {region.name} applies only from"
+    + " {definition.since}. {advice}"
+}
 
+pub fn recorded(update: Update) -> List<Text> {
+  notes = update.later.map(definition => later_note(definition, "To backdate it, edit history.txt"))
   if not update.added.is_empty() { return update.added + notes }
   if notes.is_empty() { ["The history is up to date."] } else { ["Nothing was added."] + notes }
 }
