@@ -37,6 +37,15 @@ expect_exit 1 "$PROGRAM" check "$example"
 expect_text out '  unblocked if it starts on 2029-01-01'
 expect_text out 'N3 (Sud) for Winter Tides: clear'
 
+mkdir office
+cp "$example"/*.txt office
+ln -sf spring.txt office/books.txt
+for command in available check; do
+  expect_exit 2 "$PROGRAM" $command office
+  expect_text err 'books.txt: it links to a missing file'
+  test ! -s out
+done
+
 expect_exit 2 "$PROGRAM" expand missing
 expect_text err 'no such file or folder'
 
