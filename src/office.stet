@@ -81,6 +81,9 @@ pub fn read_titles(folder: Path) -> List<Spelling> {
     if succeeds { result == new_books.parse(contents) }
   }
 
+  // It's taken as empty, without being read, only if there's nothing at all by that name.
+  claim if succeeds { io.read_text returned _ or io.exists returned false }
+
   text = io.read_text("{folder}/books.txt") catch io.Error { reason: :missing, .. } { return [] }
   in_file("books.txt", () => new_books.parse(text))
 }
