@@ -38,7 +38,8 @@
 - A deal or an offer whose title has only spaces and invisible characters stops every command that reads it, though the old reader takes it. Rule 6 is about the lines that are accepted.
 - Two books' titles are near if they'd be one book without their punctuation and accents. Punctuation is what Unicode classes as such, including `&` and `#`, and whatever counts as a quotation mark or a dash. An accent is a mark from U+0300 to U+036F, typed apart or as part of its letter. Other marks and symbols make separate books, as in `Maths+` and `Øl`. Ended and non-exclusive deals count, and `--title` makes no difference.
 - A title in books.txt is a new book unless it's the same book as a deal's, even an ended or non-exclusive one, or as an earlier line's. `available` lists new books after the others, in the file's order and spelling.
-- In books.txt, `#Girlboss` is a title, since a comment needs a space after its `#`, and a comment may have a `|`. A line with only invisible characters, such as a no-break space, stops the report as it does in deals.txt. So does a books.txt that's there but can't be read.
+- In books.txt, `#Girlboss` is a title, since a comment needs a space after its `#`, and a comment may have a `|`. A line with only invisible characters, such as a no-break space, stops the report as it does in deals.txt. So does a books.txt that's there but can't be read, even if it's only a link to a missing file.
+- `record` starts a history only if nothing is named history.txt. It refuses a link to a missing file.
 - `available` refuses a new book whose title is near a deal's, and names each such line. `check` refuses only if an offer has that title, since no other verdict depends on it. An offer whose title is only near a new book's is an `unknown title`.
 - The iota under a Greek letter is an accent, but its capital is a letter. So `ᾠδή` is near both `ωδη` and `ΩΙΔΗ`.
 - "Today" is the date in the machine's time zone. With `--on` in the past, deals that were signed later still hold their rights.

@@ -79,7 +79,7 @@ are near, or if today's list has edits that aren't recorded. With no offers, it 
 ## The files
 FOLDER has deals.txt, regions.txt and history.txt. It needs offers.txt for `check`, and may have a
 books.txt. example/ has all five. Lines end with LF or CR LF. A line that starts with `#` and a space
-is a comment.
+is a comment. A file may be a link to another in the folder, but a link to a missing file is refused.
 
 **deals.txt** has a deal on each line. Leave out the last day if the deal never ends, and write
 `non-exclusive` if it isn't exclusive.
@@ -193,6 +193,7 @@ today's list can add or remove a clash over such a code. `record` never removes 
   `check`'s report, including the verdicts and rights that it shows.
 - **After a report, the exit code is 0 only if there's no clash,** or for `check`, if every offer is
   clear. That a refusal exits with 2 is only tested. That lost output exits with 3 has no proof or test.
+- **books.txt is skipped only if nothing has that name,** not even a link.
 - **Only `record` changes a file,** and the history that it works out begins with all of the old one.
 
 ## What's checked on every run
@@ -218,8 +219,8 @@ tested.
 - Which lines `record` adds or shows in a refusal, and saving them. The tests kill it as it saves, and
   run other commands beside it.
 - The lines of `check`'s report and their order, and its refusal of edits that aren't recorded.
-- That books.txt counts as empty only if it's missing, and that a new book's row is written as
-  `ALL | WORLD | ALL`.
+- That a new book's row is written as `ALL | WORLD | ALL`.
+- Links. test/links.py gives each command good and bad ones for each file that it reads.
 - Reading the command line, choosing the files and today's date, the headings and notes, and what
   `expand` prints.
 

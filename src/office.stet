@@ -25,6 +25,11 @@ fn in_file<T>(name: Str, parse: fn() -> T fails BadInput) -> T {
   parse() catch problem { fail BadFile { name, problem } }
 }
 
+// Reading a link to a missing file fails just as if there were no link.
+fn broken_link(name: Str) -> BadFile {
+  BadFile { name, problem: BadInput { line: none, message: "it links to a missing file" } }
+}
+
 pub fn read_history(folder: Path) -> History {
   text = io.read_text("{folder}/history.txt")
   in_file("history.txt", () => History.parse(text))
@@ -84,7 +89,12 @@ pub fn read_titles(folder: Path) -> List<Spelling> {
   // It's taken as empty, without being read, only if there's nothing at all by that name.
   claim if succeeds { io.read_text returned _ or io.exists returned false }
 
-  text = io.read_text("{folder}/books.txt") catch io.Error { reason: :missing, .. } { return [] }
+  path: Path = "{folder}/books.txt"
+  text = io.read_text(path) catch io.Error { reason: :missing, .. } {
+    if io.exists(path) { fail broken_link("books.txt") }
+    return []
+  }
+
   in_file("books.txt", () => new_books.parse(text))
 }
 
@@ -111,6 +121,7 @@ pub fn record(folder: Path, since: Date) -> Update {
   path: Path = "{folder}/history.txt"
   var saved: Update? = none
   io.update(path, had => {
+    if had is none and io.exists(path) { fail broken_link("history.txt") }
     text = (had else []).utf8() else fail io.error(path, :not_utf8)
     update = recording.record(text, today, since, entries) catch BadInput(problem) {
       fail BadFile { name: "history.txt", problem }
