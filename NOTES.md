@@ -1,8 +1,7 @@
 # Notes
 
 ## Open questions about the spec
-- **Is it right that `available` refuses a title in books.txt that's near a deal's?** The ticket makes any other title a new book. But `The Salt Road!` would then be listed with all the rights that `The Salt Road` has sold, against rule 8. So it's refused as two deals' near titles are, whatever the deal's dates and terms.
-- **Should two new books with near titles be refused too?** Neither has sold anything, so both are listed, as the ticket says. Once one has a deal, the other is refused.
+- **Should `available` warn of a code that stays a region until after the report's date?** With `SD = SD SS` in the history, `record --from 2027-02-01` retires that definition from February. A row for `SD` that's sold in January still takes in SS, which may be sold. There's no note, since those are only for the regions in regions.txt.
 
 ## Rules that must always hold
 1. A right covered by a current exclusive deal is never listed as available.
@@ -40,7 +39,8 @@
 - A title in books.txt is a new book unless it's the same book as a deal's, even an ended or non-exclusive one, or as an earlier line's. `available` lists new books after the others, in the file's order and spelling.
 - In books.txt, `#Girlboss` is a title, since a comment needs a space after its `#`, and a comment may have a `|`. A line with only invisible characters, such as a no-break space, stops the report as it does in deals.txt. So does a books.txt that's there but can't be read, even if it's only a link to a missing file.
 - `record` starts a history only if nothing is named history.txt. It refuses a link to a missing file.
-- `available` refuses a new book whose title is near a deal's, and names each such line. `check` refuses only if an offer has that title, since no other verdict depends on it. An offer whose title is only near a new book's is an `unknown title`.
+- Two new books with near titles are both listed, since neither has sold anything. Once one has a deal, the other is refused.
+- `available` refuses a new book whose title is near a deal's, whatever that deal's dates and terms, and names each such line. `check` refuses only if an offer has that title, since no other verdict depends on it. An offer whose title is only near a new book's is an `unknown title`.
 - The iota under a Greek letter is an accent, but its capital is a letter. So `ᾠδή` is near both `ωδη` and `ΩΙΔΗ`.
 - "Today" is the date in the machine's time zone. With `--on` in the past, deals that were signed later still hold their rights.
 - The history names no successors. An old deal for `SD` covers `SS` only if the history defines `SD = SD SS` for its signing date. A renamed code is another code, so `available` offers the successor of a held code and `clashes` finds no clash, while `WORLD ex (GB)` holds GB's successor.

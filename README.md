@@ -142,6 +142,16 @@ for `WORLD ex (GB)` does. `available` has a note for each, so that you can check
 `check` has one for an offer that wants GB. If `mass-market` is folded into `paperback`, a deal for
 `ALL ex (paperback)` gets the note too. One for plain `ALL` needs none, since it holds any successor.
 
+## Limits
+- **`SD = SD SS` doesn't reach the regions that had SD.** With that line in the history, an old deal
+  for `SD` holds SS, but one for `AFRICA`, then `EG SD`, doesn't, and gets no note. Add SS to those
+  definitions too.
+- **A non-exclusive deal's dropped codes get no note.** If it has GB, which is renamed UK, an exclusive
+  offer for UK is `clear`.
+- **An offer has the regions of its signing date, so keep that date current.** One that's dated before
+  an edit to its regions may be `clear`, though it would be `blocked` if it were signed today.
+- **A link out of the folder is refused,** so two offices can't share a file that way.
+
 ## What's proved
 The numbers are those of the rules in NOTES.md, and src/rules.stet has the claims for 1, 2, 4, 5, 10
 and 11. The proofs are about runs that finish. They rely on three jobs that are only tested: parsing a

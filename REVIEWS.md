@@ -1,4 +1,6 @@
 # Reviews
+Both bugs below have been mended, and so have points 4, 6 and 10. The owner has let the other points
+stand as built.
 
 ## 2027-01-09, of f0dc349
 One bug, and seven points for the owner. Each was seen in the built program.
