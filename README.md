@@ -146,6 +146,8 @@ for `WORLD ex (GB)` does. `available` has a note for each, so that you can check
 - **`SD = SD SS` doesn't reach the regions that had SD.** With that line in the history, an old deal
   for `SD` holds SS, but one for `AFRICA`, then `EG SD`, doesn't, and gets no note. Add SS to those
   definitions too.
+- **`available` doesn't warn of a code that's still a region.** If `SD = SD SS` is retired from a later
+  day, a deal for `SD` that's signed before then still takes in SS, which may be sold.
 - **A non-exclusive deal's dropped codes get no note.** If it has GB, which is renamed UK, an exclusive
   offer for UK is `clear`.
 - **An offer has the regions of its signing date, so keep that date current.** One that's dated before
@@ -211,7 +213,7 @@ It's proved that whatever passes these two checks is as described. That a right 
 tested.
 - Each piece of shorthand in an availability list or in `check`'s report is read back, and has to
   give just the codes on today's list that it was made from.
-- Before `record` saves (9, 15), each deal that the old history can read has to cover the same rights
+- Before `record` saves (9), each deal that the old history can read has to cover the same rights
   with the new one, as `expand` shows them, and keep each right that it could clash over. In any other
   deal, each name that had a meaning has to keep it. That such a deal's `WORLD` or `ALL` loses no code,
   that the check gets every deal on file, and that the checked history is the one that's saved, are

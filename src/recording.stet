@@ -97,7 +97,7 @@ pub fn record(history_text: Str, today: RegionList, since: Date, entries: [Entry
     }
   }
 
-  // Rule 15: no deal loses a right that it could clash over, so no clash disappears.
+  // Rule 9: no deal loses a right that it could clash over, so no clash disappears.
   claim if succeeds {
     every entry in entries {
       every right: Right {
