@@ -2,16 +2,8 @@
 import server/scenarios {
   CommandResult, check_all_or_nothing, check_concurrent, read_file, run_command, write_file,
 }
+import ./command_tests/helpers { in_office, listing, near_titles, refusal }
 import ./samples { deals_text, history_text, regions_text }
-
-fn in_office(scene: fn()) {
-  files: [(Str, [u8])] = [
-    ("office/regions.txt", regions_text),
-    ("office/history.txt", history_text),
-    ("office/deals.txt", deals_text),
-  ]
-  scenarios.run(main, autostart: false, files: files, scene)
-}
 
 const expanded_deals = """
   D1 | Salt | Ash | 2012-03-01 | 2012-06-01..2030-05-31 | exclusive | en | WORLD ex (AT, DE, FR, GB, US) | hardback, paperback
@@ -55,12 +47,12 @@ test "a title is printed with a space for a tab, and no direction marks" with sc
     )
     write_file("office/books.txt", "\u{202a}The Glass\tOrchard\u{202c}\n")
     expect run_command("available office --on 2027-01-09") == listing("2027-01-09", [
-      "The Salt Road\n  fr | WORLD | ALL\n",
-      "Winter Tides\n  de, fr | WORLD | ALL\n",
+      "The Salt Road\n  fr | WORLD | ALL",
+      "Winter Tides\n  de, fr | WORLD | ALL",
       "The Glass Orchard\n  ALL | WORLD | ALL",
     ])
     expect run_command("available office --title 'Autumn\tTides\u{200e}'")
-      == CommandResult { exit_code: 2, stderr: "rights: no deal has the title \"Autumn Tides\"\n" }
+      == refusal("no deal has the title \"Autumn Tides\"")
   })
 }
 
@@ -80,23 +72,17 @@ test "a title with nothing visible in it is refused, like an empty one" with sce
       "office/{name}",
       "N1 | {title} | B | 2021-01-01 | 2021-01-01.. | exclusive | en | GB | ALL",
     )
-    expect run_command("{command} office")
-      == CommandResult { exit_code: 2, stderr: "rights: {name}:1: {message}\n" }
+    expect run_command("{command} office") == refusal("{name}:1: {message}")
   })
 }
 
 test "a bad line or a missing file stops the report" with scenarios {
   in_office(() => {
     write_file("office/deals.txt", "{deals_text}\nD4 | Salt")
-    expect run_command("expand office") == CommandResult {
-      exit_code: 2,
-      stderr: "rights: deals.txt:4: expected 9 fields, but found 2\n",
-    }
+    expect run_command("expand office") == refusal("deals.txt:4: expected 9 fields, but found 2")
 
-    expect run_command("expand elsewhere") == CommandResult {
-      exit_code: 2,
-      stderr: "rights: \"elsewhere/history.txt\": no such file or folder\n",
-    }
+    expect run_command("expand elsewhere")
+      == refusal("\"elsewhere/history.txt\": no such file or folder")
   })
 }
 
@@ -112,8 +98,7 @@ test "a file whose lines end some other way isn't taken for one comment" with sc
   message = "the comment has a line break in it. End each line with LF or CR LF"
   in_office(() => {
     write_file("office/{name}", "# A heading\n{text}\n".replace("\n", ending))
-    expect run_command("{command} office")
-      == CommandResult { exit_code: 2, stderr: "rights: {name}:1: {message}\n" }
+    expect run_command("{command} office") == refusal("{name}:1: {message}")
   })
 }
 
@@ -145,11 +130,6 @@ test "compare exits with 1 if the readers disagree about an unaffected deal" wit
   })
 }
 
-fn listing(date: Str, lines: [Text], notes: Str = "") -> CommandResult {
-  heading = "Available from {date}, as languages | countries | editions"
-  CommandResult { stdout: "{heading}\n{notes}\n{lines.join("\n")}\n" }
-}
-
 test "available lists each book's unsold rights" with scenarios {
   in_office(() => {
     expect run_command("available office") == listing("2027-03-01", [
@@ -158,7 +138,6 @@ test "available lists each book's unsold rights" with scenarios {
       "  en | WORLD ex (CH, HR, IE) | PRINT",
       "  en | WORLD | ebook",
       "  fr | WORLD | ALL",
-      "",
       "Tides",
       "  ALL | WORLD | ALL",
     ])
@@ -172,8 +151,7 @@ test "available takes a title and a date, and notes a non-exclusive deal" with s
       "  ALL | WORLD | ALL",
       "  note: D3 is non-exclusive, and runs 2015-01-01..2024-12-31",
     ])
-    expect run_command("available office --title Tide")
-      == CommandResult { exit_code: 2, stderr: "rights: no deal has the title \"Tide\"\n" }
+    expect run_command("available office --title Tide") == refusal("no deal has the title \"Tide\"")
   })
 }
 
@@ -220,7 +198,7 @@ test "a title in another country's quotation marks or dashes is the same book" w
   })
 }
 
-const near_titles = """
+const near_deals = """
   A1 | Salt, Sea and Sky | Ash | 2020-01-01 | 2020-01-01.. | exclusive | de | WORLD | ALL
   A2 | Salt Sea and Sky | Birk | 2021-01-01 | 2021-01-01.. | exclusive | de, fr | WORLD | ALL
   T1 | Tides | Ash | 2020-01-01 | 2020-01-01.. | exclusive | de | WORLD | ALL
@@ -231,22 +209,19 @@ const near_titles = """
 
 test "titles that differ only in punctuation or accents stop the report" with scenarios {
   command = each("clashes office", "available office", "available office --title Tides")
-  expected = """
-    rights: the titles on each line differ only in punctuation or accents, so they may be one book:
-      "Salt, Sea and Sky" (A1), "Salt Sea and Sky" (A2)
-      "L'Été" (E1), "L'Ete" (E2)
-    Spell them alike or, if they are different books, add a word such as the author's name.
-
-    """
+  expected = near_titles([
+    "\"Salt, Sea and Sky\" (A1), \"Salt Sea and Sky\" (A2)",
+    "\"L'Été\" (E1), \"L'Ete\" (E2)",
+  ])
   in_office(() => {
-    write_file("office/deals.txt", near_titles)
-    expect run_command(command) == CommandResult { exit_code: 2, stderr: expected }
+    write_file("office/deals.txt", near_deals)
+    expect run_command(command) == expected
   })
 }
 
 test "a near title can't send control codes to the terminal" with scenarios {
   in_office(() => {
-    write_file("office/deals.txt", near_titles.replace("L'Ete", "L'\u{1b}Ete"))
+    write_file("office/deals.txt", near_deals.replace("L'Ete", "L'\u{1b}Ete"))
     expect run_command("clashes office").stderr.contains("\"L'Ete\" (E2)")
   })
 }
@@ -254,8 +229,8 @@ test "a near title can't send control codes to the terminal" with scenarios {
 test "near titles don't stop expand, compare or record" with scenarios {
   summary = "Unaffected and the same: 5. Affected by region changes: 0. Disagreements: 0.\n"
   in_office(() => {
-    write_file("office/deals.txt", near_titles)
-    expect run_command("expand office") == CommandResult { stdout: near_titles }
+    write_file("office/deals.txt", near_deals)
+    expect run_command("expand office") == CommandResult { stdout: near_deals }
     expect run_command("compare office") == CommandResult { stdout: summary }
     expect run_command("record office") == CommandResult { stdout: "The history is up to date.\n" }
   })
@@ -276,10 +251,10 @@ test "other marks and symbols make separate books" with scenarios {
         """,
     )
     expect run_command("available office") == listing("2027-03-01", [
-      "Maths\n  en, fr | WORLD | ALL\n",
-      "Maths+\n  de, en | WORLD | ALL\n",
-      "कल\n  en, fr | WORLD | ALL\n",
-      "कुल\n  de, en | WORLD | ALL\n",
+      "Maths\n  en, fr | WORLD | ALL",
+      "Maths+\n  de, en | WORLD | ALL",
+      "कल\n  en, fr | WORLD | ALL",
+      "कुल\n  de, en | WORLD | ALL",
       "L’Été\n  en | WORLD | ALL",
     ])
   })
@@ -488,10 +463,7 @@ test "clashes says when it has left out edits that aren't recorded" with scenari
 test "clashes stops if today's list can't be read" with scenarios {
   in_office(() => {
     write_file("office/regions.txt", "{regions_text}\nfilm")
-    expect run_command("clashes office") == CommandResult {
-      exit_code: 2,
-      stderr: "rights: regions.txt:7: expected `KIND NAME = CODES`\n",
-    }
+    expect run_command("clashes office") == refusal("regions.txt:7: expected `KIND NAME = CODES`")
   })
 }
 
@@ -516,22 +488,20 @@ test "a recorded edit reaches new deals, and no older one" with scenarios {
   })
 }
 
-fn refusal(id: Str, signed: Str, since: Str, lines: [Text]) -> CommandResult {
-  stderr = """
-    rights: that would change {id}, which was signed on {signed}.
+fn would_change(id: Str, signed: Str, since: Str, lines: [Text]) -> CommandResult {
+  refusal("""
+    that would change {id}, which was signed on {signed}.
     If it was signed under the old regions, give a later --from, which leaves it with the old ones.
     If it was signed under the new ones, add these lines to history.txt by hand, which applies them to every deal signed from {since}:
     {lines.join("\n")}
-
-    """
-  CommandResult { exit_code: 2, stderr }
+    """)
 }
 
 test "record leaves the history alone if a deal would change" with scenarios {
   in_office(() => {
     write_file("office/regions.txt", regions_text.replace("DACH = AT", "DACH ="))
     expect run_command("record office --from 2021-01-01")
-      == refusal("D2", "2021-05-01", "2021-01-01", ["2021-01-01 countries DACH = CH DE"])
+      == would_change("D2", "2021-05-01", "2021-01-01", ["2021-01-01 countries DACH = CH DE"])
 
     expect read_file("office/history.txt") == history_text
   })
@@ -546,7 +516,7 @@ test "record gives both ways out for a deal that was signed on the day of an edi
       "office/deals.txt",
       "A1 | Salt | Ash | 2027-03-01 | 2027-03-01.. | exclusive | ALL | EU | ALL",
     )
-    expect run_command("record office") == refusal("A1", "2027-03-01", "2027-03-01", [line])
+    expect run_command("record office") == would_change("A1", "2027-03-01", "2027-03-01", [line])
     expect read_file("office/history.txt") == history_text
 
     if is_under_new_regions {
@@ -590,7 +560,7 @@ test "record won't take a code from a deal for ALL, and a later date keeps the c
         """,
     )
     expect run_command("record office --from 2027-01-09")
-      == refusal("A2", "2027-01-09", "2027-01-09", ["2027-01-09 editions ALL = print ebook"])
+      == would_change("A2", "2027-01-09", "2027-01-09", ["2027-01-09 editions ALL = print ebook"])
     expect read_file("office/history.txt") == history
 
     expect run_command("record office --from 2027-01-10")
@@ -605,7 +575,7 @@ test "record's refusal shows every line whole, however long it is" with scenario
   in_office(() => {
     write_file("office/regions.txt", "languages ALL = de en fr\n{world}\neditions ALL = ebook")
     expect run_command("record office --from 2021-01-01")
-      == refusal("D2", "2021-05-01", "2021-01-01", [
+      == would_change("D2", "2021-05-01", "2021-01-01", [
         "2021-01-01 {world}",
         "2021-01-01 editions ALL = ebook",
         "2021-01-01 countries EU =",

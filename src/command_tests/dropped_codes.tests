@@ -1,40 +1,30 @@
-// These tests run the real main on a simulated machine, in an office that has dropped some codes.
 import server/scenarios { CommandResult, run_command, write_file }
-import ./main
+import ./helpers { Office, in_office }
 
 // From 2026, mass-market counts as paperback.
-const history_text = """
-  2000-01-01 languages ALL = de en es fr
-  2000-01-01 countries WORLD = DE GB US
-  2000-01-01 editions ALL = hardback paperback mass-market ebook
-  2026-01-01 editions ALL = hardback paperback ebook
-  """
-
-const regions_text = """
-  languages ALL = de en es fr
-  countries WORLD = DE GB US
-  editions ALL = hardback paperback ebook
-  """
-
-const deals_text = """
-  A1 | Tides | Ash | 2020-01-01 | 2020-01-01.. | exclusive | en | WORLD | ALL ex (paperback)
-  B1 | Tides | Cedar | 2020-01-01 | 2020-01-01.. | exclusive | de | WORLD | ALL
-  C1 | Tides | Duna | 2026-01-01 | 2026-01-01.. | exclusive | es | WORLD | ALL ex (paperback)
-  """
+const merged_editions = Office {
+  history: """
+    2000-01-01 languages ALL = de en es fr
+    2000-01-01 countries WORLD = DE GB US
+    2000-01-01 editions ALL = hardback paperback mass-market ebook
+    2026-01-01 editions ALL = hardback paperback ebook
+    """,
+  regions: """
+    languages ALL = de en es fr
+    countries WORLD = DE GB US
+    editions ALL = hardback paperback ebook
+    """,
+  deals: """
+    A1 | Tides | Ash | 2020-01-01 | 2020-01-01.. | exclusive | en | WORLD | ALL ex (paperback)
+    B1 | Tides | Cedar | 2020-01-01 | 2020-01-01.. | exclusive | de | WORLD | ALL
+    C1 | Tides | Duna | 2026-01-01 | 2026-01-01.. | exclusive | es | WORLD | ALL ex (paperback)
+    """,
+}
 
 const paperback_sale =
   "N1 | Tides | Birk | 2027-01-09 | 2027-02-01.. | exclusive | en | WORLD | paperback"
 
 const advice = "no longer listed. Check any successor before you sell it"
-
-fn in_office(scene: fn()) {
-  files: [(Str, [u8])] = [
-    ("office/regions.txt", regions_text),
-    ("office/history.txt", history_text),
-    ("office/deals.txt", deals_text),
-  ]
-  scenarios.run(main.main, autostart: false, files: files, scene)
-}
 
 test "available notes a dropped code that's held through ALL ex (…)" with scenarios {
   expected = """
@@ -46,7 +36,7 @@ test "available notes a dropped code that's held through ALL ex (…)" with scen
       note: A1 holds mass-market, {advice}
 
     """
-  in_office(() => {
+  in_office(merged_editions, () => {
     expect run_command("available office --on 2027-01-09") == CommandResult { stdout: expected }
   })
 }
@@ -62,7 +52,7 @@ test "check notes a dropped code that's held or wanted through ALL ex (…)" wit
       note: A1 holds mass-market, {advice}
 
     """
-  in_office(() => {
+  in_office(merged_editions, () => {
     write_file("office/offers.txt", "{paperback_sale}\n{older}")
     expect run_command("check office") == CommandResult { stdout: expected }
   })
@@ -74,8 +64,8 @@ test "clashes notes a dropped code that's held through ALL ex (…)" with scenar
     note: Tides: A1 holds mass-market, no longer listed. Check any successor against N1
 
     """
-  in_office(() => {
-    write_file("office/deals.txt", "{deals_text}\n{paperback_sale}")
+  in_office(merged_editions, () => {
+    write_file("office/deals.txt", "{merged_editions.deals}\n{paperback_sale}")
     expect run_command("clashes office") == CommandResult { stdout: expected }
   })
 }
@@ -90,11 +80,11 @@ test "each field adds the dropped codes that it could clash over, if it leaves o
     ("2020-01-01", "en | WORLD ex (US) | ALL ex (ebook)", "mass-market"),
     ("2026-01-01", "en | WORLD ex (US), YU | ALL ex (ebook)", "YU"),
   )
-  in_office(() => {
+  in_office(merged_editions, () => {
     write_file(
       "office/history.txt",
       "2000-01-01 countries WORLD = YU DE GB US CS\n"
-        + history_text.replace("2000-01-01 countries", "2001-01-01 countries"),
+        + merged_editions.history.replace("2000-01-01 countries", "2001-01-01 countries"),
     )
     write_file(
       "office/deals.txt",

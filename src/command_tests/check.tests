@@ -1,6 +1,5 @@
-// These tests run `rights check` on a simulated machine, where today is 2027-03-01.
 import server/scenarios { CommandResult, run_command, write_file }
-import ./main
+import ./helpers { Office, check, in_office, near_titles, refusal, report }
 
 const regions_text = """
   languages ALL = de en es fr it ja
@@ -29,27 +28,7 @@ const deals_text = """
   S5 | The Salt Road | Earshot | 2025-02-03 | 2025-03-01..2030-02-28 | non-exclusive | en | WORLD | audio
   """
 
-fn in_office(scene: fn()) {
-  files: [(Str, [u8])] = [
-    ("office/regions.txt", regions_text),
-    ("office/history.txt", history_text),
-    ("office/deals.txt", deals_text),
-  ]
-  scenarios.run(main.main, autostart: false, files: files, scene)
-}
-
-fn check(offers: Str) -> CommandResult {
-  write_file("office/offers.txt", offers)
-  run_command("check office")
-}
-
-fn report(exit_code: u8, text: Str) -> CommandResult {
-  CommandResult { exit_code, stdout: "{text}\n" }
-}
-
-fn refusal(message: Str) -> CommandResult {
-  CommandResult { exit_code: 2, stderr: "rights: {message}\n" }
-}
+const at_the_fair = Office { regions: regions_text, history: history_text, deals: deals_text }
 
 const clear_offer =
   "N1 | The Salt Road | Nord | 2027-01-09 | 2027-02-01.. | exclusive | fr | EU | ALL"
@@ -75,7 +54,7 @@ test "offers are clear if they share no day or no right, or if neither side is e
 
     N5 (Murmur) for The Salt Road: clear
     """
-  in_office(() => { expect check(offers) == report(0, expected) })
+  in_office(at_the_fair, () => { expect check(offers) == report(0, expected) })
 }
 
 test "any verdict but clear exits with 1" with scenarios {
@@ -84,7 +63,7 @@ test "any verdict but clear exits with 1" with scenarios {
     ("The Slat Road", "de, en | US | audio", "unknown title"),
     ("The Salt Road", "en | US | audio", "contested"),
   )
-  in_office(() => {
+  in_office(at_the_fair, () => {
     done = check("N1 | {title} | Nord | 2027-01-09 | 2027-02-01.. | exclusive | {rights}")
     expect done.exit_code == 1 and done.stdout.starts_with("N1 (Nord) for {title}: {verdict}\n")
   })
@@ -110,7 +89,7 @@ test "whatever meets an offer gets a line, with all the rights that they could c
 
     N4 (West) for The Salt Road: clear
     """
-  in_office(() => { expect check(offers) == report(1, expected) })
+  in_office(at_the_fair, () => { expect check(offers) == report(1, expected) })
 }
 
 test "a blocked offer is told what's free and when it could start, and still wants its rights"
@@ -129,7 +108,7 @@ test "a blocked offer is told what's free and when it could start, and still wan
     N2 (Ost) for The Salt Road: contested
       N1 (Nord, 2028-01-01..2035-12-31) wants fr | CH | hardback
     """
-  in_office(() => { expect check(offers) == report(1, expected) })
+  in_office(at_the_fair, () => { expect check(offers) == report(1, expected) })
 }
 
 test "an offer is unblocked the day after its last holder ends, if it runs that long"
@@ -161,7 +140,7 @@ test "an offer is unblocked the day after its last holder ends, if it runs that 
       free: en | HR | paperback
       unblocked if it starts on 2032-06-01
     """
-  in_office(() => { expect check(offers) == report(1, expected) })
+  in_office(at_the_fair, () => { expect check(offers) == report(1, expected) })
 }
 
 test "a right that's only shared is free, and no day comes after 9999-12-31" with scenarios {
@@ -179,7 +158,7 @@ test "a right that's only shared is free, and no day comes after 9999-12-31" wit
       free: de | WORLD | audio, ebook
       free: fr | WORLD | ALL{advice}
     """
-  in_office(() => {
+  in_office(at_the_fair, () => {
     write_file("office/deals.txt", deals)
     expect check("N1 | Salt | Nord | 2027-01-09 | 2027-02-01.. | exclusive | de, fr | WORLD | ALL")
       == report(1, expected)
@@ -212,7 +191,7 @@ test "an offer for a new book is contested or clear" with scenarios {
       nothing is free
       unblocked if it starts on 2029-01-01
     """
-  in_office(() => {
+  in_office(at_the_fair, () => {
     write_file("office/books.txt", titles)
     expect check(offers) == report(1, expected)
   })
@@ -248,7 +227,7 @@ test "offers meet over a dropped code only if each names it or was signed while 
       N1 (Nord, 2040-01-01..) wants fr | {shared} | ALL{note}
       note: S3 holds GB, no longer listed. Check any successor before you sell it
     """
-  in_office(() => {
+  in_office(at_the_fair, () => {
     rename_gb()
     expect check(offers) == report(1, expected)
   })
@@ -277,7 +256,7 @@ test "an offer gets the notes on each exclusive deal that shares a day with it" 
 
     N3 (Sud) for The Salt Road: clear
     """
-  in_office(() => {
+  in_office(at_the_fair, () => {
     rename_gb()
     write_file("office/deals.txt", deals)
     expect check(offers) == report(1, expected)
@@ -296,7 +275,7 @@ test "notes are those that available would give on the offer's days, and leave i
     N1 (Nord) for Salt: clear
       note: S1 holds GB, no longer listed. Check any successor before you sell it
     """
-  in_office(() => {
+  in_office(at_the_fair, () => {
     rename_gb()
     write_file("office/deals.txt", deals)
     expect check("N1 | Salt | Nord | 2026-05-01 | 2026-06-01.. | exclusive | fr | UK | ALL")
@@ -325,7 +304,7 @@ test "an offer is told of the dropped codes that it wants, whatever its terms an
 
     N4 (West) for Salt: clear
     """
-  in_office(() => {
+  in_office(at_the_fair, () => {
     rename_gb()
     write_file("office/deals.txt", deals)
     expect check(offers) == report(1, expected)
@@ -347,7 +326,7 @@ test "an offer for a new book is told of a dropped code, and is still clear" wit
     N3 (Sud) for The Glass Orchard: clear
       note: N3 wants GB, no longer listed. Check any successor before you sell it
     """
-  in_office(() => {
+  in_office(at_the_fair, () => {
     rename_gb()
     write_file("office/deals.txt", "")
     write_file("office/books.txt", "The Glass Orchard\n")
@@ -356,13 +335,13 @@ test "an offer for a new book is told of a dropped code, and is still clear" wit
 }
 
 test "a file with no offers says so" with scenarios {
-  in_office(() => {
+  in_office(at_the_fair, () => {
     expect check(each("", "# None yet\n\n")) == report(0, "No offers.")
   })
 }
 
 test "a missing file or a bad line is refused by name" with scenarios {
-  in_office(() => {
+  in_office(at_the_fair, () => {
     expect run_command("check office") == refusal("\"office/offers.txt\": no such file or folder")
     expect check("{clear_offer}\nN2 | Salt")
       == refusal("offers.txt:2: expected 9 fields, but found 2")
@@ -379,39 +358,31 @@ test "a missing file or a bad line is refused by name" with scenarios {
 
 test "an ID can't be used twice among the deals and offers" with scenarios {
   reused = "S4 | The Salt Road | Ost | 2027-01-09 | 2027-02-01.. | exclusive | it | WORLD | ALL"
-  in_office(() => {
+  in_office(at_the_fair, () => {
     expect check("{clear_offer}\n{reused}") == refusal("both a deal and an offer have the ID S4")
     expect check("{clear_offer}\n{clear_offer}") == refusal("offers.txt:2: the ID N1 is used twice")
   })
 }
 
-fn near_titles(set: Str) -> CommandResult {
-  refusal("""
-    the titles on each line differ only in punctuation or accents, so they may be one book:
-      {set}
-    Spell them alike or, if they are different books, add a word such as the author's name.
-    """)
-}
-
 test "near titles are refused, among deals, offers or both" with scenarios {
   terms = "Nord | 2027-01-09 | 2027-02-01.. | exclusive | de | WORLD | ALL"
   pair = "N1 | L'Été | {terms}\nN2 | L'Ete | {terms}"
-  in_office(() => {
+  in_office(at_the_fair, () => {
     expect check("N1 | The Salt Road! | {terms}")
-      == near_titles("\"The Salt Road\" (S1), \"The Salt Road!\" (N1)")
-    expect check(pair) == near_titles("\"L'Été\" (N1), \"L'Ete\" (N2)")
+      == near_titles(["\"The Salt Road\" (S1), \"The Salt Road!\" (N1)"])
+    expect check(pair) == near_titles(["\"L'Été\" (N1), \"L'Ete\" (N2)"])
 
     write_file("office/deals.txt", pair)
-    expect check("") == near_titles("\"L'Été\" (N1), \"L'Ete\" (N2)")
+    expect check("") == near_titles(["\"L'Été\" (N1), \"L'Ete\" (N2)"])
   })
 }
 
 test "a near title in books.txt never makes an offer clear" with scenarios {
   terms = "Nord | 2027-01-09 | 2027-02-01.. | exclusive | de | WORLD | ALL"
-  in_office(() => {
+  in_office(at_the_fair, () => {
     write_file("office/books.txt", "The Salt Road!\nL'Été")
     expect check("N1 | The Salt Road! | {terms}")
-      == near_titles("\"The Salt Road\" (S1), \"The Salt Road!\" (N1)")
+      == near_titles(["\"The Salt Road\" (S1), \"The Salt Road!\" (N1)"])
     expect check("N1 | L'Ete | {terms}") == report(1, "N1 (Nord) for L'Ete: unknown title")
     expect check(clear_offer) == report(0, "N1 (Nord) for The Salt Road: clear")
   })
@@ -424,7 +395,7 @@ test "edits to today's list have to be recorded first" with scenarios {
   )
   message = "run `rights record` first, since offers would miss the edits to {name}"
   offer = clear_offer.replace("EU", name)
-  in_office(() => {
+  in_office(at_the_fair, () => {
     write_file("office/regions.txt", edited)
     expect check("") == refusal(message)
     expect check(offer) == refusal(message)
@@ -435,7 +406,7 @@ test "edits to today's list have to be recorded first" with scenarios {
 
 test "no other command reads offers" with scenarios {
   command = each("available", "clashes", "expand", "compare", "record")
-  in_office(() => {
+  in_office(at_the_fair, () => {
     before = run_command("{command} office")
     write_file("office/offers.txt", each("not an offer", clear_offer.replace("fr", "de")))
     expect run_command("{command} office") == before
