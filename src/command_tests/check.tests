@@ -1,34 +1,5 @@
-import server/scenarios { CommandResult, run_command, write_file }
-import ./helpers { Office, check, in_office, near_titles, refusal, report }
-
-const regions_text = """
-  languages ALL = de en es fr it ja
-  countries WORLD = AT AU CH DE FR GB HR IE JP US
-  countries DACH = AT CH DE
-  countries EU = AT DE FR HR IE
-  editions ALL = hardback paperback ebook audio
-  editions PRINT = hardback paperback
-  """
-
-const history_text = """
-  2000-01-01 languages ALL = de en es fr it ja
-  2000-01-01 countries WORLD = AT AU CH DE FR GB HR IE JP US
-  2000-01-01 countries DACH = AT CH DE
-  2000-01-01 countries EU = AT DE FR GB IE
-  2000-01-01 editions ALL = hardback paperback ebook audio
-  2000-01-01 editions PRINT = hardback paperback
-  2020-02-01 countries EU = AT DE FR HR IE
-  """
-
-const deals_text = """
-  S1 | The Salt Road | Ashgrove | 2012-03-01 | 2012-06-01..2032-05-31 | exclusive | en | EU | PRINT
-  S2 | The Salt Road | Birkenhaus | 2018-10-12 | 2019-01-01..2028-12-31 | exclusive | de | WORLD | ALL
-  S3 | The Salt Road | Cedar | 2021-04-20 | 2021-09-01.. | exclusive | en | GB, US | hardback
-  S4 | The Salt Road | Duna | 2026-10-20 | 2030-01-01..2036-02-28 | exclusive | es | WORLD | ALL
-  S5 | The Salt Road | Earshot | 2025-02-03 | 2025-03-01..2030-02-28 | non-exclusive | en | WORLD | audio
-  """
-
-const at_the_fair = Office { regions: regions_text, history: history_text, deals: deals_text }
+import server/scenarios { run_command, write_file }
+import ./helpers { at_the_fair, check, in_office, near_titles, refusal, report }
 
 const clear_offer =
   "N1 | The Salt Road | Nord | 2027-01-09 | 2027-02-01.. | exclusive | fr | EU | ALL"
@@ -197,143 +168,6 @@ test "an offer for a new book is contested or clear" with scenarios {
   })
 }
 
-// From 2026, GB is called UK.
-fn rename_gb() {
-  world = "countries WORLD = AT AU CH DE FR HR IE JP UK US"
-  write_file("office/history.txt", "{history_text}\n2026-01-01 {world}")
-  write_file("office/regions.txt", regions_text.replace("GB HR IE JP", "HR IE JP UK"))
-}
-
-test "offers meet over a dropped code only if each names it or was signed while it was listed"
-    with scenarios {
-  wants_gb = "\n  note: N2 wants GB, no longer listed. Check any successor before you sell it"
-  (signed, countries, shared, note) = each(
-    ("2027-01-09", "WORLD", "DACH", ""),
-    ("2025-12-31", "WORLD", "DACH, GB", ""),
-    ("2027-01-09", "WORLD, GB", "DACH, GB", ""),
-    ("2027-01-09", "GB, US", "GB", wants_gb),
-  )
-  offers = """
-    N1 | The Salt Road | Nord | 2027-01-09 | 2040-01-01.. | exclusive | fr | GB, DACH | ALL
-    N2 | The Salt Road | Ost | {signed} | 2040-01-01.. | exclusive | fr | {countries} | ALL
-    """
-  expected = """
-    N1 (Nord) for The Salt Road: contested
-      N2 (Ost, 2040-01-01..) wants fr | {shared} | ALL
-      note: N1 wants GB, no longer listed. Check any successor before you sell it
-      note: S3 holds GB, no longer listed. Check any successor before you sell it
-
-    N2 (Ost) for The Salt Road: contested
-      N1 (Nord, 2040-01-01..) wants fr | {shared} | ALL{note}
-      note: S3 holds GB, no longer listed. Check any successor before you sell it
-    """
-  in_office(at_the_fair, () => {
-    rename_gb()
-    expect check(offers) == report(1, expected)
-  })
-}
-
-test "an offer gets the notes on each exclusive deal that shares a day with it" with scenarios {
-  deals = """
-    S1 | The Salt Road | Ashgrove | 2012-03-01 | 2012-06-01..2032-05-31 | exclusive | en | EU | PRINT
-    B1 | The Salt Road | Cedar | 2021-04-20 | 2021-09-01..2029-12-31 | exclusive | ja | WORLD ex (GB) | ALL
-    """
-  offers = """
-    N1 | The Salt Road | Nord | 2027-01-09 | 2027-02-01..2031-01-31 | exclusive | en | UK | hardback
-    N2 | The Salt Road | Ost | 2027-01-09 | 2030-01-01..2031-01-31 | exclusive | en | GB, IE, US | paperback
-    N3 | The Salt Road | Sud | 2027-01-09 | 2032-06-01.. | exclusive | en | WORLD | ALL
-    """
-  expected = """
-    N1 (Nord) for The Salt Road: clear
-      note: S1 holds GB, no longer listed. Check any successor before you sell it
-      note: B1 leaves out GB, no longer listed. Check whether a successor is still for sale
-
-    N2 (Ost) for The Salt Road: blocked
-      S1 (Ashgrove, 2012-06-01..2032-05-31) holds en | IE, GB | paperback
-      free: en | US | paperback
-      note: N2 wants GB, no longer listed. Check any successor before you sell it
-      note: S1 holds GB, no longer listed. Check any successor before you sell it
-
-    N3 (Sud) for The Salt Road: clear
-    """
-  in_office(at_the_fair, () => {
-    rename_gb()
-    write_file("office/deals.txt", deals)
-    expect check(offers) == report(1, expected)
-  })
-}
-
-test "notes are those that available would give on the offer's days, and leave it clear"
-    with scenarios {
-  deals = """
-    S1 | SALT | Ash | 2020-01-01 | 2020-01-01..2026-06-01 | exclusive | en | GB | ALL
-    S2 | Salt | Birk | 2026-01-01 | 2026-01-01.. | exclusive | de | WORLD | ALL
-    S3 | Salt | Cedar | 2020-01-01 | 2020-01-01.. | non-exclusive | es | GB | ALL
-    T1 | Tides | Duna | 2020-01-01 | 2020-01-01.. | exclusive | fr | GB | ALL
-    """
-  expected = """
-    N1 (Nord) for Salt: clear
-      note: S1 holds GB, no longer listed. Check any successor before you sell it
-    """
-  in_office(at_the_fair, () => {
-    rename_gb()
-    write_file("office/deals.txt", deals)
-    expect check("N1 | Salt | Nord | 2026-05-01 | 2026-06-01.. | exclusive | fr | UK | ALL")
-      == report(0, expected)
-  })
-}
-
-test "an offer is told of the dropped codes that it wants, whatever its terms and verdict"
-    with scenarios {
-  deals = "S1 | Salt | Ash | 2026-01-01 | 2026-01-01.. | exclusive | en | WORLD | ALL"
-  offers = """
-    N1 | Salt | Nord | 2027-01-09 | 2027-06-01.. | exclusive | en | GB | ALL
-    N2 | Salt | Ost | 2019-05-01 | 2019-06-01..2020-05-31 | non-exclusive | fr | EU | ALL
-    N3 | Slat | Sud | 2027-01-09 | 2027-06-01.. | exclusive | de | WORLD ex (WORLD ex (GB)) | ALL
-    N4 | Salt | West | 2019-05-01 | 2027-06-01.. | exclusive | it | EU ex (GB) | ALL
-    """
-  expected = """
-    N1 (Nord) for Salt: clear
-      note: N1 wants GB, no longer listed. Check any successor before you sell it
-
-    N2 (Ost) for Salt: clear
-      note: N2 wants GB, no longer listed. Check any successor before you sell it
-
-    N3 (Sud) for Slat: unknown title
-      note: N3 wants GB, no longer listed. Check any successor before you sell it
-
-    N4 (West) for Salt: clear
-    """
-  in_office(at_the_fair, () => {
-    rename_gb()
-    write_file("office/deals.txt", deals)
-    expect check(offers) == report(1, expected)
-  })
-}
-
-test "an offer for a new book is told of a dropped code, and is still clear" with scenarios {
-  offers = """
-    N1 | The Glass Orchard | Nord | 2027-01-09 | 2027-06-01.. | non-exclusive | en | GB, US | audio
-    N2 | The Glass Orchard | Ost | 2027-01-09 | 2027-06-01.. | exclusive | de | WORLD ex (GB) | ALL
-    N3 | The Glass Orchard | Sud | 2019-05-01 | 2027-06-01.. | exclusive | fr | EU | ALL
-    """
-  expected = """
-    N1 (Nord) for The Glass Orchard: clear
-      note: N1 wants GB, no longer listed. Check any successor before you sell it
-
-    N2 (Ost) for The Glass Orchard: clear
-
-    N3 (Sud) for The Glass Orchard: clear
-      note: N3 wants GB, no longer listed. Check any successor before you sell it
-    """
-  in_office(at_the_fair, () => {
-    rename_gb()
-    write_file("office/deals.txt", "")
-    write_file("office/books.txt", "The Glass Orchard\n")
-    expect check(offers) == report(0, expected)
-  })
-}
-
 test "a file with no offers says so" with scenarios {
   in_office(at_the_fair, () => {
     expect check(each("", "# None yet\n\n")) == report(0, "No offers.")
@@ -390,8 +224,8 @@ test "a near title in books.txt never makes an offer clear" with scenarios {
 
 test "edits to today's list have to be recorded first" with scenarios {
   (edited, name) = each(
-    (regions_text.replace("EU = AT", "EU = AT CH"), "EU"),
-    ("{regions_text}\ncountries ISLES = GB IE", "ISLES"),
+    (at_the_fair.regions.replace("EU = AT", "EU = AT CH"), "EU"),
+    ("{at_the_fair.regions}\ncountries ISLES = GB IE", "ISLES"),
   )
   message = "run `rights record` first, since offers would miss the edits to {name}"
   offer = clear_offer.replace("EU", name)

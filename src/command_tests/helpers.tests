@@ -11,6 +11,34 @@ pub data Office {
   books: List<u8>? = none,
 }
 
+// An office with more codes than the usual one, and five deals for one book.
+pub const at_the_fair = Office {
+  regions: """
+    languages ALL = de en es fr it ja
+    countries WORLD = AT AU CH DE FR GB HR IE JP US
+    countries DACH = AT CH DE
+    countries EU = AT DE FR HR IE
+    editions ALL = hardback paperback ebook audio
+    editions PRINT = hardback paperback
+    """,
+  history: """
+    2000-01-01 languages ALL = de en es fr it ja
+    2000-01-01 countries WORLD = AT AU CH DE FR GB HR IE JP US
+    2000-01-01 countries DACH = AT CH DE
+    2000-01-01 countries EU = AT DE FR GB IE
+    2000-01-01 editions ALL = hardback paperback ebook audio
+    2000-01-01 editions PRINT = hardback paperback
+    2020-02-01 countries EU = AT DE FR HR IE
+    """,
+  deals: """
+    S1 | The Salt Road | Ashgrove | 2012-03-01 | 2012-06-01..2032-05-31 | exclusive | en | EU | PRINT
+    S2 | The Salt Road | Birkenhaus | 2018-10-12 | 2019-01-01..2028-12-31 | exclusive | de | WORLD | ALL
+    S3 | The Salt Road | Cedar | 2021-04-20 | 2021-09-01.. | exclusive | en | GB, US | hardback
+    S4 | The Salt Road | Duna | 2026-10-20 | 2030-01-01..2036-02-28 | exclusive | es | WORLD | ALL
+    S5 | The Salt Road | Earshot | 2025-02-03 | 2025-03-01..2030-02-28 | non-exclusive | en | WORLD | audio
+    """,
+}
+
 pub fn in_office(office: Office = Office {}, scene: fn()) {
   var files: List<(Str, [u8])> = [
     ("office/regions.txt", office.regions),
@@ -46,5 +74,44 @@ pub fn near_titles(sets: [Text]) -> CommandResult {
     the titles on each line differ only in punctuation or accents, so they may be one book:
       {sets.join("\n  ")}
     Spell them alike or, if they are different books, add a word such as the author's name.
+    """)
+}
+
+pub const expanded_deals = """
+  D1 | Salt | Ash | 2012-03-01 | 2012-06-01..2030-05-31 | exclusive | en | WORLD ex (AT, DE, FR, GB, US) | hardback, paperback
+  D2 | Salt | Birke | 2021-05-01 | 2021-05-01.. | exclusive | de | AT, CH, DE | ALL
+  D3 | Tides | Cedar | 2015-01-01 | 2015-01-01..2024-12-31 | non-exclusive | ALL ex (fr) | AT, DE, FR, GB, HR, IE | ebook
+
+  """
+
+pub fn add_ch_to_eu() {
+  write_file("office/regions.txt", regions_text.replace("EU = AT", "EU = CH AT"))
+}
+
+pub fn later_definition(region: Str, since: Str) -> Text {
+  "note: the last definition of {region} applies only from {since}."
+    + " Spell it out in a deal signed earlier"
+}
+
+// Two exclusive deals that are alike but for their editions.
+pub fn write_rival_deals(ours: Str, theirs: Str) {
+  alike = "Salt | B | 2021-01-01 | 2021-01-01.. | exclusive | en | GB"
+  write_file("office/deals.txt", "D1 | {alike} | {ours}\nD2 | {alike} | {theirs}")
+}
+
+pub const unrecorded_editions =
+  "note: no deal follows the edits to ALL until you run `rights record`\n"
+
+pub fn clash_over(edition: Str, notes: Str = "") -> CommandResult {
+  stdout = "Salt: D1 (B) and D2 (B) both hold en | GB | {edition} on 2021-01-01\n{notes}"
+  CommandResult { exit_code: 1, stdout }
+}
+
+pub fn would_change(id: Str, signed: Str, since: Str, lines: [Text]) -> CommandResult {
+  refusal("""
+    that would change {id}, which was signed on {signed}.
+    If it was signed under the old regions, give a later --from, which leaves it with the old ones.
+    If it was signed under the new ones, add these lines to history.txt by hand, which applies them to every deal signed from {since}:
+    {lines.join("\n")}
     """)
 }
