@@ -1,6 +1,6 @@
 import server/scenarios { CommandResult, run_command, write_file }
 import /src/samples { history_text, regions_text }
-import ./helpers { in_office, later_definition, listing, refusal }
+import ./helpers { Office, around_an_edit, in_office, later_definition, listing, refusal }
 
 test "available lists each book's unsold rights" with scenarios {
   in_office(() => {
@@ -85,5 +85,21 @@ test "notes on later definitions follow the one on edits, in the order of today'
       later_definition("countries DACH", "2027-04-01"),
       "",
     ]
+  })
+}
+
+test "rows are written with an unrecorded edit, which no deal follows" with scenarios {
+  deals = """
+    A1 | Salt | Ash | 2021-01-01 | 2021-01-01..2027-01-09 | exclusive | ALL | EU | ALL
+    A2 | Salt | Birk | 2021-01-01 | 2030-01-01.. | exclusive | ALL | WORLD ex (EU) | ALL
+    B1 | Tides | Cedar | 2021-01-01 | 2021-01-01.. | exclusive | ALL | WORLD ex (EU) | ALL
+    """
+  regions = regions_text.replace("EU = AT", "EU = AT CH")
+  in_office(Office { ..around_an_edit, regions, deals }, () => {
+    expect run_command("available office --on 2027-01-09") == listing(
+      "2027-01-09",
+      ["Salt", "  nothing is available", "Tides", "  ALL | EU ex (CH) | ALL"],
+      notes: "note: no deal follows the edits to EU until you run `rights record`\n",
+    )
   })
 }

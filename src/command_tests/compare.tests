@@ -1,5 +1,5 @@
 import server/scenarios { CommandResult, run_command, write_file }
-import ./helpers { in_office }
+import ./helpers { around_an_edit, in_office, report }
 
 test "compare shows what the old reader gets wrong in affected deals" with scenarios {
   expected = """
@@ -27,4 +27,13 @@ test "compare exits with 1 if the readers disagree about an unaffected deal" wit
     )
     expect run_command("compare office") == CommandResult { exit_code: 1, stdout: expected }
   })
+}
+
+test "compare names an affected deal even if the old reader still agrees" with scenarios {
+  expected = """
+    D1: EU changed after signing. The old reader misses the countries HR and adds the countries GB.
+    D3: EU changed after signing. The old reader still agrees.
+    Unaffected and the same: 1. Affected by region changes: 2. Disagreements: 0.
+    """
+  in_office(around_an_edit, () => { expect run_command("compare office") == report(0, expected) })
 }

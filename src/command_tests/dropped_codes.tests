@@ -6,6 +6,8 @@ import ./helpers {
   would_change, write_rival_deals,
 }
 
+const advice = "no longer listed. Check any successor before you sell it"
+
 test "available points out a sold code that has left today's list" with scenarios {
   in_office(() => {
     write_file("office/regions.txt", regions_text.replace("paperback", "softback"))
@@ -191,6 +193,33 @@ test "offers meet over a dropped code only if each names it or was signed while 
   })
 }
 
+test "WORLD ex (…) blocks an offer for a dropped code only if it was signed before the drop"
+    with scenarios {
+  deals = """
+    S1 | Salt | Ash | 2026-01-01 | 2026-01-01.. | exclusive | en | WORLD ex (US) | ALL
+    S2 | Salt | Birk | 2025-12-31 | 2026-01-01.. | exclusive | de | WORLD ex (US) | ALL
+    """
+  offers = """
+    N1 | Salt | Nord | 2027-01-09 | 2027-02-01.. | exclusive | en | GB | ALL
+    N2 | Salt | Ost | 2027-01-09 | 2027-02-01.. | exclusive | de | GB, US | ALL
+    """
+  expected = """
+    N1 (Nord) for Salt: clear
+      note: N1 wants GB, {advice}
+      note: S2 holds GB, {advice}
+
+    N2 (Ost) for Salt: blocked
+      S2 (Birk, 2026-01-01..) holds de | GB | ALL
+      free: de | US | ALL
+      note: N2 wants GB, {advice}
+      note: S2 holds GB, {advice}
+    """
+  in_office(Office { ..at_the_fair, deals }, () => {
+    rename_gb()
+    expect check(offers) == report(1, expected)
+  })
+}
+
 test "an offer gets the notes on each exclusive deal that shares a day with it" with scenarios {
   deals = """
     S1 | The Salt Road | Ashgrove | 2012-03-01 | 2012-06-01..2032-05-31 | exclusive | en | EU | PRINT
@@ -348,8 +377,6 @@ const merged_editions = Office {
 
 const paperback_sale =
   "N1 | Tides | Birk | 2027-01-09 | 2027-02-01.. | exclusive | en | WORLD | paperback"
-
-const advice = "no longer listed. Check any successor before you sell it"
 
 test "available notes a dropped code that's held through ALL ex (…)" with scenarios {
   expected = """

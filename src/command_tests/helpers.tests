@@ -9,6 +9,7 @@ pub data Office {
   history: Text = history_text,
   deals: Text = deals_text,
   books: List<u8>? = none,
+  has_history: Bool = true,
 }
 
 // An office with more codes than the usual one, and five deals for one book.
@@ -39,12 +40,22 @@ pub const at_the_fair = Office {
     """,
 }
 
+// HR joins the EU on the day that GB leaves it. D2 was signed on that day, and D3 the day before.
+pub const around_an_edit = Office {
+  history: history_text.replace("2013-07-01 countries EU = AT DE FR GB HR IE\n", ""),
+  deals: """
+    D1 | Salt | Ash | 2012-03-01 | 2012-06-01..2030-05-31 | exclusive | en | WORLD ex (EU ex (IE), US) | PRINT
+    D2 | Salt | Birk | 2020-02-01 | 2020-02-01.. | exclusive | de | EU ex (DACH) | ALL
+    D3 | Tides | Cedar | 2020-01-31 | 2020-02-01.. | non-exclusive | ALL ex (fr) | DACH ex (EU, CH) | ebook
+    """,
+}
+
 pub fn in_office(office: Office = Office {}, scene: fn()) {
   var files: List<(Str, [u8])> = [
     ("office/regions.txt", office.regions),
-    ("office/history.txt", office.history),
     ("office/deals.txt", office.deals),
   ]
+  if office.has_history { files.push(("office/history.txt", office.history)) }
   if office.books is some(books) { files.push(("office/books.txt", books)) }
   scenarios.run(main.main, autostart: false, files: files, scene)
 }

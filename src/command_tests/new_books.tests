@@ -1,5 +1,5 @@
 import server/scenarios { CommandResult, run_command, write_file }
-import ./helpers { Office, in_office, listing, near_titles, refusal }
+import ./helpers { Office, around_an_edit, in_office, listing, near_titles, refusal }
 
 const salt_road = "S2 | The Salt Road | Birkenhaus | 2018-10-12 | 2019-01-01..2028-12-31 | exclusive | de | WORLD | ALL"
 
@@ -58,6 +58,13 @@ test "a title that's near a deal's stops the list, whatever that deal's terms" w
         "\"L'Été\" (E1), \"L'Ete\" (books.txt:1)",
         "\"The Salt Road\" (S2), \"The Salt-Road\" (books.txt:4)",
       ])
+  })
+}
+
+test "a title that's near a non-exclusive deal's is named by its line" with scenarios {
+  in_office(around_an_edit, () => {
+    write_file("office/books.txt", "The Glass Orchard\nTides!\n")
+    expect available() == near_titles(["\"Tides\" (D3), \"Tides!\" (books.txt:2)"])
   })
 }
 

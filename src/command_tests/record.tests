@@ -3,7 +3,8 @@ import server/scenarios {
 }
 import /src/samples { deals_text, history_text, regions_text }
 import ./helpers {
-  add_ch_to_eu, expanded_deals, in_office, later_definition, listing, would_change,
+  Office, add_ch_to_eu, around_an_edit, expanded_deals, in_office, later_definition, listing,
+  refusal, report, would_change,
 }
 
 test "a recorded edit reaches new deals, and no older one" with scenarios {
@@ -87,6 +88,29 @@ test "record says when an edit was already recorded from a later date" with scen
     add_ch_to_eu()
     expect run_command("record office").exit_code == 0
     expect run_command("record office --from 2027-02-01") == CommandResult { stdout: expected }
+  })
+}
+
+test "record starts a history with all of today's list" with scenarios {
+  expected = regions_text.lines().map(line => "2000-01-01 {line}").join("\n")
+  in_office(Office { has_history: false, deals: "# No deals yet\n" }, () => {
+    expect run_command("record office --from 2000-01-01") == report(0, expected)
+    expect read_file("office/history.txt") == "{expected}\n"
+  })
+}
+
+test "renaming a region defines the new name and retires the old one" with scenarios {
+  in_office(Office { ..around_an_edit, regions: regions_text.replace("DACH", "ALPS") }, () => {
+    expect run_command("record office --from 2027-01-09")
+      == report(0, "2027-01-09 countries ALPS = AT CH DE\n2027-01-09 countries DACH =")
+  })
+}
+
+test "record refuses a date before a region's last definition, even with no deals" with scenarios {
+  in_office(Office { ..around_an_edit, deals: "# No deals yet\n" }, () => {
+    add_ch_to_eu()
+    expect run_command("record office --from 2020-01-31")
+      == refusal("the history has a later definition of EU. Give a later --from")
   })
 }
 
