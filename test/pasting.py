@@ -1,12 +1,12 @@
 #!/usr/bin/env python3
 """Checks that a printed title, pasted back, names the same book, whatever characters it has."""
 
-import os
 import re
-import subprocess
 import sys
 import unicodedata
-from pathlib import Path
+
+sys.dont_write_bytecode = True
+from one_right import deal_line, run, set_up, write
 
 # These are all that a field can have.
 CHARS = [c for c in map(chr, range(sys.maxunicode + 1)) if c not in "\n|" and unicodedata.category(c) != "Cs"]
@@ -16,22 +16,19 @@ UNSEEN = [c for c in CHARS if unicodedata.category(c) in ["Cc", "Cf", "Zs", "Zl"
 TITLES = [f"{c}{number} e{c}\u0301 -{c}-{c}" for number, c in enumerate(UNSEEN)]
 TITLES += [f"x{at} {''.join(CHARS[at:at + 500])}" for at in range(0, len(CHARS), 500)]
 
-REGIONS = ["languages ALL = de", "countries WORLD = DE", "editions ALL = print"]
-Path("regions.txt").write_text("\n".join(REGIONS))
-Path("history.txt").write_text("\n".join(f"2000-01-01 {line}" for line in REGIONS))
+set_up()
 
 
 def deals(prefix, titles):
-    terms = "B | 2020-01-01 | 2020-01-01.. | exclusive | de | DE | print"
-    return [f"{prefix}{at} | {title} | {terms}" for at, title in enumerate(titles)]
+    return [deal_line(f"{prefix}{at}", title) for at, title in enumerate(titles)]
 
 
 def find(pattern, command, **files):
     """Returns what the pattern finds in the lines that the command prints."""
     for name in ["deals", "offers", "books"]:
-        Path(f"{name}.txt").write_bytes("\n".join(files.get(name, [])).encode())
-    done = subprocess.run([os.environ["PROGRAM"], command, "."], capture_output=True)
-    return re.findall(f"(?m)^{pattern}", (done.stdout + done.stderr).decode())
+        write(f"{name}.txt", files.get(name, []))
+    done = run(command)
+    return re.findall(f"(?m)^{pattern}", done.stdout + done.stderr)
 
 
 def check(titles, printed):

@@ -4,14 +4,15 @@
 Each title is built from a stem and a mark, so which ones are near is known without comparing them.
 """
 
-import os
 import random
 import re
-import subprocess
 import sys
 import unicodedata
 from collections import Counter, namedtuple
 from pathlib import Path
+
+sys.dont_write_bytecode = True
+from one_right import EXCLUSIVE, deal_line, run, set_up, write
 
 CHARS = [chr(code) for code in range(sys.maxunicode + 1)]
 PUNCTUATION = [c for c in CHARS if unicodedata.category(c).startswith("P")] + list("`´ʼʻ❛~−")
@@ -22,25 +23,17 @@ ACCENTS = [c for c in CHARS[0x300:0x370] if c != "\u034f"]
 # No two of these are near.
 STEMS = ["salt sea", "salt sea+", "salt seas", "salt sea 2", "कल", "कुल", "かき", "がき"]
 
-EXCLUSIVE = "2020-01-01.. | exclusive"
 TERMS = [EXCLUSIVE, "2020-01-01.. | non-exclusive", "2020-01-01..2020-12-31 | exclusive"]
 
 # Deals with the same stem and the same mark are for one book.
 Deal = namedtuple("Deal", "title stem mark terms", defaults=[EXCLUSIVE])
 
-REGIONS = ["languages ALL = de", "countries WORLD = DE", "editions ALL = print"]
-Path("regions.txt").write_text("\n".join(REGIONS))
-Path("history.txt").write_text("\n".join(f"2000-01-01 {line}" for line in REGIONS))
-
-
-def run(*arguments):
-    return subprocess.run([os.environ["PROGRAM"], *arguments, "."], capture_output=True, encoding="utf-8")
+set_up()
 
 
 def check(deals):
     """Returns whether the office has near titles."""
-    lines = [f"D{at} | {deal.title} | B | 2020-01-01 | {deal.terms} | de | DE | print" for at, deal in enumerate(deals)]
-    Path("deals.txt").write_text("\n".join(lines), "utf-8")
+    write("deals.txt", [deal_line(f"D{at}", deal.title, deal.terms) for at, deal in enumerate(deals)])
     books = {}
     for at, deal in enumerate(deals):
         books.setdefault(deal.stem, {}).setdefault(deal.mark, f'"{deal.title}" (D{at})')
@@ -63,7 +56,7 @@ def check(deals):
 def check_new_books(deals, books):
     """Lists the titles of `books` beside `deals`, which has no near titles. Returns whether it's refused."""
     assert not check(deals)
-    Path("books.txt").write_text("\n".join(book.title for book in books), "utf-8")
+    write("books.txt", [book.title for book in books])
     done = run("available", "--on", "2027-01-01")
     Path("books.txt").unlink()
 
