@@ -40,7 +40,34 @@ SPELLINGS = ["'Tis {}", "‘TIS  {}", "’T\u200bis\u00a0{}"]
 # There are few days, so that signings, definitions and last days often fall on the same one.
 DAYS = [date(2020, 2, 26) + timedelta(days) for days in range(8)]
 
-# How often the offices reached each of the cases that random files could miss.
+# Random files could miss these cases, so some office has to reach each one.
+CASES = [
+    "a dropped code that's held through WORLD or ALL",
+    "several dropped codes that a deal leaves out",
+    "a recorded region that a new deal would misread",
+    "a successor that may be sold twice",
+    "a code that was dropped before signing",
+    "a clash over unrecorded codes alone",
+    "a clash over dropped codes alone",
+    "several dropped codes in a line",
+    "the verdict blocked",
+    "the verdict unknown title",
+    "the verdict contested",
+    "the verdict clear",
+    "the verdict contested for a new book",
+    "the verdict clear for a new book",
+    "an offer that a later start unblocks",
+    "several dropped codes that an offer wants",
+    "a note under a clear offer",
+    "advice that was followed",
+    "a refusal for a lost code alone",
+    "a refusal for a later definition",
+    "a refusal for a deal",
+    "a retired region",
+    "an edit that applies later than was asked",
+]
+
+# How often the offices reached each case.
 reached = Counter()
 
 
@@ -647,4 +674,6 @@ if __name__ == "__main__":
             print("passed seed", seed, flush=True)
             reached.update(cases)
     print(dict(reached))
-    assert len(reached) == 23 and all(reached.values())
+    missed = [case for case in CASES if not reached[case]]
+    assert not missed, f"no office reached: {'; '.join(missed)}"
+    assert set(reached) == set(CASES), f"CASES lacks: {'; '.join(set(reached) - set(CASES))}"
