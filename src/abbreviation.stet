@@ -97,11 +97,11 @@ pub fn Abbreviator.write(self, codes: [Text]) -> Text {
 
   wanted = positions(@codes, Set.of(codes))
   unwanted = wanted.complement(@codes.size)
-  listed = @cover(wanted, unwanted)
+  direct = @cover(wanted, unwanted)
   excepted: List<Term> = [Term { name: @kind.everything, exceptions: @cover(unwanted, wanted) }]
-  is_listed_shorter = shorthand.names_in(listed).size <= shorthand.names_in(excepted).size
+  is_direct_shorter = shorthand.names_in(direct).size <= shorthand.names_in(excepted).size
   text =
-    shorthand.write(if is_listed_shorter and not unwanted.is_empty() { listed } else { excepted })
+    shorthand.write(if is_direct_shorter and not unwanted.is_empty() { direct } else { excepted })
   if not @reads_as(text, codes) {
     panic("an abbreviation changed the codes that it stands for")
   }
@@ -109,11 +109,11 @@ pub fn Abbreviator.write(self, codes: [Text]) -> Text {
   text
 }
 
-// Writes today's codes as `write` does, and then any others in sorted order.
-pub fn Abbreviator.write_with_unlisted(self, codes: [Text]) -> Text {
-  today = Set.of(@codes)
-  listed = codes.filter(code => today.has(code))
-  var parts = codes.filter(code => not today.has(code)).sorted()
+// Writes today's codes as `write` does, and then any dropped ones in sorted order.
+pub fn Abbreviator.write_with_dropped(self, codes: [Text]) -> Text {
+  on_list = Set.of(@codes)
+  listed = codes.filter(code => on_list.has(code))
+  var parts = codes.filter(code => not on_list.has(code)).sorted()
   if not listed.is_empty() { parts.insert(0, @write(listed)) }
   parts.join(", ")
 }

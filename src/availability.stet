@@ -3,27 +3,27 @@ import time { Date }
 import ./deals { Deal, Right, Rights }
 
 // A deal that hasn't started yet holds its rights too, since they're sold.
-pub fn holds_rights(deal: Deal, today: Date) -> Bool {
-  claim result == (deal.contract.is_exclusive and (deal.contract.period.last else today) >= today)
+pub fn holds_rights(deal: Deal, day: Date) -> Bool {
+  claim result == (deal.contract.is_exclusive and (deal.contract.period.last else day) >= day)
 
-  deal.contract.is_exclusive and not deal.contract.period.ends_before(today)
+  deal.contract.is_exclusive and not deal.contract.period.ends_before(day)
 }
 
-pub spec fn is_offered(offers: [Rights], right: Right) -> Bool {
-  any offer in offers { offer.has(right) }
+pub spec fn is_in_rows(rows: [Rights], right: Right) -> Bool {
+  any row in rows { row.has(right) }
 }
 
-// Shares a row with the offer that has the same countries and editions, if there is one.
-fn add_offer(edit offers: List<Rights>, take offer: Rights) {
+// Merges `row` into the one that has the same countries and editions, if there is one.
+fn add_row(edit rows: List<Rights>, take row: Rights) {
   claim every right: Right {
-    is_offered(offers, right) == (is_offered(old offers, right) or (old offer).has(right))
+    is_in_rows(rows, right) == (is_in_rows(old rows, right) or (old row).has(right))
   }
 
-  match offers.find_where(
-    row => row.countries == offer.countries and row.editions == offer.editions
+  match rows.find_where(
+    other => other.countries == row.countries and other.editions == row.editions
   ) {
-    some(at) => offers[at].languages.extend(offer.languages)
-    none => offers.push(offer)
+    some(at) => rows[at].languages.extend(row.languages)
+    none => rows.push(row)
   }
 }
 
@@ -41,37 +41,37 @@ fn unsold_countries(rivals: [Deal], edition: Text, countries: [Text]) -> List<Te
   countries.filter(country => not in_edition.any(deal => deal.countries.has(country)))
 }
 
-// Adds what's left of `market` in `languages`, all of which each of `rivals` covers.
-fn add_unsold(edit offers: List<Rights>, languages: [Text], rivals: [Deal], market: Rights) {
+// Adds what's left of `rights` in `languages`, all of which each of `rivals` covers.
+fn add_unsold(edit rows: List<Rights>, languages: [Text], rivals: [Deal], rights: Rights) {
   claim every right: Right {
-    is_offered(offers, right)
-      == (is_offered(old offers, right)
+    is_in_rows(rows, right)
+      == (is_in_rows(old rows, right)
         or (languages.has(right.language)
-          and market.editions.has(right.edition)
-          and market.countries.has(right.country)
+          and rights.editions.has(right.edition)
+          and rights.countries.has(right.country)
           and not is_taken(rivals, right.country, right.edition)))
   }
 
-  groups = market.editions.group_by(edition => unsold_countries(rivals, edition, market.countries))
+  groups = rights.editions.group_by(edition => unsold_countries(rivals, edition, rights.countries))
   for countries, editions in groups {
     invariant every right: Right {
-      is_offered(offers, right)
-        == (is_offered(old offers, right)
+      is_in_rows(rows, right)
+        == (is_in_rows(old rows, right)
           or (languages.has(right.language)
-            and market.editions.has(right.edition)
-            and market.countries.has(right.country)
+            and rights.editions.has(right.edition)
+            and rights.countries.has(right.country)
             and not is_taken(rivals, right.country, right.edition)
-            and not _rest.has(unsold_countries(rivals, right.edition, market.countries))))
+            and not _rest.has(unsold_countries(rivals, right.edition, rights.countries))))
     }
 
     if countries.is_empty() { continue }
     prove every edition: Text {
       editions.has(edition)
-        == (market.editions.has(edition)
-          and unsold_countries(rivals, edition, market.countries) == countries)
+        == (rights.editions.has(edition)
+          and unsold_countries(rivals, edition, rights.countries) == countries)
     }
 
-    add_offer(edit offers, Rights { languages, countries, editions })
+    add_row(edit rows, Rights { languages, countries, editions })
   }
 }
 
@@ -79,40 +79,41 @@ fn coverage(holders: [Deal], language: Text) -> List<Bool> {
   holders.map(deal => deal.languages.has(language))
 }
 
-// Returns the rights in `market` that are for sale, grouped into a few rows.
-pub fn offers(deals: [Deal], market: Rights, today: Date) -> List<Rights> {
-  // The list has just the rights that no deal holds.
+// Returns those of `rights` that are for sale from `day`, grouped into a few rows.
+pub fn unsold_rows(deals: [Deal], rights: Rights, day: Date) -> List<Rights> {
+  // The rows have just the rights that no deal holds.
   claim every right: Right {
-    is_offered(result, right)
-      == (market.has(right)
-        and not any deal in deals { holds_rights(deal, today) and deal.covers(right) })
+    is_in_rows(result, right)
+      == (rights.has(right)
+        and not any deal in deals { holds_rights(deal, day) and deal.covers(right) })
   }
 
-  // The harm: selling a listed right never infringes an exclusive deal, today or on any later day.
-  claim every right: Right, day: Date {
+  // The harm: selling a right in a row never infringes an exclusive deal, on `day` or any later
+  // one.
+  claim every right: Right, later: Date {
     every deal in deals {
-      if is_offered(result, right) and day >= today and deal.contract.is_exclusive {
-        not (deal.covers(right) and deal.contract.period.has(day))
+      if is_in_rows(result, right) and later >= day and deal.contract.is_exclusive {
+        not (deal.covers(right) and deal.contract.period.has(later))
       }
     }
   }
 
-  holders = deals.filter(deal => holds_rights(deal, today))
+  holders = deals.filter(deal => holds_rights(deal, day))
   var rows = List<Rights>()
 
   // Languages that the same deals cover have the same rights left, so one can stand for them all.
-  groups = market.languages.group_by(language => coverage(holders, language))
+  groups = rights.languages.group_by(language => coverage(holders, language))
   for key, languages in groups {
     invariant every right: Right {
-      is_offered(rows, right)
-        == (market.has(right)
+      is_in_rows(rows, right)
+        == (rights.has(right)
           and not _rest.has(coverage(holders, right.language))
           and not any deal in holders { deal.covers(right) })
     }
 
     prove every language: Text {
       languages.has(language)
-        == (market.languages.has(language) and coverage(holders, language) == key)
+        == (rights.languages.has(language) and coverage(holders, language) == key)
     }
 
     prove every language in languages {
@@ -128,7 +129,7 @@ pub fn offers(deals: [Deal], market: Rights, today: Date) -> List<Rights> {
       }
     }
 
-    add_unsold(edit rows, languages, rivals, market)
+    add_unsold(edit rows, languages, rivals, rights)
   }
 
   rows

@@ -1,16 +1,16 @@
 import ./history { History }
 import ./samples { day, history_text }
 
-const market = Rights {
+const all_rights = Rights {
   languages: ["de", "en", "fr"],
   countries: ["DE", "FR", "GB"],
   editions: ["hardback", "ebook"],
 }
 
 // Each deal is given from its period on.
-fn rows(endings: [Text], today: Str = "2027-01-01") -> List<Text> {
+fn rows(endings: [Text], on: Str = "2027-01-01") -> List<Text> {
   text = List.filled_by(endings.size, at => "D{at} | T | B | 2015-01-01 | {endings[at]}").join("\n")
-  offers(deals.read_all(text, History.parse(history_text)), market, day(today)).map(row => {
+  unsold_rows(deals.read_all(text, History.parse(history_text)), all_rights, day(on)).map(row => {
     "{row.languages.join(" ")} | {row.countries.join(" ")} | {row.editions.join(" ")}"
   })
 }

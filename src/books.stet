@@ -4,7 +4,10 @@ import ./deals { Deal }
 
 pub data Book { title: Text, deals: List<Deal> }
 
-// `source` is a deal's ID, or a line of books.txt.
+// A line of books.txt.
+pub data TitleLine { title: Text, number: Int }
+
+// A title in a refusal. `source` is a deal's ID, or a place in books.txt.
 pub data Spelling { title: Text, source: Text }
 
 // Each set has a spelling of each of some books that may really be one.
@@ -63,7 +66,7 @@ pub fn printable_title(written: Str) -> Text {
   kept
 }
 
-// Two spellings of a title must not make two books, or each would offer the other's sold rights.
+// Two spellings of a title must not make two books, or each would list the other's sold rights.
 pub fn title_key(title: Str) -> Text {
   // NFKC would take ´ for an accent, and can itself produce spaces, quotes and dashes.
   key = unicode.name_key(plain(unicode.nfkc(plain(title))))
@@ -200,9 +203,9 @@ pub spec fn is_near_a_deal(title: Text, deals: [Deal]) -> Bool {
 }
 
 // Refuses any of `new` that's near a deal's title.
-pub fn check_apart(new: [Spelling], deals: [Deal]) {
-  proved require every spelling in new { not has_deal(spelling.title, deals) }
-  claim fails == any spelling in new { is_near_a_deal(spelling.title, deals) }
+pub fn check_apart(new: [TitleLine], deals: [Deal]) {
+  proved require every line in new { not has_deal(line.title, deals) }
+  claim fails == any line in new { is_near_a_deal(line.title, deals) }
 
   titles = Set.of(deals.map(deal => deal.contract.title)).keys()
   on_file = by_bare_key(titles)
@@ -224,14 +227,15 @@ pub fn check_apart(new: [Spelling], deals: [Deal]) {
     }
   }
 
-  near = new.filter(spelling => bare_keys(spelling.title).any(bare => on_file.has(bare)))
-  prove every spelling in near { is_near_a_deal(spelling.title, deals) }
+  near = new.filter(line => bare_keys(line.title).any(bare => on_file.has(bare)))
+  prove every line in near { is_near_a_deal(line.title, deals) }
   if near.is_empty() { return }
 
   groups = deals.group_by(deal => title_key(deal.contract.title))
-  sets = near.map(spelling => {
-    keys = bare_keys(spelling.title).flat_map(bare => on_file.get(bare)?.keys() else [])
-    spellings(Set.of(keys).keys(), groups) + [spelling]
+  sets = near.map(line => {
+    keys = bare_keys(line.title).flat_map(bare => on_file.get(bare)?.keys() else [])
+    spellings(Set.of(keys).keys(), groups)
+      + [Spelling { title: line.title, source: "books.txt:{line.number}" }]
   })
 
   fail NearTitles { sets }

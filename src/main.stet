@@ -62,35 +62,35 @@ data Outcome { lines: List<Text>, exit_code: u8 = 0 }
 
 fn local_date() -> Date { zone.local(system.time_zone()).to_local(Clock.now()).date }
 
-fn unrecorded_note(history: History, regions: RegionList) -> List<Text> {
-  names = recording.unrecorded(history, regions).map(region => region.name)
+fn unrecorded_note(history: History, today: RegionList) -> List<Text> {
+  names = recording.unrecorded(history, today).map(region => region.name)
   if names.is_empty() { return [] }
   ["note: no deal follows the edits to {names.join(", ")} until you run `rights record`"]
 }
 
-fn heading(day: Date, history: History, regions: RegionList) -> List<Text> {
+fn heading(day: Date, history: History, today: RegionList) -> List<Text> {
   first: List<Text> = ["Available from {day}, as languages | countries | editions"]
-  later = recording.not_yet_in_force(history, regions, day)
+  later = recording.not_yet_in_force(history, today, day)
     .map(definition => reports.later_note(definition, "Spell it out in a deal signed earlier"))
-  first + unrecorded_note(history, regions) + later
+  first + unrecorded_note(history, today) + later
 }
 
 // What may hide a clash.
-fn clash_notes(all_deals: [Deal], history: History, regions: RegionList) -> List<Text> {
-  dropped = dropped_codes.dropped_rights(history, regions)
-  doubts = successors.doubts(all_deals, deals.listed_rights(regions), dropped)
-  unrecorded_note(history, regions) + doubts.map(doubt => reports.doubt_line(doubt))
+fn clash_notes(all_deals: [Deal], history: History, today: RegionList) -> List<Text> {
+  dropped = dropped_codes.dropped_rights(history, today)
+  doubts = successors.doubts(all_deals, deals.listed_rights(today), dropped)
+  unrecorded_note(history, today) + doubts.map(doubt => reports.doubt_line(doubt))
 }
 
 fn available(folder: Path, options: Available) -> Outcome {
   // The listings are worked out from all that was read, for the day and title that were asked for.
-  claim before rights_list.listings(all_deals, held, all_titles, today_list, day, title) {
+  claim before rights_list.listings(all_deals, held, all_titles, today_list, from, title) {
     (last office.read_deals_for_notes returned found
         and identical(found.deals, all_deals)
         and identical(found.held, held))
       and (last office.read_titles returned named and named == all_titles)
       and (last office.read_regions returned list and identical(list, today_list))
-      and day == (options.on else day)
+      and from == (options.on else from)
       and title == options.title
   }
 
@@ -106,19 +106,16 @@ fn available(folder: Path, options: Available) -> Outcome {
       and result.lines == top + found.flat_map(listing => listing.lines())
   }
 
-  today = options.on else local_date()
-  regions = office.read_regions(folder)
+  day = options.on else local_date()
+  today = office.read_regions(folder)
   history = office.read_history(folder)
-  on_file = office.read_deals_for_notes(folder, history, regions)
+  on_file = office.read_deals_for_notes(folder, history, today)
   titles = office.read_titles(folder)
-  listings =
-    rights_list.listings(on_file.deals, on_file.held, titles, regions, today, options.title)
+  listings = rights_list.listings(on_file.deals, on_file.held, titles, today, day, options.title)
 
   // A mistyped title has no deals, so all of its rights would look unsold.
   if options.title is some(title) and listings.is_empty() { fail UnknownTitle { title } }
-  Outcome {
-    lines: heading(today, history, regions) + listings.flat_map(listing => listing.lines()),
-  }
+  Outcome { lines: heading(day, history, today) + listings.flat_map(listing => listing.lines()) }
 }
 
 fn list_clashes(folder: Path) -> Outcome {
@@ -153,10 +150,10 @@ fn list_clashes(folder: Path) -> Outcome {
   }
 
   history = office.read_history(folder)
-  regions = office.read_regions(folder)
-  on_file = office.read_deals_for_clashes(folder, history, regions)
-  sales = clash_list.double_sales(on_file, deals.known_rights(history, regions))
-  notes = clash_notes(on_file, history, regions)
+  today = office.read_regions(folder)
+  on_file = office.read_deals_for_clashes(folder, history, today)
+  sales = clash_list.double_sales(on_file, deals.known_rights(history, today))
+  notes = clash_notes(on_file, history, today)
   if sales.is_empty() {
     Outcome { lines: ["No clashes."] + notes }
   } else {
@@ -197,23 +194,23 @@ fn check(folder: Path) -> Outcome {
   }
 
   history = office.read_history(folder)
-  regions = office.read_regions(folder)
+  today = office.read_regions(folder)
 
   // This comes first, or an offer that names a new region would look like a typo.
-  edits = recording.unrecorded(history, regions)
+  edits = recording.unrecorded(history, today)
   if not edits.is_empty() {
     fail UnrecordedEdits { names: edits.map(region => region.name) }
   }
 
-  on_file = office.read_deals_for_clashes(folder, history, regions)
-  offers = office.read_offers(folder, history, regions)
+  on_file = office.read_deals_for_clashes(folder, history, today)
+  offers = office.read_offers(folder, history, today)
   titles = office.read_titles(folder)
-  known = deals.known_rights(history, regions)
-  market = Market(regions)
+  known = deals.known_rights(history, today)
+  market = Market(today)
   assessments = offer_check.assess_all(offers, on_file, titles, known, market)
   exit_code: u8 = if assessments.all(assessment => assessment.verdict == :clear) { 0 } else { 1 }
-  noted = office.read_deals_for_notes(folder, history, regions)
-  dropped = dropped_codes.dropped_rights(history, regions)
+  noted = office.read_deals_for_notes(folder, history, today)
+  dropped = dropped_codes.dropped_rights(history, today)
   lines = offer_report.lines(offers, assessments, noted, market, known, dropped)
   Outcome { lines, exit_code }
 }

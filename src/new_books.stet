@@ -1,9 +1,9 @@
 // The books that are in books.txt, and have no deal yet.
-import ./books { Book, Spelling, has_deal, is_near_a_deal, printable_title, title_key }
+import ./books { Book, TitleLine, has_deal, is_near_a_deal, printable_title, title_key }
 import ./deals { Deal }
 import ./lines
 
-pub fn parse(text: Str) -> List<Spelling> {
+pub fn parse(text: Str) -> List<TitleLine> {
   // Each line that isn't blank or a comment is a title, and nothing else is.
   claim if succeeds {
     every written in text.lines() {
@@ -32,17 +32,17 @@ pub fn parse(text: Str) -> List<Spelling> {
 
     // With no title to see, its row would seem to belong to the book above.
     if books.is_invisible(line.text) { fail line.error("the line has only invisible characters") }
-    Spelling { title: printable_title(line.text), source: "books.txt:{line.number}" }
+    TitleLine { title: printable_title(line.text), number: line.number }
   })
 }
 
-pub spec fn may_be_sold(titles: [Spelling], deals: [Deal]) -> Bool {
+pub spec fn may_be_sold(titles: [TitleLine], deals: [Deal]) -> Bool {
   any line in titles {
     not has_deal(line.title, deals) and is_near_a_deal(line.title, deals)
   }
 }
 
-fn without_deals(titles: [Spelling], deals: [Deal]) -> List<Spelling> {
+fn without_deals(titles: [TitleLine], deals: [Deal]) -> List<TitleLine> {
   claim every line in titles { has_deal(line.title, deals) or result.has(line) }
   claim every line in result { titles.has(line) and not has_deal(line.title, deals) }
 
@@ -59,8 +59,9 @@ fn without_deals(titles: [Spelling], deals: [Deal]) -> List<Spelling> {
 }
 
 // A new book is spelled as in its first line, and comes in that line's order. One whose title is
-// near a deal's is refused, since it may be that deal's book, and would offer what that has sold.
-pub fn find(titles: [Spelling], deals: [Deal]) -> List<Book> {
+// near a deal's is refused, since it may be that deal's book, and would list for sale what that has
+// sold.
+pub fn find(titles: [TitleLine], deals: [Deal]) -> List<Book> {
   claim fails == may_be_sold(titles, deals)
 
   // Every title has a deal or a new book.

@@ -1,7 +1,7 @@
 // Decides whether each offer can be signed.
 import time { Date }
 import ./availability
-import ./books { Spelling, title_key }
+import ./books { TitleLine, title_key }
 import ./clashes { covers_on }
 import ./deals { Contract, Deal, Period, Right, Rights }
 import ./meetings { Meeting, are_meetings_of, conflict }
@@ -41,13 +41,13 @@ table verdict(is_held: Bool, is_known_title: Bool, is_met: Bool) -> Verdict {
 // Returns the offer's rights on today's list that none of `holders` has.
 fn free_rows(offer: Deal, holders: [Deal], market: Market) -> List<Row> {
   claim every right: Right {
-    (any row in result { row.offers(right, market.today) })
+    (any row in result { row.has(right, market.today) })
       == (is_on_list(right, market.today) and offer.covers(right) and not any deal in holders {
         availability.holds_rights(deal, offer.contract.period.first) and deal.covers(right)
       })
   }
 
-  availability.offers(holders, offer.among(market.rights), offer.contract.period.first)
+  availability.unsold_rows(holders, offer.among(market.rights), offer.contract.period.first)
     .map(rights => market.row(rights))
 }
 
@@ -84,17 +84,17 @@ pub spec fn Assessment.is_held(self, right: Right) -> Bool {
 }
 
 pub spec fn Assessment.is_free(self, right: Right, today: RegionList) -> Bool {
-  any row in @free { row.offers(right, today) }
+  any row in @free { row.has(right, today) }
 }
 
-// Whether this is the right answer for `offer`, beside its book's deals and offers. `is_listed`
-// says whether books.txt has its book.
+// Whether this is the right answer for `offer`, beside its book's deals and offers.
+// `has_title_line` says whether books.txt names its book.
 pub spec fn Assessment.is_for(
   self,
   offer: Deal,
   on_file: [Deal],
   offers: [Deal],
-  is_listed: Bool,
+  has_title_line: Bool,
   known: Rights,
   today: RegionList,
 ) -> Bool {
@@ -115,7 +115,7 @@ pub spec fn Assessment.is_for(
     } else {
       @free.is_empty()
         and @unblocked_on is none
-        and if on_file.is_empty() and not is_listed {
+        and if on_file.is_empty() and not has_title_line {
           @verdict == :unknown_title
         } else if is_contested(offer, on_file, offers, known) {
           @verdict == :contested
@@ -130,18 +130,18 @@ fn assess(
   offer: Deal,
   on_file: [Deal],
   offers: [Deal],
-  is_listed: Bool,
+  has_title_line: Bool,
   known: Rights,
   market: Market,
 ) -> Assessment {
-  claim result.is_for(offer, on_file, offers, is_listed, known, market.today)
+  claim result.is_for(offer, on_file, offers, has_title_line, known, market.today)
 
   found = meetings.find(offer, on_file, offers, known)
   holders = found.filter(meeting => meeting.role == :holds).map(meeting => meeting.rival)
   is_held = not holders.is_empty()
   Assessment {
     offer: offer.contract,
-    verdict: verdict(is_held, is_listed or not on_file.is_empty(), not found.is_empty()),
+    verdict: verdict(is_held, has_title_line or not on_file.is_empty(), not found.is_empty()),
     meetings: found,
     free: if is_held { free_rows(offer, holders, market) } else { [] },
     unblocked_on: if is_held { first_day_after(holders, offer.contract.period) } else { none },
@@ -171,14 +171,14 @@ pub spec fn beside(offer: Deal, all: [Deal]) -> [Deal] {
   all.filter(deal => title_key(deal.contract.title) == title_key(offer.contract.title))
 }
 
-pub spec fn is_among(offer: Deal, titles: [Spelling]) -> Bool {
+pub spec fn is_in_books_txt(offer: Deal, titles: [TitleLine]) -> Bool {
   any line in titles { title_key(line.title) == title_key(offer.contract.title) }
 }
 
 pub fn assess_all(
   offers: [Deal],
   on_file: [Deal],
-  titles: [Spelling],
+  titles: [TitleLine],
   known: Rights,
   market: Market,
 ) -> List<Assessment> {
@@ -189,7 +189,7 @@ pub fn assess_all(
         offer,
         beside(offer, on_file),
         beside(offer, offers),
-        is_among(offer, titles),
+        is_in_books_txt(offer, titles),
         known,
         market.today,
       )
@@ -199,7 +199,7 @@ pub fn assess_all(
   check_names(offers, on_file)
   sold = on_file.group_by(deal => title_key(deal.contract.title))
   wanted = offers.group_by(offer => title_key(offer.contract.title))
-  listed = Set.of(titles.map(line => title_key(line.title)))
+  named = Set.of(titles.map(line => title_key(line.title)))
   var assessments = List<Assessment>()
   for at, offer in offers {
     invariant assessments.size == at
@@ -208,7 +208,7 @@ pub fn assess_all(
         offers[done],
         beside(offers[done], on_file),
         beside(offers[done], offers),
-        is_among(offers[done], titles),
+        is_in_books_txt(offers[done], titles),
         known,
         market.today,
       )
@@ -218,7 +218,7 @@ pub fn assess_all(
     book_deals = sold.get(key) else []
     prove identical(book_deals, beside(offer, on_file))
     prove identical(wanted[key], beside(offer, offers))
-    assessments.push(assess(offer, book_deals, wanted[key], listed.has(key), known, market))
+    assessments.push(assess(offer, book_deals, wanted[key], named.has(key), known, market))
   }
 
   assessments
@@ -231,7 +231,7 @@ pub proof fn rival_is_counted(
   rival: Deal,
   on_file: [Deal],
   offers: [Deal],
-  titles: [Spelling],
+  titles: [TitleLine],
   known: Rights,
   today: RegionList,
   right: Right,
@@ -241,7 +241,7 @@ pub proof fn rival_is_counted(
     offer,
     beside(offer, on_file),
     beside(offer, offers),
-    is_among(offer, titles),
+    is_in_books_txt(offer, titles),
     known,
     today,
   )

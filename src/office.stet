@@ -1,7 +1,7 @@
 // The folder that holds an office's files. No other module touches them.
 import io
 import time { Date }
-import ./books { Spelling }
+import ./books { TitleLine }
 import ./comparison { Finding }
 import ./deals { Deal }
 import ./dropped_codes { NotedDeals }
@@ -81,7 +81,7 @@ pub fn read_offers(folder: Path, history: History, today: RegionList) -> List<De
 }
 
 // An office needn't have a books.txt.
-pub fn read_titles(folder: Path) -> List<Spelling> {
+pub fn read_titles(folder: Path) -> List<TitleLine> {
   claim every io.read_text returned contents {
     if succeeds { result == new_books.parse(contents) }
   }

@@ -2,20 +2,20 @@
 import time { Date }
 import ./abbreviation { Abbreviator }
 import ./availability
-import ./books { Book, Spelling, title_key }
+import ./books { Book, TitleLine, title_key }
 import ./deals { Deal, Right, Rights }
 import ./dropped_codes { HeldCodes }
 import ./new_books
 import ./regions { RegionList }
 
-// One line of a book's list. It offers every combination of what its three fields stand for.
+// One line of a book's list. It has every combination of what its three fields stand for.
 pub data Row { languages: Text, countries: Text, editions: Text }
 
 pub Row is Shown {
   fn text(self) -> Text { "{@languages} | {@countries} | {@editions}" }
 }
 
-pub spec fn Row.offers(self, right: Right, today: RegionList) -> Bool {
+pub spec fn Row.has(self, right: Right, today: RegionList) -> Bool {
   today.finds(:languages, @languages, right.language)
     and today.finds(:countries, @countries, right.country)
     and today.finds(:editions, @editions, right.edition)
@@ -52,24 +52,24 @@ pub fn Market.new(today: RegionList) -> Market {
   }
 }
 
-pub fn Market.row(self, offer: Rights) -> Row {
+pub fn Market.row(self, rights: Rights) -> Row {
   claim every right: Right {
-    result.offers(right, @today) == (offer.has(right) and is_on_list(right, @today))
+    result.has(right, @today) == (rights.has(right) and is_on_list(right, @today))
   }
 
   Row {
-    languages: @languages.write(offer.languages),
-    countries: @countries.write(offer.countries),
-    editions: @editions.write(offer.editions),
+    languages: @languages.write(rights.languages),
+    countries: @countries.write(rights.countries),
+    editions: @editions.write(rights.editions),
   }
 }
 
 // Like `row`, but for rights whose codes may have left today's list.
 pub fn Market.describe(self, rights: Rights) -> Row {
   Row {
-    languages: @languages.write_with_unlisted(rights.languages),
-    countries: @countries.write_with_unlisted(rights.countries),
-    editions: @editions.write_with_unlisted(rights.editions),
+    languages: @languages.write_with_dropped(rights.languages),
+    countries: @countries.write_with_dropped(rights.countries),
+    editions: @editions.write_with_dropped(rights.editions),
   }
 }
 
@@ -79,17 +79,17 @@ spec fn is_held(deals: [Deal], right: Right, day: Date) -> Bool {
 
 fn Market.rows(self, deals: [Deal], day: Date) -> List<Row> {
   claim every right: Right {
-    (any row in result { row.offers(right, @today) })
+    (any row in result { row.has(right, @today) })
       == (is_on_list(right, @today) and not is_held(deals, right, day))
   }
 
-  availability.offers(deals, @rights, day).map(offer => @row(offer))
+  availability.unsold_rows(deals, @rights, day).map(rights => @row(rights))
 }
 
 // What a seller should know about a deal, beyond the rights that it takes off the list.
-fn Market.notes(self, deal: Deal, held: HeldCodes, today: Date) -> List<Text> {
+fn Market.notes(self, deal: Deal, held: HeldCodes, day: Date) -> List<Text> {
   contract = deal.contract
-  if contract.period.ends_before(today) { return [] }
+  if contract.period.ends_before(day) { return [] }
   if not contract.is_exclusive {
     return ["{contract.id} is non-exclusive, and runs {contract.period}"]
   }
@@ -123,15 +123,14 @@ pub fn Market.unlisted_code_notes(self, deal: Deal, held: HeldCodes) -> List<Tex
 
 pub data Listing { title: Text, rows: List<Row>, notes: List<Text> }
 
-pub spec fn Listing.offers(self, right: Right, today: RegionList) -> Bool {
-  any row in @rows { row.offers(right, today) }
+pub spec fn Listing.has(self, right: Right, today: RegionList) -> Bool {
+  any row in @rows { row.has(right, today) }
 }
 
 fn Market.list(self, book: Book, held: HeldCodes, day: Date) -> Listing {
   claim result.title == book.title
   claim every right: Right {
-    result.offers(right, @today)
-      == (is_on_list(right, @today) and not is_held(book.deals, right, day))
+    result.has(right, @today) == (is_on_list(right, @today) and not is_held(book.deals, right, day))
   }
 
   Listing {
@@ -145,18 +144,18 @@ fn Market.list(self, book: Book, held: HeldCodes, day: Date) -> Listing {
 pub fn listings(
   deals: [Deal],
   held: HeldCodes,
-  titles: [Spelling],
+  titles: [TitleLine],
   today: RegionList,
   day: Date,
   title: Text?,
 ) -> List<Listing> {
   claim fails == (books.have_near_titles(deals) or new_books.may_be_sold(titles, deals))
 
-  // A book's rows offer just the rights on today's list that aren't sold.
+  // A book's rows have just the rights on today's list that aren't sold.
   claim if succeeds {
     every listing in result {
       every right: Right {
-        listing.offers(right, today)
+        listing.has(right, today)
           == (is_on_list(right, today) and not any deal in deals {
             title_key(deal.contract.title) == title_key(listing.title)
               and availability.holds_rights(deal, day)
@@ -197,7 +196,7 @@ pub fn listings(
     }
   }
 
-  // The harm behind rule 8: no rights are offered under a title that's near a deal's.
+  // The harm behind rule 8: no rights are for sale under a title that's near a deal's.
   claim if succeeds {
     every listing in result { not books.is_near_a_deal(listing.title, deals) }
   }

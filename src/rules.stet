@@ -2,7 +2,7 @@
 // offers.txt to the rows, clashes and verdicts that are reported. Nothing here runs.
 // `title_key(…) returns _` only leaves out a title that's too long to fit in memory.
 import time { Date }
-import ./books { Spelling, title_key }
+import ./books { TitleLine, title_key }
 import ./clash_list
 import ./deals { Entry, Right, is_known }
 import ./dropped_codes { has_obsolete_code, is_reading_for_clashes }
@@ -20,10 +20,10 @@ spec fn runs_on(entry: Entry, day: Date) -> Bool {
   entry.contract.period.first <= day <= (entry.contract.period.last else day)
 }
 
-// Rules 1 and 2: a book's rows offer just the rights on today's list that no current deal sells.
+// Rules 1 and 2: a book's rows have just the rights on today's list that no current deal sells.
 pub proof fn just_the_unsold_rights_are_listed(
   text: Str,
-  titles: [Spelling],
+  titles: [TitleLine],
   history: History,
   today: RegionList,
   day: Date,
@@ -38,7 +38,7 @@ pub proof fn just_the_unsold_rights_are_listed(
       and (every listing in listings { title_key(listing.title) returns _ }) {
     every listing in listings {
       every right: Right {
-        listing.offers(right, today)
+        listing.has(right, today)
           == (rights_list.is_on_list(right, today) and not any entry in entries {
             title_key(entry.contract.title) == title_key(listing.title)
               and sells(entry, right, history)
@@ -148,7 +148,7 @@ spec fn stands_against(
 pub proof fn clear_offers_can_all_be_signed(
   deals_text: Str,
   offers_text: Str,
-  titles: [Spelling],
+  titles: [TitleLine],
   history: History,
   market: Market,
   right: Right,
@@ -238,7 +238,7 @@ pub proof fn clear_offers_can_all_be_signed(
 pub proof fn a_blocked_right_is_held_or_free(
   deals_text: Str,
   offers_text: Str,
-  titles: [Spelling],
+  titles: [TitleLine],
   history: History,
   market: Market,
   right: Right,

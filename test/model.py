@@ -272,11 +272,11 @@ def check_expand(office):
             assert read_terms(text, {name: frozenset(each) for name, each in names.items()}) == codes, line
 
 
-def check_deal_notes(office, deals, notes, today):
+def check_deal_notes(office, deals, notes, report_day):
     """A note names each dropped code whose successor a current deal may be wrongly taken to hold, or not to."""
     expected = []
     for deal in deals:
-        if (deal.last_day or today) < today:
+        if (deal.last_day or report_day) < report_day:
             continue
         if not deal.is_exclusive:
             expected.append(f"{deal.id} is non-exclusive, and runs {deal.first_day}..{deal.last_day or ''}")
@@ -301,13 +301,13 @@ def check_deal_notes(office, deals, notes, today):
     assert list(map(in_any_order, notes)) == expected, (notes, expected)
 
 
-def check_heading_notes(office, notes, today):
+def check_heading_notes(office, notes, report_day):
     # The harm: a deal for a row is signed on that day or later, reads a region differently, and nobody is told.
     for kind, name in office.today:
-        days = [today, *(since for since, *_ in office.history if since > today)]
+        days = [report_day, *(since for since, *_ in office.history if since > report_day)]
         if name != EVERYTHING[kind] and any(office.meaning(kind, name, day) != office.meaning_today(kind, name) for day in days):
             reached["a recorded region that a new deal would misread"] += (kind, name) not in office.unrecorded()
-            assert re.search(rf"\b{name}\b", " ".join(notes)), f"no warning of {kind} {name} on {today}"
+            assert re.search(rf"\b{name}\b", " ".join(notes)), f"no warning of {kind} {name} on {report_day}"
 
     if office.unrecorded():
         assert notes and notes.pop(0).startswith("note: no deal follows the edits to "), notes
@@ -316,15 +316,15 @@ def check_heading_notes(office, notes, today):
         f"note: the last definition of {kind} {name} applies only from {last_days[kind, name]}."
         " Spell it out in a deal signed earlier"
         for kind, name in office.today
-        if name != EVERYTHING[kind] and last_days.get((kind, name), today) > today
+        if name != EVERYTHING[kind] and last_days.get((kind, name), report_day) > report_day
     ], notes
 
 
-def check_available(office, today):
+def check_available(office, report_day):
     regions = read_regions(Path("regions.txt").read_text("utf-8-sig"))
-    code, lines = run("available", "--on", str(today))
+    code, lines = run("available", "--on", str(report_day))
     assert code == 0
-    check_heading_notes(office, lines[1:lines.index("")], today)
+    check_heading_notes(office, lines[1:lines.index("")], report_day)
     listed, notes = {}, {}
     for previous, line in zip(lines, lines[1:]):
         if previous == "":
@@ -345,12 +345,12 @@ def check_available(office, today):
 
     expected = {book: set(product(*map(office.listed_today, CODES))) for book in titles}
     for deal in office.deals:
-        expected[book_number(deal.title)] -= {held[:3] for held in office.held(deal) if held[3] >= today}
+        expected[book_number(deal.title)] -= {held[:3] for held in office.held(deal) if held[3] >= report_day}
     assert {book: sorted(rights) for book, rights in listed.items()} == {
         book: sorted(rights) for book, rights in expected.items()
     }
     for book in notes:
-        check_deal_notes(office, [deal for deal in office.deals if book_number(deal.title) == book], notes[book], today)
+        check_deal_notes(office, [deal for deal in office.deals if book_number(deal.title) == book], notes[book], report_day)
 
 
 def check_clash_notes(office, notes):
@@ -415,22 +415,22 @@ def check_clashes(office):
     assert code == 1 and sorted(reported) == sorted(expected)
 
 
-def check_selling_the_list(office, today):
+def check_selling_the_list(office, report_day):
     """The harm: somebody sells each row just as it's listed, and is then told of a clash."""
     before = run("clashes")[1]
-    _, lines = run("available", "--on", str(today))
+    _, lines = run("available", "--on", str(report_day))
     with open("deals.txt", "a", encoding="utf-8") as deals:
         for number, (previous, line) in enumerate(zip(lines, lines[1:])):
             if previous == "":
                 title = line
             elif line.startswith("  ") and "|" in line:
-                print(f"\nN{number} | {title} | Buyer | {today} | {today}.. | exclusive | {line}", file=deals)
+                print(f"\nN{number} | {title} | Buyer | {report_day} | {report_day}.. | exclusive | {line}", file=deals)
 
     def without_notes(lines):
         return [line for line in lines if not line.startswith("note: ")]
 
     assert without_notes(run("clashes")[1]) == without_notes(before)
-    assert not any("|" in line for line in run("available", "--on", str(today))[1][1:])
+    assert not any("|" in line for line in run("available", "--on", str(report_day))[1][1:])
 
 
 def days_of(deal):
