@@ -10,13 +10,14 @@ import ./clash_list
 import ./deals { Deal }
 import ./dropped_codes
 import ./history { History }
+import ./market { Market }
 import ./offer_check
 import ./offer_report
 import ./office
 import ./recording { Refusal }
 import ./regions { RegionList }
 import ./reports
-import ./rights_list { Market }
+import ./rights_list
 import ./rules
 import ./successors
 

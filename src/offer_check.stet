@@ -4,9 +4,9 @@ import ./availability
 import ./books { TitleLine, title_key }
 import ./clashes { covers_on }
 import ./deals { Contract, Deal, Period, Right, Rights }
+import ./market { Market, Row, is_on_list }
 import ./meetings { Meeting, are_meetings_of, conflict }
 import ./regions { RegionList }
-import ./rights_list { Market, Row, is_on_list }
 
 pub table Verdict | words: Str {
   blocked         | "blocked"

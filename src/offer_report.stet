@@ -2,9 +2,10 @@
 import ./books { title_key }
 import ./deals { Deal, Rights }
 import ./dropped_codes { HeldCodes, NotedDeals }
+import ./market { Market }
 import ./meetings { Meeting }
 import ./offer_check { Assessment }
-import ./rights_list { Market, successor_note }
+import ./rights_list { successor_note, unlisted_code_notes }
 
 fn meeting_line(meeting: Meeting, market: Market, known: Rights) -> Text {
   rival = meeting.rival.contract
@@ -22,7 +23,7 @@ fn notes(
 ) -> List<Text> {
   on_deals = noted
     .filter(deal => deal.contract.period.first_shared_day(offer.contract.period) is not none)
-    .flat_map(deal => market.unlisted_code_notes(deal, held))
+    .flat_map(deal => unlisted_code_notes(deal, held, market))
   wanted = offer.unlisted_codes(market.rights, dropped)
   if successor_note(offer.contract.id, "wants", wanted) is some(own) {
     [own] + on_deals
@@ -62,7 +63,7 @@ pub fn lines(
   if offers.is_empty() { return ["No offers."] }
   noted = on_file.deals
     .filter(deal => {
-      deal.contract.is_exclusive and not market.unlisted_code_notes(deal, on_file.held).is_empty()
+      deal.contract.is_exclusive and not unlisted_code_notes(deal, on_file.held, market).is_empty()
     })
     .group_by(deal => title_key(deal.contract.title))
   blocks = List.filled_by(offers.size, at => {

@@ -1,100 +1,26 @@
 // The availability list that a rights manager takes to a fair.
 import time { Date }
-import ./abbreviation { Abbreviator }
 import ./availability
 import ./books { Book, TitleLine, title_key }
-import ./deals { Deal, Right, Rights }
+import ./deals { Deal, Right }
 import ./dropped_codes { HeldCodes }
+import ./market { Market, Row, is_on_list }
 import ./new_books
 import ./regions { RegionList }
-
-// One line of a book's list. It has every combination of what its three fields stand for.
-pub data Row { languages: Text, countries: Text, editions: Text }
-
-pub Row is Shown {
-  fn text(self) -> Text { "{@languages} | {@countries} | {@editions}" }
-}
-
-pub spec fn Row.has(self, right: Right, today: RegionList) -> Bool {
-  today.finds(:languages, @languages, right.language)
-    and today.finds(:countries, @countries, right.country)
-    and today.finds(:editions, @editions, right.edition)
-}
-
-pub spec fn is_on_list(right: Right, today: RegionList) -> Bool {
-  today.lists(:languages, right.language)
-    and today.lists(:countries, right.country)
-    and today.lists(:editions, right.edition)
-}
-
-// Everything on today's list, and how to write parts of it.
-pub type Market {
-  pub readonly today: RegionList,
-  pub readonly rights: Rights,
-  languages: Abbreviator,
-  countries: Abbreviator,
-  editions: Abbreviator,
-}
-  claim every right: Right { @rights.has(right) == is_on_list(right, @today) }
-  claim @languages.kind == :languages and identical(@languages.today, @today)
-  claim @countries.kind == :countries and identical(@countries.today, @today)
-  claim @editions.kind == :editions and identical(@editions.today, @today)
-
-pub fn Market.new(today: RegionList) -> Market {
-  claim identical(result.today, today)
-
-  Market {
-    today,
-    rights: deals.listed_rights(today),
-    languages: Abbreviator(today, :languages),
-    countries: Abbreviator(today, :countries),
-    editions: Abbreviator(today, :editions),
-  }
-}
-
-pub fn Market.row(self, rights: Rights) -> Row {
-  claim every right: Right {
-    result.has(right, @today) == (rights.has(right) and is_on_list(right, @today))
-  }
-
-  Row {
-    languages: @languages.write(rights.languages),
-    countries: @countries.write(rights.countries),
-    editions: @editions.write(rights.editions),
-  }
-}
-
-// Like `row`, but for rights whose codes may have left today's list.
-pub fn Market.describe(self, rights: Rights) -> Row {
-  Row {
-    languages: @languages.write_with_dropped(rights.languages),
-    countries: @countries.write_with_dropped(rights.countries),
-    editions: @editions.write_with_dropped(rights.editions),
-  }
-}
 
 spec fn is_held(deals: [Deal], right: Right, day: Date) -> Bool {
   any deal in deals { availability.holds_rights(deal, day) and deal.covers(right) }
 }
 
-fn Market.rows(self, deals: [Deal], day: Date) -> List<Row> {
-  claim every right: Right {
-    (any row in result { row.has(right, @today) })
-      == (is_on_list(right, @today) and not is_held(deals, right, day))
-  }
-
-  availability.unsold_rows(deals, @rights, day).map(rights => @row(rights))
-}
-
 // What a seller should know about a deal, beyond the rights that it takes off the list.
-fn Market.notes(self, deal: Deal, held: HeldCodes, day: Date) -> List<Text> {
+fn notes_on(deal: Deal, held: HeldCodes, market: Market, day: Date) -> List<Text> {
   contract = deal.contract
   if contract.period.ends_before(day) { return [] }
   if not contract.is_exclusive {
     return ["{contract.id} is non-exclusive, and runs {contract.period}"]
   }
 
-  @unlisted_code_notes(deal, held)
+  unlisted_code_notes(deal, held, market)
 }
 
 // Notes the codes that a deal holds, or an offer wants, and that aren't on today's list.
@@ -105,12 +31,12 @@ pub fn successor_note(id: Str, verb: Str, codes: [Text]) -> Text? {
 
 // A code that was renamed or split leaves successors that look unsold if an exclusive deal holds
 // it, and sold if the deal leaves it out.
-pub fn Market.unlisted_code_notes(self, deal: Deal, held: HeldCodes) -> List<Text> {
+pub fn unlisted_code_notes(deal: Deal, held: HeldCodes, market: Market) -> List<Text> {
   contract = deal.contract
   var notes = List<Text>()
   if successor_note(contract.id, "holds", held[contract.id]) is some(note) { notes.push(note) }
 
-  left_out = deal.unlisted_exceptions(@rights)
+  left_out = deal.unlisted_exceptions(market.rights)
   if not left_out.is_empty() {
     notes.push(
       "{contract.id} leaves out {left_out.join(", ")}, no longer listed."
@@ -127,16 +53,26 @@ pub spec fn Listing.has(self, right: Right, today: RegionList) -> Bool {
   any row in @rows { row.has(right, today) }
 }
 
-fn Market.list(self, book: Book, held: HeldCodes, day: Date) -> Listing {
+fn rows_for(deals: [Deal], market: Market, day: Date) -> List<Row> {
+  claim every right: Right {
+    (any row in result { row.has(right, market.today) })
+      == (is_on_list(right, market.today) and not is_held(deals, right, day))
+  }
+
+  availability.unsold_rows(deals, market.rights, day).map(rights => market.row(rights))
+}
+
+fn listing_for(book: Book, held: HeldCodes, market: Market, day: Date) -> Listing {
   claim result.title == book.title
   claim every right: Right {
-    result.has(right, @today) == (is_on_list(right, @today) and not is_held(book.deals, right, day))
+    result.has(right, market.today)
+      == (is_on_list(right, market.today) and not is_held(book.deals, right, day))
   }
 
   Listing {
     title: book.title,
-    rows: @rows(book.deals, day),
-    notes: book.deals.flat_map(deal => @notes(deal, held, day)),
+    rows: rows_for(book.deals, market, day),
+    notes: book.deals.flat_map(deal => notes_on(deal, held, market, day)),
   }
 }
 
@@ -217,7 +153,7 @@ pub fn listings(
   if title is some(wanted) { chosen.retain(book => books.is_one_book(book.title, wanted)) }
   prove books.are_distinct(chosen)
   market = Market(today)
-  chosen.map(book => market.list(book, held, day))
+  chosen.map(book => listing_for(book, held, market, day))
 }
 
 pub fn Listing.lines(self) -> List<Text> {

@@ -7,9 +7,10 @@ import ./clash_list
 import ./deals { Entry, Right, is_known }
 import ./dropped_codes { has_obsolete_code, is_reading_for_clashes }
 import ./history { History }
+import ./market { Market, is_on_list }
 import ./offer_check
 import ./regions { RegionList }
-import ./rights_list { Market }
+import ./rights_list
 
 // Whether the line sells `right` exclusively, as its shorthand read at signing.
 spec fn sells(entry: Entry, right: Right, history: History) -> Bool {
@@ -39,7 +40,7 @@ pub proof fn just_the_unsold_rights_are_listed(
     every listing in listings {
       every right: Right {
         listing.has(right, today)
-          == (rights_list.is_on_list(right, today) and not any entry in entries {
+          == (is_on_list(right, today) and not any entry in entries {
             title_key(entry.contract.title) == title_key(listing.title)
               and sells(entry, right, history)
               and (entry.contract.period.last else day) >= day
@@ -244,7 +245,7 @@ pub proof fn a_blocked_right_is_held_or_free(
   right: Right,
   day: Date,
 ) {
-  require rights_list.is_on_list(right, market.today)
+  require is_on_list(right, market.today)
   claim if deals.parse_entries(deals_text) returns sold
       and deals.parse_entries(offers_text) returns wanted
       and dropped_codes.read_for_clashes(deals_text, history, market.today) returns on_file
