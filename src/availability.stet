@@ -1,6 +1,7 @@
 // Works out which of one book's rights are still unsold.
 import time { Date }
-import ./deals { Deal, Right, Rights }
+import ./deals { Deal }
+import ./rights { Right, Rights }
 
 // A deal that hasn't started yet holds its rights too, since they're sold.
 pub fn holds_rights(deal: Deal, day: Date) -> Bool {

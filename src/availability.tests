@@ -1,5 +1,4 @@
-import ./history { History }
-import ./samples { day, history_text }
+import ./samples { day, read_deals }
 
 const all_rights = Rights {
   languages: ["de", "en", "fr"],
@@ -10,7 +9,7 @@ const all_rights = Rights {
 // Each deal is given from its period on.
 fn rows(endings: [Text], on: Str = "2027-01-01") -> List<Text> {
   text = List.filled_by(endings.size, at => "D{at} | T | B | 2015-01-01 | {endings[at]}").join("\n")
-  unsold_rows(deals.read_all(text, History.parse(history_text)), all_rights, day(on)).map(row => {
+  unsold_rows(read_deals(text), all_rights, day(on)).map(row => {
     "{row.languages.join(" ")} | {row.countries.join(" ")} | {row.editions.join(" ")}"
   })
 }

@@ -1,6 +1,5 @@
 import printf
-import ./samples { history_text }
-import ./history { History }
+import ./samples { read_deals }
 
 test "case, spacing and the kind of apostrophe don't make another title" {
   expect title_key("L’Été  Noir") == title_key("l'e\u{301}té\u{a0}noir")
@@ -97,7 +96,7 @@ fn near_ids(titles: [Text]) -> List<Text> {
     text.add("{id} | {title} | B | 2021-01-01 | 2021-01-01.. | exclusive | en | GB | ALL\n")
   }
 
-  all_deals = deals.read_all(text, History.parse(history_text)) catch _ { panic("they're valid") }
+  all_deals = read_deals(text) catch _ { panic("they're valid") }
   _ = gather(all_deals) catch near {
     return near.sets.map(set => set.map(first => first.source).join(" "))
   }

@@ -2,7 +2,9 @@
 import time { Date }
 import ./books { Book, title_key }
 import ./clashes { Overlap, holds_exclusively }
-import ./deals { Contract, Deal, Right, Rights, have_unique_ids }
+import ./deals { Deal, have_unique_ids }
+import ./entries { Contract }
+import ./rights { Right, Rights }
 
 pub data DoubleSale { title: Text, first: Contract, second: Contract, overlap: Overlap }
 

@@ -1,6 +1,7 @@
 // Finds pairs of exclusive deals that sell the same right in one book.
 import time { Date }
-import ./deals { Deal, Right, Rights }
+import ./deals { Deal }
+import ./rights { Right, Rights }
 import ./scope { Scope }
 
 // A right and a day that two deals both cover.

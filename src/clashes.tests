@@ -1,14 +1,14 @@
 import ./history { History }
 import ./regions { RegionList }
-import ./samples { history_text, regions_text }
+import ./rights { known_rights }
+import ./samples { history_text, read_deals, regions_text }
 
 // Sets a deal beside one for English print in the EU of 2015, through the 2020s.
 fn clash_with(ending: Str) -> Text {
-  history = History.parse(history_text)
   text = "A | T | B | 2015-01-01 | 2020-01-01..2029-12-31 | exclusive | en | EU | PRINT\n"
     + "B | T | B | 2021-01-01 | {ending}"
-  known = deals.known_rights(history, RegionList.parse(regions_text))
-  [clash] = find(deals.read_all(text, history), known) else return "none"
+  known = known_rights(History.parse(history_text), RegionList.parse(regions_text))
+  [clash] = find(read_deals(text), known) else return "none"
   right = clash.overlap.right
   "{right.language} {right.country} {right.edition} {clash.overlap.day}"
 }

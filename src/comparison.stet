@@ -1,6 +1,6 @@
 // Sets the old reader's answers beside ours. They have to match unless a region has changed.
 import ./books
-import ./deals { Deal, Entry }
+import ./entries { Entry, Expansion }
 import ./history { History }
 import ./old_reader { OldReader, Reading }
 import ./regions { Kind, RegionList }
@@ -45,7 +45,7 @@ fn with_printable_title(contract: Str) -> Text {
   "{fields[0]}|{books.printable_title(fields[1])}|{fields[2..].join("|")}"
 }
 
-fn differences(deal: Deal, reading: Reading, today: RegionList) -> List<Difference> {
+fn differences(deal: Expansion, reading: Reading, today: RegionList) -> List<Difference> {
   old_deal = match reading {
     :accepted(accepted) => accepted
     :refused(reason) => return [:refuses(reason)]

@@ -5,7 +5,7 @@ import ./samples { history_text, regions_text }
 fn finding_for(countries: Str, today_text: Str = regions_text) -> Finding {
   line = "D | T | B | 2015-01-01 | 2015-01-01.. | exclusive | de | {countries} | ebook"
   today = RegionList.parse(today_text)
-  compare(deals.parse_entries(line), History.parse(history_text), today, today_text)[0]
+  compare(entries.parse_entries(line), History.parse(history_text), today, today_text)[0]
 }
 
 test "the readers agree on a deal whose regions haven't changed" {
@@ -16,7 +16,7 @@ test "the readers agree on a deal whose regions haven't changed" {
 test "the readers agree on a title that has unprintable characters" {
   line = "D | \u{200e}Salt\tRoad | B | 2015-01-01 | 2015-01-01.. | exclusive | de | DE | ebook"
   today = RegionList.parse(regions_text)
-  findings = compare(deals.parse_entries(line), History.parse(history_text), today, regions_text)
+  findings = compare(entries.parse_entries(line), History.parse(history_text), today, regions_text)
   expect findings[0].differences == []
 }
 

@@ -1,8 +1,10 @@
 // WORLD and ALL cover codes that are listed later, but a clash mustn't hold them to a code that
 // had already been dropped at signing. Such a code isn't for sale, so it affects no row.
-import ./deals { Deal, Entry, Right, Rights, are_entries_of, have_unique_ids }
+import ./deals { Deal, have_unique_ids }
+import ./entries { Entry, Expansion, are_entries_of, parse_entries }
 import ./history { History }
 import ./regions { Kind, RegionList }
+import ./rights { Right, Rights, listed_rights }
 import ./scope { Scope }
 import ./shorthand
 
@@ -163,10 +165,10 @@ pub spec fn is_reading_for_clashes(
   }
 }
 
-// Reads deals as `deals.read_all` does, but leaves out each one's obsolete codes.
+// Reads deals as `entries.expand_all` does, but leaves out each one's obsolete codes.
 pub fn read_for_clashes(text: Str, history: History, today: RegionList) -> List<Deal> {
   claim if succeeds {
-    deals.parse_entries(text) returns entries
+    parse_entries(text) returns entries
       and are_entries_of(entries, text.lines())
       and result.size == entries.size
       and every at, entry in entries { is_reading_for_clashes(result[at], entry, history, today) }
@@ -177,7 +179,7 @@ pub fn read_for_clashes(text: Str, history: History, today: RegionList) -> List<
   languages = dropped(:languages, history, today)
   countries = dropped(:countries, history, today)
   editions = dropped(:editions, history, today)
-  deals.parse_entries(text).map(entry => {
+  parse_entries(text).map(entry => {
     deal = entry.expand(history)
     narrowed = Deal {
       contract: deal.contract,
@@ -246,24 +248,29 @@ fn held_in(
   codes.filter(code => not left_out.has(code))
 }
 
-// Reads deals as `deals.read_all` does, with the `unlisted_codes` that each would have for clashes.
+// Reads deals as `entries.expand_all` does, with the `unlisted_codes` that each would have for
+// clashes.
 pub fn read_for_notes(text: Str, history: History, today: RegionList) -> NotedDeals {
   claim if succeeds {
-    deals.parse_entries(text) returns entries
+    parse_entries(text) returns entries
       and result.deals.size == entries.size
       and every at, entry in entries { result.deals[at].is_reading_of(entry, history) }
   }
 
   // Rule 13: no code that a deal could clash over is left out, unless it has every successor.
   claim if succeeds {
-    deals.parse_entries(text) returns entries
+    parse_entries(text) returns entries
       and every entry in entries { has_doubts_of(result.held, entry, history, today) }
   }
 
-  listed = deals.listed_rights(today)
+  listed = listed_rights(today)
   gone = dropped_rights(history, today)
-  entries = deals.parse_entries(text)
-  all_deals = entries.map(entry => entry.expand(history))
+  entries = parse_entries(text)
+  all_deals = entries.map(entry => {
+    Expansion { contract, languages, countries, editions } = entry.expand(history)
+    Deal { contract, languages, countries, editions }
+  })
+
   var held: HeldCodes = Map()
   for at, deal in all_deals {
     invariant every done in 0..at { has_doubts_of(held, entries[done], history, today) }

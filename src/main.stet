@@ -17,8 +17,8 @@ import ./office
 import ./recording { Refusal }
 import ./regions { RegionList }
 import ./reports
+import ./rights { known_rights, listed_rights }
 import ./rights_list
-import ./rules
 import ./successors
 
 // Reads the publishing deals in FOLDER, with the regions that were in force when each was signed.
@@ -79,7 +79,7 @@ fn heading(day: Date, history: History, today: RegionList) -> List<Text> {
 // What may hide a clash.
 fn clash_notes(all_deals: [Deal], history: History, today: RegionList) -> List<Text> {
   dropped = dropped_codes.dropped_rights(history, today)
-  doubts = successors.doubts(all_deals, deals.listed_rights(today), dropped)
+  doubts = successors.doubts(all_deals, listed_rights(today), dropped)
   unrecorded_note(history, today) + doubts.map(doubt => reports.doubt_line(doubt))
 }
 
@@ -123,7 +123,7 @@ fn list_clashes(folder: Path) -> Outcome {
   // The clashes are sought among all the deals that were read, and all the known codes.
   claim before clash_list.double_sales(all_deals, codes) {
     (last office.read_deals_for_clashes returned found and identical(found, all_deals))
-      and (last deals.known_rights returned rights and rights == codes)
+      and (last known_rights returned rights and rights == codes)
   }
 
   claim before office.read_deals_for_clashes(_, past, today_list) {
@@ -131,7 +131,7 @@ fn list_clashes(folder: Path) -> Outcome {
       and (last office.read_regions returned list and identical(list, today_list))
   }
 
-  claim before deals.known_rights(past, today_list) {
+  claim before known_rights(past, today_list) {
     (last office.read_history returned saved and identical(saved, past))
       and (last office.read_regions returned list and identical(list, today_list))
   }
@@ -153,7 +153,7 @@ fn list_clashes(folder: Path) -> Outcome {
   history = office.read_history(folder)
   today = office.read_regions(folder)
   on_file = office.read_deals_for_clashes(folder, history, today)
-  sales = clash_list.double_sales(on_file, deals.known_rights(history, today))
+  sales = clash_list.double_sales(on_file, known_rights(history, today))
   notes = clash_notes(on_file, history, today)
   if sales.is_empty() {
     Outcome { lines: ["No clashes."] + notes }
@@ -168,7 +168,7 @@ fn check(folder: Path) -> Outcome {
     (last office.read_offers returned wanted and identical(wanted, all_offers))
       and (last office.read_deals_for_clashes returned found and identical(found, all_deals))
       and (last office.read_titles returned named and named == all_titles)
-      and (last deals.known_rights returned rights and rights == codes)
+      and (last known_rights returned rights and rights == codes)
       and (last office.read_regions returned list and identical(list, for_sale.today))
   }
 
@@ -182,7 +182,7 @@ fn check(folder: Path) -> Outcome {
       and (last office.read_regions returned list and identical(list, today_list))
   }
 
-  claim before deals.known_rights(past, today_list) {
+  claim before known_rights(past, today_list) {
     (last office.read_history returned saved and identical(saved, past))
       and (last office.read_regions returned list and identical(list, today_list))
   }
@@ -206,7 +206,7 @@ fn check(folder: Path) -> Outcome {
   on_file = office.read_deals_for_clashes(folder, history, today)
   offers = office.read_offers(folder, history, today)
   titles = office.read_titles(folder)
-  known = deals.known_rights(history, today)
+  known = known_rights(history, today)
   market = Market(today)
   assessments = offer_check.assess_all(offers, on_file, titles, known, market)
   exit_code: u8 = if assessments.all(assessment => assessment.verdict == :clear) { 0 } else { 1 }
@@ -217,8 +217,8 @@ fn check(folder: Path) -> Outcome {
 }
 
 fn expand(folder: Path) -> Outcome {
-  all_deals = office.read_deals(folder, office.read_history(folder))
-  Outcome { lines: all_deals.map(deal => reports.expanded(deal)) }
+  expansions = office.read_expansions(folder, office.read_history(folder))
+  Outcome { lines: expansions.map(deal => reports.expanded(deal)) }
 }
 
 fn compare(folder: Path) -> Outcome {
@@ -242,8 +242,8 @@ fn run(command: Command) -> Outcome {
 
   claim if succeeds and command is :check(_) { last check returned found and result == found }
 
-  // `read_deals` is given the history, and never anything that's made from today's list.
-  claim before office.read_deals(_, used) {
+  // `read_expansions` is given the history, and never anything that's made from today's list.
+  claim before office.read_expansions(_, used) {
     last office.read_history returned saved and identical(saved, used)
   }
 

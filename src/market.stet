@@ -1,7 +1,7 @@
 // Writes rights as short rows, in today's regions.
 import ./abbreviation { Abbreviator }
-import ./deals { Right, Rights }
 import ./regions { RegionList }
+import ./rights { Right, Rights, listed_rights }
 
 // A row has every combination of what its three fields stand for.
 pub data Row { languages: Text, countries: Text, editions: Text }
@@ -40,7 +40,7 @@ pub fn Market.new(today: RegionList) -> Market {
 
   Market {
     today,
-    rights: deals.listed_rights(today),
+    rights: listed_rights(today),
     languages: Abbreviator(today, :languages),
     countries: Abbreviator(today, :countries),
     editions: Abbreviator(today, :editions),

@@ -1,7 +1,8 @@
 // Finds the deals and other offers that stand in an offer's way.
 import time { Date }
 import ./clashes { covers_on }
-import ./deals { Deal, Right, Rights }
+import ./deals { Deal }
+import ./rights { Right, Rights }
 
 // An exclusive deal holds its rights, a non-exclusive deal shares them, and an offer wants them.
 pub type Role = holds | shares | wants

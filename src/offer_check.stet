@@ -3,10 +3,12 @@ import time { Date }
 import ./availability
 import ./books { TitleLine, title_key }
 import ./clashes { covers_on }
-import ./deals { Contract, Deal, Period, Right, Rights }
+import ./deals { Deal }
+import ./entries { Contract, Period }
 import ./market { Market, Row, is_on_list }
 import ./meetings { Meeting, are_meetings_of, conflict }
 import ./regions { RegionList }
+import ./rights { Right, Rights }
 
 pub table Verdict | words: Str {
   blocked         | "blocked"

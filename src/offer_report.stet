@@ -1,10 +1,11 @@
 // The report that `check` prints, with a block for each offer.
 import ./books { title_key }
-import ./deals { Deal, Rights }
+import ./deals { Deal }
 import ./dropped_codes { HeldCodes, NotedDeals }
 import ./market { Market }
 import ./meetings { Meeting }
 import ./offer_check { Assessment }
+import ./rights { Rights }
 import ./rights_list { successor_note, unlisted_code_notes }
 
 fn meeting_line(meeting: Meeting, market: Market, known: Rights) -> Text {

@@ -5,6 +5,7 @@ import ./books { TitleLine }
 import ./comparison { Finding }
 import ./deals { Deal }
 import ./dropped_codes { NotedDeals }
+import ./entries { Expansion, expand_all, parse_entries }
 import ./history { History }
 import ./lines { BadInput }
 import ./new_books
@@ -40,13 +41,13 @@ pub fn read_regions(folder: Path) -> RegionList {
   in_file("regions.txt", () => RegionList.parse(text))
 }
 
-pub fn read_deals(folder: Path, history: History) -> List<Deal> {
+pub fn read_expansions(folder: Path, history: History) -> List<Expansion> {
   claim if succeeds {
-    last io.read_text returned contents and identical(result, deals.read_all(contents, history))
+    last io.read_text returned contents and identical(result, expand_all(contents, history))
   }
 
   text = io.read_text("{folder}/deals.txt")
-  in_file("deals.txt", () => deals.read_all(text, history))
+  in_file("deals.txt", () => expand_all(text, history))
 }
 
 pub fn read_deals_for_notes(folder: Path, history: History, today: RegionList) -> NotedDeals {
@@ -103,12 +104,7 @@ pub fn compare_readers(folder: Path) -> List<Finding> {
   today_text = io.read_text("{folder}/regions.txt")
   today = in_file("regions.txt", () => RegionList.parse(today_text))
   text = io.read_text("{folder}/deals.txt")
-  comparison.compare(
-    deals.parse_entries(text),
-    history,
-    today,
-    today_text,
-  ) catch BadInput(problem) {
+  comparison.compare(parse_entries(text), history, today, today_text) catch BadInput(problem) {
     fail BadFile { name: "deals.txt", problem }
   }
 }
@@ -117,7 +113,7 @@ pub fn compare_readers(folder: Path) -> List<Finding> {
 pub fn record(folder: Path, since: Date) -> Update {
   today = read_regions(folder)
   deals_text = io.read_text("{folder}/deals.txt")
-  entries = in_file("deals.txt", () => deals.parse_entries(deals_text))
+  entries = in_file("deals.txt", () => parse_entries(deals_text))
   path: Path = "{folder}/history.txt"
   var saved: Update? = none
   io.update(path, had => {

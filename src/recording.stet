@@ -1,9 +1,10 @@
 // Carries edits of today's list into the history, which is the only way that they reach a deal.
 import time { Date }
-import ./deals { Contract, Entry, Right }
 import ./dropped_codes { has_obsolete_code }
+import ./entries { Contract, Entry }
 import ./history { Definition, History }
 import ./regions { Kind, Region, RegionList }
+import ./rights { Right }
 import ./shorthand
 
 // `lines` would have been added to the history, in force from `since`.

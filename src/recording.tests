@@ -1,9 +1,10 @@
+import ./entries { parse_entries }
 import ./samples { day, deals_text, history_text, regions_text }
 
 // Makes one edit to today's list, and records it.
 fn recorded(from: Str, to: Str, since: Str) -> Text {
   today = RegionList.parse(regions_text.replace(from, to))
-  update = record(history_text, today, day(since), deals.parse_entries(deals_text))
+  update = record(history_text, today, day(since), parse_entries(deals_text))
   update.added.join("; ")
 }
 
@@ -28,8 +29,7 @@ test "a definition can't go before the region's latest" {
 }
 
 test "a deal that names a new region doesn't stop it from being recorded" {
-  entries =
-    deals.parse_entries("D | T | B | 2027-01-01 | 2027-01-01.. | exclusive | en | ISLES | ALL")
+  entries = parse_entries("D | T | B | 2027-01-01 | 2027-01-01.. | exclusive | en | ISLES | ALL")
   today = RegionList.parse("{regions_text}\ncountries ISLES = GB IE")
   update = record(history_text, today, day("2027-01-01"), entries)
   expect entries[0].expand(History.parse(update.history_text)).countries
@@ -38,9 +38,8 @@ test "a deal that names a new region doesn't stop it from being recorded" {
 
 test "a name that can't be read yet doesn't let the rest of a deal change" {
   shorthand_fields = each("dee | DACH", "de | DACH, ISLES", "de | ISLES ex (DACH)")
-  entries = deals.parse_entries(
-    "D | T | B | 2021-01-01 | 2021-01-01.. | exclusive | {shorthand_fields} | ALL"
-  )
+  entries =
+    parse_entries("D | T | B | 2021-01-01 | 2021-01-01.. | exclusive | {shorthand_fields} | ALL")
   today = RegionList.parse("{regions_text.replace("DACH = AT", "DACH =")}\ncountries ISLES = GB IE")
   expect record(history_text, today, day("2021-01-01"), entries) fails Refusal.would_change(
     Contract { id: "D", .. },
@@ -52,7 +51,7 @@ test "a name that can't be read yet doesn't let the rest of a deal change" {
 
 // Whether `record` can drop ebook and add UK on the day that a deal was signed.
 fn can_drop_ebook(terms: Str) -> Bool {
-  entries = deals.parse_entries("D | T | B | 2021-01-01 | 2021-01-01..2021-12-31 | {terms}")
+  entries = parse_entries("D | T | B | 2021-01-01 | 2021-01-01..2021-12-31 | {terms}")
   today = RegionList.parse(regions_text.replace(" ebook", "").replace(" US", " UK US"))
   _ = record(history_text, today, day("2021-01-01"), entries) catch Refusal(_) { return false }
   true
@@ -75,9 +74,8 @@ test can_drop_ebook {
 
 test "a region can't lose a dropped code while a deal for WORLD has it only by that name" {
   history = "{history_text}\n2015-01-01 countries WORLD = AT DE FR GB HR IE US"
-  entries = deals.parse_entries(
-    "D | T | B | 2021-01-01 | 2021-01-01.. | exclusive | en | WORLD, DACH | ALL"
-  )
+  entries =
+    parse_entries("D | T | B | 2021-01-01 | 2021-01-01.. | exclusive | en | WORLD, DACH | ALL")
   today = RegionList.parse(regions_text.replace(" CH", ""))
   expect record(history, today, day("2021-01-01"), entries) fails Refusal.would_change(_, _, _)
   expect record(history, today, day("2021-01-02"), entries) succeeds

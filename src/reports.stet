@@ -2,7 +2,7 @@
 import ./books { NearTitles }
 import ./clash_list { DoubleSale }
 import ./comparison { Difference, Finding }
-import ./deals { Deal }
+import ./entries { Expansion }
 import ./history { Definition }
 import ./recording { Refusal, Update }
 import ./regions { Kind }
@@ -21,7 +21,7 @@ fn spelled_out(covered: Scope, kind: Kind) -> Text {
 }
 
 // Returns the deal's line with its regions and nested exceptions spelled out.
-pub fn expanded(deal: Deal) -> Text {
+pub fn expanded(deal: Expansion) -> Text {
   scopes = Kind.all.map(kind => spelled_out(deal.scope(kind), kind))
   "{deal.contract} | {scopes.join(" | ")}"
 }

@@ -2,11 +2,12 @@
 import time { Date }
 import ./availability
 import ./books { Book, TitleLine, title_key }
-import ./deals { Deal, Right }
+import ./deals { Deal }
 import ./dropped_codes { HeldCodes }
 import ./market { Market, Row, is_on_list }
 import ./new_books
 import ./regions { RegionList }
+import ./rights { Right }
 
 spec fn is_held(deals: [Deal], right: Right, day: Date) -> Bool {
   any deal in deals { availability.holds_rights(deal, day) and deal.covers(right) }

@@ -4,12 +4,13 @@
 import time { Date }
 import ./books { TitleLine, title_key }
 import ./clash_list
-import ./deals { Entry, Right, is_known }
 import ./dropped_codes { has_obsolete_code, is_reading_for_clashes }
+import ./entries { Entry, parse_entries }
 import ./history { History }
 import ./market { Market, is_on_list }
 import ./offer_check
 import ./regions { RegionList }
+import ./rights { Right, Rights, is_known, known_rights }
 import ./rights_list
 
 // Whether the line sells `right` exclusively, as its shorthand read at signing.
@@ -30,7 +31,7 @@ pub proof fn just_the_unsold_rights_are_listed(
   day: Date,
   title: Text?,
 ) {
-  claim if deals.parse_entries(text) returns entries
+  claim if parse_entries(text) returns entries
       and dropped_codes.read_for_notes(text, history, today) returns on_file
       and rights_list.listings(
         on_file.deals, on_file.held, titles, today, day, title,
@@ -49,7 +50,7 @@ pub proof fn just_the_unsold_rights_are_listed(
     }
   }
 
-  if deals.parse_entries(text) returns entries
+  if parse_entries(text) returns entries
       and dropped_codes.read_for_notes(text, history, today) returns on_file {
     prove every at, deal in on_file.deals { deal.is_reading_of(entries[at], history) }
   }
@@ -57,13 +58,8 @@ pub proof fn just_the_unsold_rights_are_listed(
 
 // Rule 4: a clash names two deals that both sell its right on its day, and neither has one of its
 // codes just through a WORLD or ALL that had dropped it for good.
-pub proof fn every_clash_is_real(
-  text: Str,
-  history: History,
-  today: RegionList,
-  known: deals.Rights,
-) {
-  claim if deals.parse_entries(text) returns entries
+pub proof fn every_clash_is_real(text: Str, history: History, today: RegionList, known: Rights) {
+  claim if parse_entries(text) returns entries
       and dropped_codes.read_for_clashes(text, history, today) returns all_deals
       and clash_list.double_sales(all_deals, known) returns sales
       and (every entry in entries { title_key(entry.contract.title) returns _ })
@@ -83,7 +79,7 @@ pub proof fn every_clash_is_real(
     }
   }
 
-  if deals.parse_entries(text) returns entries
+  if parse_entries(text) returns entries
       and dropped_codes.read_for_clashes(text, history, today) returns all_deals {
     prove every at, deal in all_deals { is_reading_for_clashes(deal, entries[at], history, today) }
     prove every deal in all_deals {
@@ -104,9 +100,9 @@ pub proof fn no_clash_is_missed(
   require is_known(:languages, right.language, history, today)
   require is_known(:countries, right.country, history, today)
   require is_known(:editions, right.edition, history, today)
-  claim if deals.parse_entries(text) returns entries
+  claim if parse_entries(text) returns entries
       and dropped_codes.read_for_clashes(text, history, today) returns all_deals
-      and deals.known_rights(history, today) returns known
+      and known_rights(history, today) returns known
       and clash_list.double_sales(all_deals, known) returns sales {
     every second, theirs in entries {
       every ours in entries[..second] {
@@ -158,11 +154,11 @@ pub proof fn clear_offers_can_all_be_signed(
   require is_known(:languages, right.language, history, market.today)
   require is_known(:countries, right.country, history, market.today)
   require is_known(:editions, right.edition, history, market.today)
-  claim if deals.parse_entries(deals_text) returns sold
-      and deals.parse_entries(offers_text) returns wanted
+  claim if parse_entries(deals_text) returns sold
+      and parse_entries(offers_text) returns wanted
       and dropped_codes.read_for_clashes(deals_text, history, market.today) returns on_file
       and dropped_codes.read_for_clashes(offers_text, history, market.today) returns offers
-      and deals.known_rights(history, market.today) returns known
+      and known_rights(history, market.today) returns known
       and offer_check.assess_all(offers, on_file, titles, known, market) returns assessments {
     every at, offer in wanted {
       if assessments[at].verdict == :clear and has_on(offer, right, day, history, market.today) {
@@ -176,11 +172,11 @@ pub proof fn clear_offers_can_all_be_signed(
     }
   }
 
-  if deals.parse_entries(deals_text) returns sold
-      and deals.parse_entries(offers_text) returns wanted
+  if parse_entries(deals_text) returns sold
+      and parse_entries(offers_text) returns wanted
       and dropped_codes.read_for_clashes(deals_text, history, market.today) returns on_file
       and dropped_codes.read_for_clashes(offers_text, history, market.today) returns offers
-      and deals.known_rights(history, market.today) returns known
+      and known_rights(history, market.today) returns known
       and offer_check.assess_all(offers, on_file, titles, known, market) returns assessments {
     prove known.has(right)
     prove every at, deal in on_file {
@@ -246,11 +242,11 @@ pub proof fn a_blocked_right_is_held_or_free(
   day: Date,
 ) {
   require is_on_list(right, market.today)
-  claim if deals.parse_entries(deals_text) returns sold
-      and deals.parse_entries(offers_text) returns wanted
+  claim if parse_entries(deals_text) returns sold
+      and parse_entries(offers_text) returns wanted
       and dropped_codes.read_for_clashes(deals_text, history, market.today) returns on_file
       and dropped_codes.read_for_clashes(offers_text, history, market.today) returns offers
-      and deals.known_rights(history, market.today) returns known
+      and known_rights(history, market.today) returns known
       and offer_check.assess_all(offers, on_file, titles, known, market) returns assessments {
     every at, offer in wanted {
       if assessments[at].verdict == :blocked and offer.grants(right, history) {
@@ -267,11 +263,11 @@ pub proof fn a_blocked_right_is_held_or_free(
     }
   }
 
-  if deals.parse_entries(deals_text) returns sold
-      and deals.parse_entries(offers_text) returns wanted
+  if parse_entries(deals_text) returns sold
+      and parse_entries(offers_text) returns wanted
       and dropped_codes.read_for_clashes(deals_text, history, market.today) returns on_file
       and dropped_codes.read_for_clashes(offers_text, history, market.today) returns offers
-      and deals.known_rights(history, market.today) returns known
+      and known_rights(history, market.today) returns known
       and offer_check.assess_all(offers, on_file, titles, known, market) returns assessments {
     prove known.has(right)
     prove every at, deal in on_file {

@@ -1,5 +1,9 @@
 // A small office, which the other tests share. GB left the EU in 2020, and HR joined it in 2013.
 import time { Date }
+import ./deals { Deal }
+import ./dropped_codes
+import ./history { History }
+import ./regions { RegionList }
 
 pub const regions_text = """
   languages ALL = de en fr
@@ -28,3 +32,7 @@ pub const deals_text = """
   D2 | Salt | Birke | 2021-05-01 | 2021-05-01.. | exclusive | de | DACH | ALL
   D3 | Tides | Cedar | 2015-01-01 | 2015-01-01..2024-12-31 | non-exclusive | ALL ex (fr) | EU | ebook
   """
+
+pub fn read_deals(text: Str) -> List<Deal> {
+  dropped_codes.read_for_clashes(text, History.parse(history_text), RegionList.parse(regions_text))
+}

@@ -2,7 +2,8 @@
 // deal that holds one may clash with a deal that shares no code with it.
 import ./books { Book }
 import ./clashes
-import ./deals { Deal, Rights }
+import ./deals { Deal }
+import ./rights { Rights }
 import ./scope { Scope }
 
 // The deal holds `codes`, which have left today's list. `rivals` may hold their successors.

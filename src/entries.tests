@@ -1,9 +1,9 @@
 import ./samples { day, deals_text, history_text }
 
-fn read_sample(text: Str) -> List<Deal> { read_all(text, History.parse(history_text)) }
+fn read_sample(text: Str) -> List<Expansion> { expand_all(text, History.parse(history_text)) }
 
 test "a deal is read with the regions of its signing date" {
-  expect read_sample(deals_text)[0] == Deal {
+  expect read_sample(deals_text)[0] == Expansion {
     contract: Contract {
       id: "D1",
       title: "Salt",
