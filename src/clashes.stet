@@ -1,8 +1,8 @@
 // Finds pairs of exclusive deals that sell the same right in one book.
 import time { Date }
 import ./deals { Deal }
+import ./dropped_codes { Field }
 import ./rights { Right, Rights }
-import ./scope { Scope }
 
 // A right and a day that two deals both cover.
 pub data Overlap { right: Right, day: Date }
@@ -18,7 +18,7 @@ pub spec fn holds_exclusively(deal: Deal, right: Right, day: Date) -> Bool {
     and deal.contract.period.first <= day <= (deal.contract.period.last else day)
 }
 
-fn shared_code(codes: [Text], ours: Scope, theirs: Scope) -> read Text? {
+fn shared_code(codes: [Text], ours: Field, theirs: Field) -> read Text? {
   codes.first_where(code => ours.has(code) and theirs.has(code))
 }
 

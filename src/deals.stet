@@ -1,12 +1,12 @@
-// Deals, as `available`, `clashes` and `check` set them against each other.
-import ./entries { Contract, Entry }
+// Deals and offers, as `available`, `clashes` and `check` all read them.
+import ./dropped_codes { Field, has_obsolete_code, is_in_doubt }
+import ./entries { Contract, Entry, are_entries_of, parse_entries }
 import ./history { History }
-import ./regions { Kind }
+import ./regions { Kind, RegionList }
 import ./rights { Right, Rights }
-import ./scope { Scope }
 
-// A deal with its shorthand expanded.
-pub data Deal { contract: Contract, languages: Scope, countries: Scope, editions: Scope }
+// A deal has what its shorthand meant at signing, less the codes that were obsolete by then.
+pub data Deal { contract: Contract, languages: Field, countries: Field, editions: Field }
 
 pub fn Deal.covers(self, right: Right) -> Bool {
   @languages.has(right.language) and @countries.has(right.country) and @editions.has(right.edition)
@@ -23,30 +23,20 @@ pub fn Deal.among(self, rights: Rights) -> Rights {
   }
 }
 
-// Returns the deal's codes that aren't in `listed`, and whose successors it may not cover. It has
-// to have been read for clashes, or WORLD and ALL would have those that were dropped before
-// signing.
-pub fn Deal.unlisted_codes(self, listed: Rights, dropped: Rights) -> List<Text> {
-  Kind.all.flat_map(kind => @scope(kind).held_outside(listed.codes(kind), dropped.codes(kind)))
+// Returns the dropped codes that the deal has, and whose successors it may lack.
+pub fn Deal.dropped_held(self) -> List<Text> {
+  @languages.dropped_held() + @countries.dropped_held() + @editions.dropped_held()
 }
 
-// Returns the codes that the deal leaves out of WORLD or ALL, but that aren't in `listed`.
-pub fn Deal.unlisted_exceptions(self, listed: Rights) -> List<Text> {
-  @languages.excepted_outside(listed.languages)
-    + @countries.excepted_outside(listed.countries)
-    + @editions.excepted_outside(listed.editions)
+// Returns the dropped codes that the deal leaves out of WORLD or ALL.
+pub fn Deal.dropped_left_out(self) -> List<Text> {
+  @languages.dropped_left_out() + @countries.dropped_left_out() + @editions.dropped_left_out()
 }
 
-pub spec fn Deal.is_reading_of(self, entry: Entry, history: History) -> Bool {
-  @contract == entry.contract
-    and every right: Right { @covers(right) == entry.grants(right, history) }
-}
-
-pub fn Deal.scope(self, kind: Kind) -> read Scope {
-  match kind {
-    :languages => @languages
-    :countries => @countries
-    :editions => @editions
+pub spec fn Deal.is_reading_of(self, entry: Entry, history: History, today: RegionList) -> Bool {
+  @contract == entry.contract and every right: Right {
+    @covers(right)
+      == (entry.grants(right, history) and not has_obsolete_code(right, entry, history, today))
   }
 }
 
@@ -54,4 +44,38 @@ pub spec fn have_unique_ids(deals: [Deal]) -> Bool {
   every at, deal in deals {
     every earlier in 0..at { deals[earlier].contract.id != deal.contract.id }
   }
+}
+
+pub fn read_all(text: Str, history: History, today: RegionList) -> List<Deal> {
+  claim if succeeds {
+    parse_entries(text) returns entries
+      and are_entries_of(entries, text.lines())
+      and result.size == entries.size
+      and every at, entry in entries { result[at].is_reading_of(entry, history, today) }
+  }
+
+  claim if succeeds { have_unique_ids(result) }
+
+  // Rule 13: a deal's note has each dropped code that it could clash over, unless it has every
+  // successor.
+  claim if succeeds {
+    parse_entries(text) returns entries and every at, entry in entries {
+      every kind: Kind, code: Text {
+        if is_in_doubt(entry, kind, code, history, today) { result[at].dropped_held().has(code) }
+      }
+    }
+  }
+
+  languages = dropped_codes.drop_days(:languages, history, today)
+  countries = dropped_codes.drop_days(:countries, history, today)
+  editions = dropped_codes.drop_days(:editions, history, today)
+  parse_entries(text).map(entry => {
+    signed_for = entry.expand(history)
+    Deal {
+      contract: signed_for.contract,
+      languages: Field(entry, :languages, signed_for.languages, languages, history),
+      countries: Field(entry, :countries, signed_for.countries, countries, history),
+      editions: Field(entry, :editions, signed_for.editions, editions, history),
+    }
+  })
 }

@@ -1,10 +1,15 @@
-// WORLD and ALL cover codes that are listed later, but a clash mustn't hold them to a code that
-// had already been dropped at signing. Such a code isn't for sale, so it affects no row.
-import ./deals { Deal, have_unique_ids }
-import ./entries { Entry, Expansion, are_entries_of, parse_entries }
+// A code is *dropped* if the history has listed it and today's list doesn't. It isn't for sale, so
+// it affects no row, but it matters in three places.
+// - Deals still clash over it, unless it's *obsolete* for one of them. WORLD and ALL take in codes
+//   that are listed later, but not one that was off the list for good by the signing date.
+// - It may have a successor, and the files don't say which. So the reports note the dropped codes
+//   that a deal holds, and those that it leaves out.
+// - `record` mustn't make it obsolete for a deal on file.
+import time { Date }
+import ./entries { Entry }
 import ./history { History }
 import ./regions { Kind, RegionList }
-import ./rights { Right, Rights, listed_rights }
+import ./rights { Right }
 import ./scope { Scope }
 import ./shorthand
 
@@ -42,21 +47,45 @@ pub spec fn has_obsolete_code(
     or is_obsolete(entry, :editions, right.edition, history, today)
 }
 
-// Returns the codes that were once listed, and aren't today.
-fn dropped(kind: Kind, history: History, today: RegionList) -> Set<Text> {
-  claim every code: Text {
-    result.has(code) == (history.ever_listed(kind, code) and not today.lists(kind, code))
-  }
-
-  history.codes(kind).difference(Set.of(today.codes(kind)))
+// Whether the deal could clash over `code`, which has been dropped, and lacks a possible successor.
+pub spec fn is_in_doubt(
+  entry: Entry,
+  kind: Kind,
+  code: Text,
+  history: History,
+  today: RegionList,
+) -> Bool {
+  terms = entry.terms(kind)
+  signed = entry.contract.signed
+  history.ever_listed(kind, code)
+    and not today.lists(kind, code)
+    and history.covered(kind, terms, signed, code)
+    and not is_obsolete(entry, kind, code, history, today)
+    and any successor: Text {
+      today.lists(kind, successor) and not history.covered(kind, terms, signed, successor)
+    }
 }
 
-pub fn dropped_rights(history: History, today: RegionList) -> Rights {
-  Rights {
-    languages: dropped(:languages, history, today).keys(),
-    countries: dropped(:countries, history, today).keys(),
-    editions: dropped(:editions, history, today).keys(),
-  }
+// The dropped codes of one kind, each with the day from which it's off the history's list for good.
+// There's no day until the edit that drops it is recorded.
+pub type DropDays = Frozen<Map<Text, Date?>>
+
+pub spec fn are_drop_days(days: DropDays, kind: Kind, history: History, today: RegionList) -> Bool {
+  (every code: Text {
+    days.value.has(code) == (history.ever_listed(kind, code) and not today.lists(kind, code))
+  })
+    and every code: Text, date: Date {
+      if days.value.get(code) is some(dropped_on) {
+        (dropped_on is some(day) and day <= date) == not history.listed_since(kind, code, date)
+      }
+    }
+}
+
+pub fn drop_days(kind: Kind, history: History, today: RegionList) -> DropDays {
+  claim are_drop_days(result, kind, history, today)
+
+  dropped = history.codes(kind).difference(Set.of(today.codes(kind)))
+  Frozen.of(Map.of(dropped.keys(), code => (code, history.dropped_on(kind, code))))
 }
 
 fn named_codes(entry: Entry, kind: Kind, history: History) -> Scope {
@@ -81,29 +110,78 @@ fn named_codes(entry: Entry, kind: Kind, history: History) -> Scope {
   named
 }
 
-// Returns those of the `dropped_codes` that are obsolete for this deal.
-fn obsolete(entry: Entry, kind: Kind, dropped_codes: Set<Text>, history: History) -> Scope {
-  claim every code: Text {
-    result.has(code)
-      == (dropped_codes.has(code)
-        and not history.listed_since(kind, code, entry.contract.signed)
-        and not is_named(entry, kind, code, history))
-  }
+// The codes of one kind that are obsolete for a deal. All deals share `days`, since hundreds of
+// codes may have been dropped, and a set of them for each deal would be slow.
+type Obsolete { days: DropDays, signed: Date, named: Scope }
 
-  if dropped_codes.is_empty() { return scope.nothing() }
-  unlisted = history.unlisted_since(kind, dropped_codes, entry.contract.signed)
-  Scope.only(unlisted).without(named_codes(entry, kind, history))
+fn Obsolete.new(entry: Entry, kind: Kind, days: DropDays, history: History) -> Obsolete {
+  named = if days.value.is_empty() { scope.nothing() } else { named_codes(entry, kind, history) }
+  Obsolete { days, signed: entry.contract.signed, named }
 }
 
-fn may_cover_any(entry: Entry, kind: Kind, codes: Scope, history: History) -> Bool {
-  if codes == scope.nothing() { return false }
+fn Obsolete.has(self, code: Str) -> Bool {
+  @days.value.get(code) is some(some(day)) and day <= @signed and not @named.has(code)
+}
+
+// A deal's languages, countries or editions: those that it was signed for and that aren't obsolete.
+// Deals are copied a lot, so the copies share both parts.
+pub type Field { signed_for: Frozen<Scope>, obsolete: Frozen<Obsolete> }
+
+// `signed_for` is the expansion of the entry's field of this kind.
+pub fn Field.new(
+  entry: Entry,
+  kind: Kind,
+  signed_for: Scope,
+  days: DropDays,
+  history: History,
+) -> Field {
+  Field {
+    signed_for: Frozen.of(signed_for),
+    obsolete: Frozen.of(Obsolete(entry, kind, days, history)),
+  }
+}
+
+pub inline fn Field.has(self, code: Str) -> Bool {
+  @signed_for.has(code) and not @obsolete.has(code)
+}
+
+fn Field.is_dropped(self, code: Str) -> Bool { @obsolete.days.value.has(code) }
+
+// Returns the dropped codes that the field has, and whose successors it may lack.
+pub fn Field.dropped_held(self) -> List<Text> {
+  match @signed_for {
+    :only(codes) => codes.keys().filter(code => @is_dropped(code))
+
+    // If it leaves out nothing on today's list, it has any successor too.
+    :all_but(codes) if codes.all(code => @is_dropped(code)) => []
+    :all_but(_) => @obsolete.days.value.keys().filter(code => @has(code)).sorted()
+  }
+}
+
+// Returns the dropped codes that the field was signed to leave out of WORLD or ALL.
+pub fn Field.dropped_left_out(self) -> List<Text> {
+  :all_but(codes) = @signed_for else return []
+  codes.keys().filter(code => @is_dropped(code)).sorted()
+}
+
+// Returns the most that the field may have, since any listed code could succeed a dropped one.
+pub fn Field.with_successors(self) -> Field {
+  if @dropped_held().is_empty() {
+    self
+  } else {
+    Field { ..self, signed_for: Frozen.of(scope.everything()) }
+  }
+}
+
+fn may_cover_any(entry: Entry, kind: Kind, codes: [Text], history: History) -> Bool {
+  if codes.is_empty() { return false }
 
   // If the field can't be read yet, its WORLD or ALL may have any code.
   covered = history.expand(kind, entry.terms(kind), entry.contract.signed) catch _ {
     return shorthand.names_in(entry.terms(kind)).has(kind.everything)
   }
 
-  codes.intersection(covered) != scope.nothing()
+  codes.any(code => covered.has(code))
 }
 
 // Returns the IDs of the deals that have a code that's obsolete with `after`, and wasn't `before`.
@@ -125,10 +203,12 @@ fn losers_in(
     }
   }
 
-  was = dropped(kind, before, today)
-  now = dropped(kind, after, today)
+  was = drop_days(kind, before, today)
+  now = drop_days(kind, after, today)
   found = entries.filter(entry => {
-    lost = obsolete(entry, kind, now, after).without(obsolete(entry, kind, was, before))
+    old_ones = Obsolete(entry, kind, was, before)
+    new_ones = Obsolete(entry, kind, now, after)
+    lost = now.value.keys().filter(code => new_ones.has(code) and not old_ones.has(code))
     may_cover_any(entry, kind, lost, after)
   })
 
@@ -151,140 +231,4 @@ pub fn losers(entries: [Entry], before: History, after: History, today: RegionLi
   losers_in(entries, :languages, before, after, today)
     .union(losers_in(entries, :countries, before, after, today))
     .union(losers_in(entries, :editions, before, after, today))
-}
-
-pub spec fn is_reading_for_clashes(
-  deal: Deal,
-  entry: Entry,
-  history: History,
-  today: RegionList,
-) -> Bool {
-  deal.contract == entry.contract and every right: Right {
-    deal.covers(right)
-      == (entry.grants(right, history) and not has_obsolete_code(right, entry, history, today))
-  }
-}
-
-// Reads deals as `entries.expand_all` does, but leaves out each one's obsolete codes.
-pub fn read_for_clashes(text: Str, history: History, today: RegionList) -> List<Deal> {
-  claim if succeeds {
-    parse_entries(text) returns entries
-      and are_entries_of(entries, text.lines())
-      and result.size == entries.size
-      and every at, entry in entries { is_reading_for_clashes(result[at], entry, history, today) }
-  }
-
-  claim if succeeds { have_unique_ids(result) }
-
-  languages = dropped(:languages, history, today)
-  countries = dropped(:countries, history, today)
-  editions = dropped(:editions, history, today)
-  parse_entries(text).map(entry => {
-    deal = entry.expand(history)
-    narrowed = Deal {
-      contract: deal.contract,
-      languages: deal.languages.without(obsolete(entry, :languages, languages, history)),
-      countries: deal.countries.without(obsolete(entry, :countries, countries, history)),
-      editions: deal.editions.without(obsolete(entry, :editions, editions, history)),
-    }
-
-    prove is_reading_for_clashes(narrowed, entry, history, today)
-    narrowed
-  })
-}
-
-// The codes in each deal's "holds" note, by its ID.
-pub type HeldCodes = Map<Text, List<Text>>
-
-pub data NotedDeals { deals: List<Deal>, held: HeldCodes }
-
-// Whether the deal could clash over `code`, which has been dropped, and lacks a possible successor.
-spec fn is_in_doubt(
-  entry: Entry,
-  kind: Kind,
-  code: Text,
-  history: History,
-  today: RegionList,
-) -> Bool {
-  terms = entry.terms(kind)
-  signed = entry.contract.signed
-  history.ever_listed(kind, code)
-    and not today.lists(kind, code)
-    and history.covered(kind, terms, signed, code)
-    and not is_obsolete(entry, kind, code, history, today)
-    and any successor: Text {
-      today.lists(kind, successor) and not history.covered(kind, terms, signed, successor)
-    }
-}
-
-spec fn has_doubts_of(held: HeldCodes, entry: Entry, history: History, today: RegionList) -> Bool {
-  held.get(entry.contract.id) is some(codes) and every kind: Kind, code: Text {
-    if is_in_doubt(entry, kind, code, history, today) { codes.has(code) }
-  }
-}
-
-// `covered` is the deal's field of this kind, as `expand` shows it.
-fn held_in(
-  entry: Entry,
-  kind: Kind,
-  covered: Scope,
-  listed: [Text],
-  gone: [Text],
-  history: History,
-) -> List<Text> {
-  claim every code: Text {
-    if gone.has(code)
-        and not listed.has(code)
-        and covered.has(code)
-        and (history.listed_since(kind, code, entry.contract.signed)
-          or is_named(entry, kind, code, history))
-        and any successor in listed { not covered.has(successor) } {
-      result.has(code)
-    }
-  }
-
-  codes = covered.held_outside(listed, gone)
-  left_out = obsolete(entry, kind, Set.of(codes), history)
-  codes.filter(code => not left_out.has(code))
-}
-
-// Reads deals as `entries.expand_all` does, with the `unlisted_codes` that each would have for
-// clashes.
-pub fn read_for_notes(text: Str, history: History, today: RegionList) -> NotedDeals {
-  claim if succeeds {
-    parse_entries(text) returns entries
-      and result.deals.size == entries.size
-      and every at, entry in entries { result.deals[at].is_reading_of(entry, history) }
-  }
-
-  // Rule 13: no code that a deal could clash over is left out, unless it has every successor.
-  claim if succeeds {
-    parse_entries(text) returns entries
-      and every entry in entries { has_doubts_of(result.held, entry, history, today) }
-  }
-
-  listed = listed_rights(today)
-  gone = dropped_rights(history, today)
-  entries = parse_entries(text)
-  all_deals = entries.map(entry => {
-    Expansion { contract, languages, countries, editions } = entry.expand(history)
-    Deal { contract, languages, countries, editions }
-  })
-
-  var held: HeldCodes = Map()
-  for at, deal in all_deals {
-    invariant every done in 0..at { has_doubts_of(held, entries[done], history, today) }
-
-    entry = entries[at]
-    codes = held_in(entry, :languages, deal.languages, listed.languages, gone.languages, history)
-      + held_in(entry, :countries, deal.countries, listed.countries, gone.countries, history)
-      + held_in(entry, :editions, deal.editions, listed.editions, gone.editions, history)
-    prove every kind: Kind, code: Text {
-      if is_in_doubt(entry, kind, code, history, today) { codes.has(code) }
-    }
-
-    held[entry.contract.id] = codes
-  }
-
-  NotedDeals { deals: all_deals, held }
 }

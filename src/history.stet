@@ -134,20 +134,41 @@ pub spec fn History.listed_since(self, kind: Kind, code: Text, date: Date) -> Bo
   }
 }
 
-// Returns those of `codes` that weren't listed on `date`, and haven't been since.
-pub fn History.unlisted_since(self, kind: Kind, take codes: Set<Text>, date: Date) -> Set<Text> {
-  claim every code: Text {
-    result.has(code) == ((old codes).has(code) and not @listed_since(kind, code, date))
+// Definitions take effect in the order of their dates, and then of their lines.
+fn History.comes_after(self, ours: Int, theirs: Int) -> Bool {
+  (@definitions[ours].since, ours) > (@definitions[theirs].since, theirs)
+}
+
+// Returns the position of the last definition of WORLD or ALL that has `code`.
+fn History.find_last_listing(self, kind: Kind, code: Text) -> Int? {
+  var last: Int? = none
+  for at, definition in @definitions {
+    if not (definition.defines(kind, kind.everything) and definition.region.members.has(code)) {
+      continue
+    }
+
+    if last is not some(found) or @comes_after(at, found) { last = at }
   }
 
-  in_force = @find_in_force(kind, kind.everything, date)
-  for at, definition in @definitions {
-    if definition.defines(kind, kind.everything) and (definition.since > date or in_force == at) {
-      codes.retain(code => not definition.region.members.has(code))
+  last
+}
+
+// Returns the day from which `code` has been off the list for good, or none if it's still on it.
+pub fn History.dropped_on(self, kind: Kind, code: Text) -> Date? {
+  claim if @ever_listed(kind, code) {
+    every date: Date {
+      (result is some(day) and day <= date) == not @listed_since(kind, code, date)
     }
   }
 
-  codes
+  last = try @find_last_listing(kind, code)
+  var next: Date? = none
+  for at, definition in @definitions {
+    if not (definition.defines(kind, kind.everything) and @comes_after(at, last)) { continue }
+    next = min(next else definition.since, definition.since)
+  }
+
+  next
 }
 
 // Whether a deal that was signed on `date` may use `name`.

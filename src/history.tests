@@ -40,3 +40,18 @@ test "a bad date or an unlisted member is refused" {
     message: "UK isn't listed in countries WORLD",
   }
 }
+
+// Gives WORLD these definitions, and returns the day from which GB is gone.
+fn gb_dropped_on(lists: [Text]) -> Text {
+  text = lists.map(list => list.replace(":", " countries WORLD =")).join("\n")
+  dropped = History.parse(text).dropped_on(:countries, "GB") else return "never"
+  "{dropped}"
+}
+
+test gb_dropped_on {
+  ["2000-01-01: GB US"]                                     => "never"
+  ["2002-01-01: US", "2000-01-01: GB US", "2001-01-01: UK"] => "2001-01-01"
+  ["2000-01-01: GB", "2001-01-01: US", "2002-01-01: GB"]    => "never"
+  ["2000-01-01: GB", "2002-01-01: GB", "2002-01-01: US"]    => "2002-01-01"
+  ["2000-01-01: US", "2000-01-01: GB", "2003-01-01: US"]    => "2003-01-01"
+}

@@ -8,7 +8,6 @@ import zone
 import ./books { NearTitles }
 import ./clash_list
 import ./deals { Deal }
-import ./dropped_codes
 import ./history { History }
 import ./market { Market }
 import ./offer_check
@@ -78,26 +77,18 @@ fn heading(day: Date, history: History, today: RegionList) -> List<Text> {
 
 // What may hide a clash.
 fn clash_notes(all_deals: [Deal], history: History, today: RegionList) -> List<Text> {
-  dropped = dropped_codes.dropped_rights(history, today)
-  doubts = successors.doubts(all_deals, listed_rights(today), dropped)
+  doubts = successors.doubts(all_deals, listed_rights(today))
   unrecorded_note(history, today) + doubts.map(doubt => reports.doubt_line(doubt))
 }
 
 fn available(folder: Path, options: Available) -> Outcome {
   // The listings are worked out from all that was read, for the day and title that were asked for.
-  claim before rights_list.listings(all_deals, held, all_titles, today_list, from, title) {
-    (last office.read_deals_for_notes returned found
-        and identical(found.deals, all_deals)
-        and identical(found.held, held))
+  claim before rights_list.listings(all_deals, all_titles, today_list, from, title) {
+    (last office.read_deals(file: :deals) returned found and identical(found, all_deals))
       and (last office.read_titles returned named and named == all_titles)
       and (last office.read_regions returned list and identical(list, today_list))
       and from == (options.on else from)
       and title == options.title
-  }
-
-  claim before office.read_deals_for_notes(_, past, today_list) {
-    (last office.read_history returned saved and identical(saved, past))
-      and (last office.read_regions returned list and identical(list, today_list))
   }
 
   // Every listing follows the heading, and nothing else does.
@@ -110,9 +101,9 @@ fn available(folder: Path, options: Available) -> Outcome {
   day = options.on else local_date()
   today = office.read_regions(folder)
   history = office.read_history(folder)
-  on_file = office.read_deals_for_notes(folder, history, today)
+  on_file = office.read_deals(folder, :deals, history, today)
   titles = office.read_titles(folder)
-  listings = rights_list.listings(on_file.deals, on_file.held, titles, today, day, options.title)
+  listings = rights_list.listings(on_file, titles, today, day, options.title)
 
   // A mistyped title has no deals, so all of its rights would look unsold.
   if options.title is some(title) and listings.is_empty() { fail UnknownTitle { title } }
@@ -122,18 +113,8 @@ fn available(folder: Path, options: Available) -> Outcome {
 fn list_clashes(folder: Path) -> Outcome {
   // The clashes are sought among all the deals that were read, and all the known codes.
   claim before clash_list.double_sales(all_deals, codes) {
-    (last office.read_deals_for_clashes returned found and identical(found, all_deals))
+    (last office.read_deals(file: :deals) returned found and identical(found, all_deals))
       and (last known_rights returned rights and rights == codes)
-  }
-
-  claim before office.read_deals_for_clashes(_, past, today_list) {
-    (last office.read_history returned saved and identical(saved, past))
-      and (last office.read_regions returned list and identical(list, today_list))
-  }
-
-  claim before known_rights(past, today_list) {
-    (last office.read_history returned saved and identical(saved, past))
-      and (last office.read_regions returned list and identical(list, today_list))
   }
 
   // Each clash has a line, only the notes follow, and the exit code is 0 only if there's no clash.
@@ -152,7 +133,7 @@ fn list_clashes(folder: Path) -> Outcome {
 
   history = office.read_history(folder)
   today = office.read_regions(folder)
-  on_file = office.read_deals_for_clashes(folder, history, today)
+  on_file = office.read_deals(folder, :deals, history, today)
   sales = clash_list.double_sales(on_file, known_rights(history, today))
   notes = clash_notes(on_file, history, today)
   if sales.is_empty() {
@@ -165,26 +146,11 @@ fn list_clashes(folder: Path) -> Outcome {
 fn check(folder: Path) -> Outcome {
   // All the offers are set against all the deals, over all the known codes and today's list.
   claim before offer_check.assess_all(all_offers, all_deals, all_titles, codes, for_sale) {
-    (last office.read_offers returned wanted and identical(wanted, all_offers))
-      and (last office.read_deals_for_clashes returned found and identical(found, all_deals))
+    (last office.read_deals(file: :offers) returned wanted and identical(wanted, all_offers))
+      and (last office.read_deals(file: :deals) returned found and identical(found, all_deals))
       and (last office.read_titles returned named and named == all_titles)
       and (last known_rights returned rights and rights == codes)
       and (last office.read_regions returned list and identical(list, for_sale.today))
-  }
-
-  claim before office.read_offers(_, past, today_list) {
-    (last office.read_history returned saved and identical(saved, past))
-      and (last office.read_regions returned list and identical(list, today_list))
-  }
-
-  claim before office.read_deals_for_clashes(_, past, today_list) {
-    (last office.read_history returned saved and identical(saved, past))
-      and (last office.read_regions returned list and identical(list, today_list))
-  }
-
-  claim before known_rights(past, today_list) {
-    (last office.read_history returned saved and identical(saved, past))
-      and (last office.read_regions returned list and identical(list, today_list))
   }
 
   // The exit code is 0 just when every offer is clear.
@@ -203,16 +169,14 @@ fn check(folder: Path) -> Outcome {
     fail UnrecordedEdits { names: edits.map(region => region.name) }
   }
 
-  on_file = office.read_deals_for_clashes(folder, history, today)
-  offers = office.read_offers(folder, history, today)
+  on_file = office.read_deals(folder, :deals, history, today)
+  offers = office.read_deals(folder, :offers, history, today)
   titles = office.read_titles(folder)
   known = known_rights(history, today)
   market = Market(today)
   assessments = offer_check.assess_all(offers, on_file, titles, known, market)
   exit_code: u8 = if assessments.all(assessment => assessment.verdict == :clear) { 0 } else { 1 }
-  noted = office.read_deals_for_notes(folder, history, today)
-  dropped = dropped_codes.dropped_rights(history, today)
-  lines = offer_report.lines(offers, assessments, noted, market, known, dropped)
+  lines = offer_report.lines(assessments, on_file, market, known)
   Outcome { lines, exit_code }
 }
 
@@ -231,6 +195,12 @@ fn record(folder: Path, options: Record) -> Outcome {
   Outcome { lines: reports.recorded(office.record(folder, options.since else local_date())) }
 }
 
+// Whether these are the history and today's list that were last read from their files.
+spec fn are_from_the_files(history: History, today: RegionList) -> Bool {
+  (last office.read_history returned saved and identical(saved, history))
+    and (last office.read_regions returned list and identical(list, today))
+}
+
 fn run(command: Command) -> Outcome {
   claim if succeeds and command is :available(_, _) {
     last available returned found and result == found
@@ -241,6 +211,10 @@ fn run(command: Command) -> Outcome {
   }
 
   claim if succeeds and command is :check(_) { last check returned found and result == found }
+
+  // Deals, offers and the known codes are all worked out from the office's own definitions.
+  claim before office.read_deals(_, _, history, today) { are_from_the_files(history, today) }
+  claim before known_rights(history, today) { are_from_the_files(history, today) }
 
   // `read_expansions` is given the history, and never anything that's made from today's list.
   claim before office.read_expansions(_, used) {

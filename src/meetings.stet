@@ -2,32 +2,29 @@
 import time { Date }
 import ./clashes { covers_on }
 import ./deals { Deal }
+import ./dropped_codes { Field }
 import ./rights { Right, Rights }
 
 // An exclusive deal holds its rights, a non-exclusive deal shares them, and an offer wants them.
 pub type Role = holds | shares | wants
 
-// `rival` has its whole period, but only the rights that the offer covers too.
 pub data Meeting { role: Role, rival: Deal }
 
-pub spec fn Meeting.is_between(self, rival: Deal, offer: Deal) -> Bool {
-  @rival.contract == rival.contract and every right: Right {
-    @rival.covers(right) == (rival.covers(right) and offer.covers(right))
+// Returns all that the rival and the offer could clash over.
+pub fn Meeting.shared_rights(self, offer: Deal, known: Rights) -> Rights {
+  claim every right: Right {
+    result.has(right) == (known.has(right) and @rival.covers(right) and offer.covers(right))
+  }
+
+  Rights {
+    languages: shared_codes(known.languages, @rival.languages, offer.languages),
+    countries: shared_codes(known.countries, @rival.countries, offer.countries),
+    editions: shared_codes(known.editions, @rival.editions, offer.editions),
   }
 }
 
-fn Meeting.new(role: Role, rival: Deal, offer: Deal) -> Meeting {
-  claim result.role == role and result.is_between(rival, offer)
-
-  Meeting {
-    role,
-    rival: Deal {
-      contract: rival.contract,
-      languages: rival.languages.intersection(offer.languages),
-      countries: rival.countries.intersection(offer.countries),
-      editions: rival.editions.intersection(offer.editions),
-    },
-  }
+fn shared_codes(codes: [Text], ours: Field, theirs: Field) -> List<Text> {
+  codes.filter(code => ours.has(code) and theirs.has(code))
 }
 
 // Whether both cover some right on some day, and one of them wants it to itself.
@@ -59,13 +56,13 @@ pub spec fn are_meetings_of(
   (every deal in on_file {
     if conflict(deal, offer, known) {
       any meeting in found {
-        meeting.role == role_of(deal) and meeting.is_between(deal, offer)
+        meeting.role == role_of(deal) and identical(meeting.rival, deal)
       }
     }
   })
     and (every other in offers {
       if other.contract.id != offer.contract.id and conflict(other, offer, known) {
-        any meeting in found { meeting.role == :wants and meeting.is_between(other, offer) }
+        any meeting in found { meeting.role == :wants and identical(meeting.rival, other) }
       }
     })
     and every meeting in found {
@@ -73,13 +70,13 @@ pub spec fn are_meetings_of(
         any other in offers {
           other.contract.id != offer.contract.id
             and conflict(other, offer, known)
-            and meeting.is_between(other, offer)
+            and identical(meeting.rival, other)
         }
       } else {
         any deal in on_file {
           meeting.role == role_of(deal)
             and conflict(deal, offer, known)
-            and meeting.is_between(deal, offer)
+            and identical(meeting.rival, deal)
         }
       }
     }
@@ -92,6 +89,8 @@ pub fn find(offer: Deal, on_file: [Deal], offers: [Deal], known: Rights) -> List
   sold = on_file.filter(deal => meets(deal, offer, known))
   wanted =
     offers.filter(other => other.contract.id != offer.contract.id and meets(other, offer, known))
-  sold.map(deal => Meeting(if deal.contract.is_exclusive { :holds } else { :shares }, deal, offer))
-    + wanted.map(other => Meeting(:wants, other, offer))
+  sold.map(deal => Meeting {
+    role: if deal.contract.is_exclusive { :holds } else { :shares },
+    rival: deal,
+  }) + wanted.map(other => Meeting { role: :wants, rival: other })
 }

@@ -4,7 +4,7 @@ import ./availability
 import ./books { TitleLine, title_key }
 import ./clashes { covers_on }
 import ./deals { Deal }
-import ./entries { Contract, Period }
+import ./entries { Period }
 import ./market { Market, Row, is_on_list }
 import ./meetings { Meeting, are_meetings_of, conflict }
 import ./regions { RegionList }
@@ -18,7 +18,7 @@ pub table Verdict | words: Str {
 }
 
 pub data Assessment {
-  offer: Contract,
+  offer: Deal,
   verdict: Verdict,
   meetings: List<Meeting>,
 
@@ -82,7 +82,8 @@ spec fn is_contested(offer: Deal, on_file: [Deal], offers: [Deal], known: Rights
 }
 
 pub spec fn Assessment.is_held(self, right: Right) -> Bool {
-  any meeting in @meetings { meeting.role == :holds and meeting.rival.covers(right) }
+  @offer.covers(right)
+    and any meeting in @meetings { meeting.role == :holds and meeting.rival.covers(right) }
 }
 
 pub spec fn Assessment.is_free(self, right: Right, today: RegionList) -> Bool {
@@ -100,7 +101,7 @@ pub spec fn Assessment.is_for(
   known: Rights,
   today: RegionList,
 ) -> Bool {
-  @offer == offer.contract
+  identical(@offer, offer)
     and are_meetings_of(@meetings, offer, on_file, offers, known)
     and if is_blocked(offer, on_file, known) {
       @verdict == :blocked
@@ -142,7 +143,7 @@ fn assess(
   holders = found.filter(meeting => meeting.role == :holds).map(meeting => meeting.rival)
   is_held = not holders.is_empty()
   Assessment {
-    offer: offer.contract,
+    offer,
     verdict: verdict(is_held, has_title_line or not on_file.is_empty(), not found.is_empty()),
     meetings: found,
     free: if is_held { free_rows(offer, holders, market) } else { [] },

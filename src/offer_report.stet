@@ -1,32 +1,27 @@
 // The report that `check` prints, with a block for each offer.
 import ./books { title_key }
 import ./deals { Deal }
-import ./dropped_codes { HeldCodes, NotedDeals }
+import ./entries { Contract }
 import ./market { Market }
 import ./meetings { Meeting }
 import ./offer_check { Assessment }
 import ./rights { Rights }
-import ./rights_list { successor_note, unlisted_code_notes }
+import ./rights_list { successor_note }
 
-fn meeting_line(meeting: Meeting, market: Market, known: Rights) -> Text {
+fn meeting_line(meeting: Meeting, offer: Deal, market: Market, known: Rights) -> Text {
   rival = meeting.rival.contract
-  rights = market.describe(meeting.rival.among(known))
+  rights = market.describe(meeting.shared_rights(offer, known))
   "{rival.id} ({rival.buyer}, {rival.period}) {meeting.role.name} {rights}"
 }
 
-// `noted` has those of the book's exclusive deals that hold or leave out a code that isn't listed.
-fn notes(
-  offer: Deal,
-  noted: [Deal],
-  held: HeldCodes,
-  market: Market,
-  dropped: Rights,
-) -> List<Text> {
-  on_deals = noted
+// The notes on an exclusive deal's dropped codes, which go under each offer that shares a day.
+data DealNotes { contract: Contract, notes: List<Text> }
+
+fn notes(offer: Deal, in_book: [DealNotes]) -> List<Text> {
+  on_deals = in_book
     .filter(deal => deal.contract.period.first_shared_day(offer.contract.period) is not none)
-    .flat_map(deal => unlisted_code_notes(deal, held, market))
-  wanted = offer.unlisted_codes(market.rights, dropped)
-  if successor_note(offer.contract.id, "wants", wanted) is some(own) {
+    .flat_map(deal => deal.notes)
+  if successor_note(offer.contract.id, "wants", offer.dropped_held()) is some(own) {
     [own] + on_deals
   } else {
     on_deals
@@ -34,8 +29,9 @@ fn notes(
 }
 
 fn block(assessment: Assessment, its_notes: [Text], market: Market, known: Rights) -> List<Text> {
-  offer = assessment.offer
-  var details = assessment.meetings.map(meeting => meeting_line(meeting, market, known))
+  offer = assessment.offer.contract
+  var details =
+    assessment.meetings.map(meeting => meeting_line(meeting, assessment.offer, market, known))
   for row in assessment.free { details.push("free: {row}") }
   if assessment.verdict == :blocked and assessment.free.is_empty() {
     details.push("nothing is free")
@@ -48,29 +44,24 @@ fn block(assessment: Assessment, its_notes: [Text], market: Market, known: Right
     + details.map(line => "  {line}")
 }
 
-// `on_file` is read as for `available`. As they're read for `clashes`, deals for WORLD would seem
-// to leave out each code that was dropped before signing. `offers` are read as for `clashes`, since
-// they get no note on what they leave out.
 pub fn lines(
-  offers: [Deal],
   assessments: [Assessment],
-  on_file: NotedDeals,
+  on_file: [Deal],
   market: Market,
   known: Rights,
-  dropped: Rights,
 ) -> List<Text> {
-  require assessments.size == offers.size
+  if assessments.is_empty() { return ["No offers."] }
+  var noted = Map<Text, List<DealNotes>>()
+  for deal in on_file {
+    if not deal.contract.is_exclusive { continue }
+    found = DealNotes { contract: deal.contract, notes: rights_list.dropped_code_notes(deal) }
+    if found.notes.is_empty() { continue }
+    noted.get_or_insert(title_key(deal.contract.title), []).push(found)
+  }
 
-  if offers.is_empty() { return ["No offers."] }
-  noted = on_file.deals
-    .filter(deal => {
-      deal.contract.is_exclusive and not unlisted_code_notes(deal, on_file.held, market).is_empty()
-    })
-    .group_by(deal => title_key(deal.contract.title))
-  blocks = List.filled_by(offers.size, at => {
-    in_book = noted.get(title_key(offers[at].contract.title)) else []
-    its_notes = notes(offers[at], in_book, on_file.held, market, dropped)
-    block(assessments[at], its_notes, market, known)
+  blocks = assessments.map(assessment => {
+    in_book = noted.get(title_key(assessment.offer.contract.title)) else []
+    block(assessment, notes(assessment.offer, in_book), market, known)
   })
 
   blocks.join([""])

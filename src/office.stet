@@ -4,7 +4,6 @@ import time { Date }
 import ./books { TitleLine }
 import ./comparison { Finding }
 import ./deals { Deal }
-import ./dropped_codes { NotedDeals }
 import ./entries { Expansion, expand_all, parse_entries }
 import ./history { History }
 import ./lines { BadInput }
@@ -50,35 +49,20 @@ pub fn read_expansions(folder: Path, history: History) -> List<Expansion> {
   in_file("deals.txt", () => expand_all(text, history))
 }
 
-pub fn read_deals_for_notes(folder: Path, history: History, today: RegionList) -> NotedDeals {
-  claim if succeeds {
-    last io.read_text returned contents
-      and identical(result, dropped_codes.read_for_notes(contents, history, today))
-  }
-
-  text = io.read_text("{folder}/deals.txt")
-  in_file("deals.txt", () => dropped_codes.read_for_notes(text, history, today))
+// Offers are read just as deals are.
+pub table DealFile | file_name: Str {
+  deals            | "deals.txt"
+  offers           | "offers.txt"
 }
 
-pub fn read_deals_for_clashes(folder: Path, history: History, today: RegionList) -> List<Deal> {
+pub fn read_deals(folder: Path, file: DealFile, history: History, today: RegionList) -> List<Deal> {
   claim if succeeds {
     last io.read_text returned contents
-      and identical(result, dropped_codes.read_for_clashes(contents, history, today))
+      and identical(result, deals.read_all(contents, history, today))
   }
 
-  text = io.read_text("{folder}/deals.txt")
-  in_file("deals.txt", () => dropped_codes.read_for_clashes(text, history, today))
-}
-
-// Offers are read just as deals are for `clashes`.
-pub fn read_offers(folder: Path, history: History, today: RegionList) -> List<Deal> {
-  claim if succeeds {
-    last io.read_text returned contents
-      and identical(result, dropped_codes.read_for_clashes(contents, history, today))
-  }
-
-  text = io.read_text("{folder}/offers.txt")
-  in_file("offers.txt", () => dropped_codes.read_for_clashes(text, history, today))
+  text = io.read_text("{folder}/{file.file_name}")
+  in_file(file.file_name, () => deals.read_all(text, history, today))
 }
 
 // An office needn't have a books.txt.

@@ -3,7 +3,6 @@ import time { Date }
 import ./availability
 import ./books { Book, TitleLine, title_key }
 import ./deals { Deal }
-import ./dropped_codes { HeldCodes }
 import ./market { Market, Row, is_on_list }
 import ./new_books
 import ./regions { RegionList }
@@ -14,14 +13,14 @@ spec fn is_held(deals: [Deal], right: Right, day: Date) -> Bool {
 }
 
 // What a seller should know about a deal, beyond the rights that it takes off the list.
-fn notes_on(deal: Deal, held: HeldCodes, market: Market, day: Date) -> List<Text> {
+fn notes_on(deal: Deal, day: Date) -> List<Text> {
   contract = deal.contract
   if contract.period.ends_before(day) { return [] }
   if not contract.is_exclusive {
     return ["{contract.id} is non-exclusive, and runs {contract.period}"]
   }
 
-  unlisted_code_notes(deal, held, market)
+  dropped_code_notes(deal)
 }
 
 // Notes the codes that a deal holds, or an offer wants, and that aren't on today's list.
@@ -32,12 +31,12 @@ pub fn successor_note(id: Str, verb: Str, codes: [Text]) -> Text? {
 
 // A code that was renamed or split leaves successors that look unsold if an exclusive deal holds
 // it, and sold if the deal leaves it out.
-pub fn unlisted_code_notes(deal: Deal, held: HeldCodes, market: Market) -> List<Text> {
+pub fn dropped_code_notes(deal: Deal) -> List<Text> {
   contract = deal.contract
   var notes = List<Text>()
-  if successor_note(contract.id, "holds", held[contract.id]) is some(note) { notes.push(note) }
+  if successor_note(contract.id, "holds", deal.dropped_held()) is some(note) { notes.push(note) }
 
-  left_out = deal.unlisted_exceptions(market.rights)
+  left_out = deal.dropped_left_out()
   if not left_out.is_empty() {
     notes.push(
       "{contract.id} leaves out {left_out.join(", ")}, no longer listed."
@@ -63,7 +62,7 @@ fn rows_for(deals: [Deal], market: Market, day: Date) -> List<Row> {
   availability.unsold_rows(deals, market.rights, day).map(rights => market.row(rights))
 }
 
-fn listing_for(book: Book, held: HeldCodes, market: Market, day: Date) -> Listing {
+fn listing_for(book: Book, market: Market, day: Date) -> Listing {
   claim result.title == book.title
   claim every right: Right {
     result.has(right, market.today)
@@ -73,14 +72,13 @@ fn listing_for(book: Book, held: HeldCodes, market: Market, day: Date) -> Listin
   Listing {
     title: book.title,
     rows: rows_for(book.deals, market, day),
-    notes: book.deals.flat_map(deal => notes_on(deal, held, market, day)),
+    notes: book.deals.flat_map(deal => notes_on(deal, day)),
   }
 }
 
 // Lists what's for sale from `day`, in every book or in the one with this title.
 pub fn listings(
   deals: [Deal],
-  held: HeldCodes,
   titles: [TitleLine],
   today: RegionList,
   day: Date,
@@ -154,7 +152,7 @@ pub fn listings(
   if title is some(wanted) { chosen.retain(book => books.is_one_book(book.title, wanted)) }
   prove books.are_distinct(chosen)
   market = Market(today)
-  chosen.map(book => listing_for(book, held, market, day))
+  chosen.map(book => listing_for(book, market, day))
 }
 
 pub fn Listing.lines(self) -> List<Text> {

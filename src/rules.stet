@@ -4,7 +4,8 @@
 import time { Date }
 import ./books { TitleLine, title_key }
 import ./clash_list
-import ./dropped_codes { has_obsolete_code, is_reading_for_clashes }
+import ./deals
+import ./dropped_codes { has_obsolete_code }
 import ./entries { Entry, parse_entries }
 import ./history { History }
 import ./market { Market, is_on_list }
@@ -32,10 +33,8 @@ pub proof fn just_the_unsold_rights_are_listed(
   title: Text?,
 ) {
   claim if parse_entries(text) returns entries
-      and dropped_codes.read_for_notes(text, history, today) returns on_file
-      and rights_list.listings(
-        on_file.deals, on_file.held, titles, today, day, title,
-      ) returns listings
+      and deals.read_all(text, history, today) returns on_file
+      and rights_list.listings(on_file, titles, today, day, title) returns listings
       and (every entry in entries { title_key(entry.contract.title) returns _ })
       and (every listing in listings { title_key(listing.title) returns _ }) {
     every listing in listings {
@@ -50,9 +49,8 @@ pub proof fn just_the_unsold_rights_are_listed(
     }
   }
 
-  if parse_entries(text) returns entries
-      and dropped_codes.read_for_notes(text, history, today) returns on_file {
-    prove every at, deal in on_file.deals { deal.is_reading_of(entries[at], history) }
+  if parse_entries(text) returns entries and deals.read_all(text, history, today) returns on_file {
+    prove every at, deal in on_file { deal.is_reading_of(entries[at], history, today) }
   }
 }
 
@@ -60,7 +58,7 @@ pub proof fn just_the_unsold_rights_are_listed(
 // codes just through a WORLD or ALL that had dropped it for good.
 pub proof fn every_clash_is_real(text: Str, history: History, today: RegionList, known: Rights) {
   claim if parse_entries(text) returns entries
-      and dropped_codes.read_for_clashes(text, history, today) returns all_deals
+      and deals.read_all(text, history, today) returns all_deals
       and clash_list.double_sales(all_deals, known) returns sales
       and (every entry in entries { title_key(entry.contract.title) returns _ })
       and (every sale in sales { title_key(sale.title) returns _ }) {
@@ -80,10 +78,10 @@ pub proof fn every_clash_is_real(text: Str, history: History, today: RegionList,
   }
 
   if parse_entries(text) returns entries
-      and dropped_codes.read_for_clashes(text, history, today) returns all_deals {
-    prove every at, deal in all_deals { is_reading_for_clashes(deal, entries[at], history, today) }
+      and deals.read_all(text, history, today) returns all_deals {
+    prove every at, deal in all_deals { deal.is_reading_of(entries[at], history, today) }
     prove every deal in all_deals {
-      any entry in entries { is_reading_for_clashes(deal, entry, history, today) }
+      any entry in entries { deal.is_reading_of(entry, history, today) }
     }
   }
 }
@@ -101,7 +99,7 @@ pub proof fn no_clash_is_missed(
   require is_known(:countries, right.country, history, today)
   require is_known(:editions, right.edition, history, today)
   claim if parse_entries(text) returns entries
-      and dropped_codes.read_for_clashes(text, history, today) returns all_deals
+      and deals.read_all(text, history, today) returns all_deals
       and known_rights(history, today) returns known
       and clash_list.double_sales(all_deals, known) returns sales {
     every second, theirs in entries {
@@ -156,8 +154,8 @@ pub proof fn clear_offers_can_all_be_signed(
   require is_known(:editions, right.edition, history, market.today)
   claim if parse_entries(deals_text) returns sold
       and parse_entries(offers_text) returns wanted
-      and dropped_codes.read_for_clashes(deals_text, history, market.today) returns on_file
-      and dropped_codes.read_for_clashes(offers_text, history, market.today) returns offers
+      and deals.read_all(deals_text, history, market.today) returns on_file
+      and deals.read_all(offers_text, history, market.today) returns offers
       and known_rights(history, market.today) returns known
       and offer_check.assess_all(offers, on_file, titles, known, market) returns assessments {
     every at, offer in wanted {
@@ -174,18 +172,14 @@ pub proof fn clear_offers_can_all_be_signed(
 
   if parse_entries(deals_text) returns sold
       and parse_entries(offers_text) returns wanted
-      and dropped_codes.read_for_clashes(deals_text, history, market.today) returns on_file
-      and dropped_codes.read_for_clashes(offers_text, history, market.today) returns offers
+      and deals.read_all(deals_text, history, market.today) returns on_file
+      and deals.read_all(offers_text, history, market.today) returns offers
       and known_rights(history, market.today) returns known
       and offer_check.assess_all(offers, on_file, titles, known, market) returns assessments {
     prove known.has(right)
-    prove every at, deal in on_file {
-      is_reading_for_clashes(deal, sold[at], history, market.today)
-    }
+    prove every at, deal in on_file { deal.is_reading_of(sold[at], history, market.today) }
 
-    prove every at, offer in offers {
-      is_reading_for_clashes(offer, wanted[at], history, market.today)
-    }
+    prove every at, offer in offers { offer.is_reading_of(wanted[at], history, market.today) }
 
     prove every at in 0..offers.size, rival in 0..on_file.size {
       if stands_against(sold[rival], wanted[at], right, day, history, market.today)
@@ -244,8 +238,8 @@ pub proof fn a_blocked_right_is_held_or_free(
   require is_on_list(right, market.today)
   claim if parse_entries(deals_text) returns sold
       and parse_entries(offers_text) returns wanted
-      and dropped_codes.read_for_clashes(deals_text, history, market.today) returns on_file
-      and dropped_codes.read_for_clashes(offers_text, history, market.today) returns offers
+      and deals.read_all(deals_text, history, market.today) returns on_file
+      and deals.read_all(offers_text, history, market.today) returns offers
       and known_rights(history, market.today) returns known
       and offer_check.assess_all(offers, on_file, titles, known, market) returns assessments {
     every at, offer in wanted {
@@ -265,18 +259,14 @@ pub proof fn a_blocked_right_is_held_or_free(
 
   if parse_entries(deals_text) returns sold
       and parse_entries(offers_text) returns wanted
-      and dropped_codes.read_for_clashes(deals_text, history, market.today) returns on_file
-      and dropped_codes.read_for_clashes(offers_text, history, market.today) returns offers
+      and deals.read_all(deals_text, history, market.today) returns on_file
+      and deals.read_all(offers_text, history, market.today) returns offers
       and known_rights(history, market.today) returns known
       and offer_check.assess_all(offers, on_file, titles, known, market) returns assessments {
     prove known.has(right)
-    prove every at, deal in on_file {
-      is_reading_for_clashes(deal, sold[at], history, market.today)
-    }
+    prove every at, deal in on_file { deal.is_reading_of(sold[at], history, market.today) }
 
-    prove every at, offer in offers {
-      is_reading_for_clashes(offer, wanted[at], history, market.today)
-    }
+    prove every at, offer in offers { offer.is_reading_of(wanted[at], history, market.today) }
 
     prove every at in 0..offers.size, rival in 0..on_file.size {
       if sold[rival].contract.is_exclusive

@@ -1,7 +1,6 @@
 // A small office, which the other tests share. GB left the EU in 2020, and HR joined it in 2013.
 import time { Date }
 import ./deals { Deal }
-import ./dropped_codes
 import ./history { History }
 import ./regions { RegionList }
 
@@ -34,5 +33,5 @@ pub const deals_text = """
   """
 
 pub fn read_deals(text: Str) -> List<Deal> {
-  dropped_codes.read_for_clashes(text, History.parse(history_text), RegionList.parse(regions_text))
+  deals.read_all(text, History.parse(history_text), RegionList.parse(regions_text))
 }

@@ -6,7 +6,7 @@ pub type Scope = only(Set<Text>) | all_but(Set<Text>)
 pub fn nothing() -> Scope { :only(Set()) }
 pub fn everything() -> Scope { :all_but(Set()) }
 
-pub fn Scope.has(self, code: Str) -> Bool {
+pub inline fn Scope.has(self, code: Str) -> Bool {
   match self {
     :only(codes) => codes.has(code)
     :all_but(codes) => not codes.has(code)
@@ -19,24 +19,6 @@ pub fn Scope.spell_out(self, listed: [Text]) -> Set<Text> {
     :only(codes) => codes
     :all_but(codes) => Set.of(listed).difference(codes)
   }
-}
-
-// Returns the covered codes that aren't in `listed`, taking "everything" to include `dropped`. It
-// returns none if "everything" leaves out nothing that's listed, and so covers any successor too.
-pub fn Scope.held_outside(self, listed: [Text], dropped: [Text]) -> List<Text> {
-  match self {
-    :only(codes) => codes.keys().filter(code => not listed.has(code))
-    :all_but(codes) => {
-      held = dropped.filter(code => not codes.has(code))
-      if held.is_empty() or not listed.any(code => codes.has(code)) { [] } else { held.sorted() }
-    }
-  }
-}
-
-// Returns the codes that are left out of "everything", but aren't in `listed`. They're sorted.
-pub fn Scope.excepted_outside(self, listed: [Text]) -> List<Text> {
-  :all_but(codes) = self else return []
-  codes.keys().filter(code => not listed.has(code)).sorted()
 }
 
 pub fn Scope.union(take self, other: Scope) -> Scope {
@@ -54,12 +36,6 @@ pub fn Scope.union(take self, other: Scope) -> Scope {
       :all_but(theirs) => :all_but(ours.intersection(theirs))
     }
   }
-}
-
-pub fn Scope.intersection(self, other: Scope) -> Scope {
-  claim every code: Text { result.has(code) == (@has(code) and other.has(code)) }
-
-  @without(everything().without(other))
 }
 
 pub fn Scope.without(self, other: Scope) -> Scope {
