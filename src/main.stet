@@ -7,17 +7,16 @@ import time { Date }
 import zone
 import ./books { NearTitles }
 import ./clash_list
-import ./deals { Deal }
 import ./history { History }
 import ./market { Market }
 import ./offer_check
-import ./offer_report
 import ./office
 import ./recording { Refusal }
 import ./regions { RegionList }
 import ./reports
 import ./rights { known_rights, listed_rights }
 import ./rights_list
+import ./rules
 import ./successors
 
 // Reads the publishing deals in FOLDER, with the regions that were in force when each was signed.
@@ -62,25 +61,6 @@ data Outcome { lines: List<Text>, exit_code: u8 = 0 }
 
 fn local_date() -> Date { zone.local(system.time_zone()).to_local(Clock.now()).date }
 
-fn unrecorded_note(history: History, today: RegionList) -> List<Text> {
-  names = recording.unrecorded(history, today).map(region => region.name)
-  if names.is_empty() { return [] }
-  ["note: no deal follows the edits to {names.join(", ")} until you run `rights record`"]
-}
-
-fn heading(day: Date, history: History, today: RegionList) -> List<Text> {
-  first: List<Text> = ["Available from {day}, as languages | countries | editions"]
-  later = recording.not_yet_in_force(history, today, day)
-    .map(definition => reports.later_note(definition, "Spell it out in a deal signed earlier"))
-  first + unrecorded_note(history, today) + later
-}
-
-// What may hide a clash.
-fn clash_notes(all_deals: [Deal], history: History, today: RegionList) -> List<Text> {
-  doubts = successors.doubts(all_deals, listed_rights(today))
-  unrecorded_note(history, today) + doubts.map(doubt => reports.doubt_line(doubt))
-}
-
 fn available(folder: Path, options: Available) -> Outcome {
   // The listings are worked out from all that was read, for the day and title that were asked for.
   claim before rights_list.listings(all_deals, all_titles, today_list, from, title) {
@@ -94,8 +74,8 @@ fn available(folder: Path, options: Available) -> Outcome {
   // Every listing follows the heading, and nothing else does.
   claim if succeeds {
     last rights_list.listings returned found
-      and last heading returned top
-      and result.lines == top + found.flat_map(listing => listing.lines())
+      and last reports.heading returned top
+      and result.lines == top + found.flat_map(listing => reports.listing_lines(listing))
   }
 
   day = options.on else local_date()
@@ -107,7 +87,10 @@ fn available(folder: Path, options: Available) -> Outcome {
 
   // A mistyped title has no deals, so all of its rights would look unsold.
   if options.title is some(title) and listings.is_empty() { fail UnknownTitle { title } }
-  Outcome { lines: heading(day, history, today) + listings.flat_map(listing => listing.lines()) }
+
+  later = recording.not_yet_in_force(history, today, day)
+  heading = reports.heading(day, recording.unrecorded(history, today), later)
+  Outcome { lines: heading + listings.flat_map(listing => reports.listing_lines(listing)) }
 }
 
 fn list_clashes(folder: Path) -> Outcome {
@@ -120,7 +103,7 @@ fn list_clashes(folder: Path) -> Outcome {
   // Each clash has a line, only the notes follow, and the exit code is 0 only if there's no clash.
   claim if succeeds {
     last clash_list.double_sales returned found
-      and last clash_notes returned last_lines
+      and last reports.clash_notes returned last_lines
       and if found.is_empty() {
         result.exit_code == 0 and result.lines == ["No clashes."] + last_lines
       } else {
@@ -135,12 +118,10 @@ fn list_clashes(folder: Path) -> Outcome {
   today = office.read_regions(folder)
   on_file = office.read_deals(folder, :deals, history, today)
   sales = clash_list.double_sales(on_file, known_rights(history, today))
-  notes = clash_notes(on_file, history, today)
-  if sales.is_empty() {
-    Outcome { lines: ["No clashes."] + notes }
-  } else {
-    Outcome { lines: sales.map(sale => reports.clash_line(sale)) + notes, exit_code: 1 }
-  }
+  doubts = successors.doubts(on_file, listed_rights(today))
+  notes = reports.clash_notes(recording.unrecorded(history, today), doubts)
+  exit_code: u8 = if sales.is_empty() { 0 } else { 1 }
+  Outcome { lines: reports.clash_lines(sales) + notes, exit_code }
 }
 
 fn check(folder: Path) -> Outcome {
@@ -176,7 +157,7 @@ fn check(folder: Path) -> Outcome {
   market = Market(today)
   assessments = offer_check.assess_all(offers, on_file, titles, known, market)
   exit_code: u8 = if assessments.all(assessment => assessment.verdict == :clear) { 0 } else { 1 }
-  lines = offer_report.lines(assessments, on_file, market, known)
+  lines = reports.offer_lines(assessments, on_file, market, known)
   Outcome { lines, exit_code }
 }
 

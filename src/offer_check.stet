@@ -10,12 +10,7 @@ import ./meetings { Meeting, are_meetings_of, conflict }
 import ./regions { RegionList }
 import ./rights { Right, Rights }
 
-pub table Verdict | words: Str {
-  blocked         | "blocked"
-  unknown_title   | "unknown title"
-  contested       | "contested"
-  clear           | "clear"
-}
+pub type Verdict = blocked | unknown_title | contested | clear
 
 pub data Assessment {
   offer: Deal,

@@ -1,4 +1,4 @@
-// The availability list that a rights manager takes to a fair.
+// Works out the availability list that a rights manager takes to a fair.
 import time { Date }
 import ./availability
 import ./books { Book, TitleLine, title_key }
@@ -12,42 +12,8 @@ spec fn is_held(deals: [Deal], right: Right, day: Date) -> Bool {
   any deal in deals { availability.holds_rights(deal, day) and deal.covers(right) }
 }
 
-// What a seller should know about a deal, beyond the rights that it takes off the list.
-fn notes_on(deal: Deal, day: Date) -> List<Text> {
-  contract = deal.contract
-  if contract.period.ends_before(day) { return [] }
-  if not contract.is_exclusive {
-    return ["{contract.id} is non-exclusive, and runs {contract.period}"]
-  }
-
-  dropped_code_notes(deal)
-}
-
-// Notes the codes that a deal holds, or an offer wants, and that aren't on today's list.
-pub fn successor_note(id: Str, verb: Str, codes: [Text]) -> Text? {
-  if codes.is_empty() { return none }
-  "{id} {verb} {codes.join(", ")}, no longer listed. Check any successor before you sell it"
-}
-
-// A code that was renamed or split leaves successors that look unsold if an exclusive deal holds
-// it, and sold if the deal leaves it out.
-pub fn dropped_code_notes(deal: Deal) -> List<Text> {
-  contract = deal.contract
-  var notes = List<Text>()
-  if successor_note(contract.id, "holds", deal.dropped_held()) is some(note) { notes.push(note) }
-
-  left_out = deal.dropped_left_out()
-  if not left_out.is_empty() {
-    notes.push(
-      "{contract.id} leaves out {left_out.join(", ")}, no longer listed."
-        + " Check whether a successor is still for sale"
-    )
-  }
-
-  notes
-}
-
-pub data Listing { title: Text, rows: List<Row>, notes: List<Text> }
+// `unended` has the book's deals that haven't ended, which may need a note.
+pub data Listing { title: Text, rows: List<Row>, unended: List<Deal> }
 
 pub spec fn Listing.has(self, right: Right, today: RegionList) -> Bool {
   any row in @rows { row.has(right, today) }
@@ -72,7 +38,7 @@ fn listing_for(book: Book, market: Market, day: Date) -> Listing {
   Listing {
     title: book.title,
     rows: rows_for(book.deals, market, day),
-    notes: book.deals.flat_map(deal => notes_on(deal, day)),
+    unended: book.deals.filter(deal => not deal.contract.period.ends_before(day)),
   }
 }
 
@@ -153,23 +119,4 @@ pub fn listings(
   prove books.are_distinct(chosen)
   market = Market(today)
   chosen.map(book => listing_for(book, market, day))
-}
-
-pub fn Listing.lines(self) -> List<Text> {
-  // After a blank line and the title, each row has a line, in the heading's order of fields.
-  claim result.size == 2 + max(@rows.size, 1) + @notes.size and result[..2] == ["", @title]
-  claim every at, row in @rows {
-    result[2 + at] == "  {row.languages} | {row.countries} | {row.editions}"
-  }
-
-  claim if @rows.is_empty() { result[2] == "  nothing is available" }
-  claim every at, note in @notes { result[2 + max(@rows.size, 1) + at] == "  note: {note}" }
-
-  rows: List<Text> = if @rows.is_empty() {
-    ["  nothing is available"]
-  } else {
-    @rows.map(row => "  {row.languages} | {row.countries} | {row.editions}")
-  }
-
-  ["", @title] + rows + @notes.map(note => "  note: {note}")
 }
