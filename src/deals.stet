@@ -71,11 +71,18 @@ pub fn read_all(text: Str, history: History, today: RegionList) -> List<Deal> {
   editions = dropped_codes.drop_days(:editions, history, today)
   parse_entries(text).map(entry => {
     signed_for = entry.expand(history)
-    Deal {
+    deal = Deal {
       contract: signed_for.contract,
       languages: Field(entry, :languages, signed_for.languages, languages, history),
       countries: Field(entry, :countries, signed_for.countries, countries, history),
       editions: Field(entry, :editions, signed_for.editions, editions, history),
     }
+
+    prove deal.is_reading_of(entry, history, today)
+    prove every kind: Kind, code: Text {
+      if is_in_doubt(entry, kind, code, history, today) { deal.dropped_held().has(code) }
+    }
+
+    deal
   })
 }

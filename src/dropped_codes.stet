@@ -85,7 +85,9 @@ pub fn drop_days(kind: Kind, history: History, today: RegionList) -> DropDays {
   claim are_drop_days(result, kind, history, today)
 
   dropped = history.codes(kind).difference(Set.of(today.codes(kind)))
-  Frozen.of(Map.of(dropped.keys(), code => (code, history.dropped_on(kind, code))))
+  var days = Map<Text, Date?>()
+  for code in dropped { days[code] = history.dropped_on(kind, code) }
+  Frozen.of(days)
 }
 
 fn named_codes(entry: Entry, kind: Kind, history: History) -> Scope {
@@ -135,6 +137,22 @@ pub fn Field.new(
   days: DropDays,
   history: History,
 ) -> Field {
+  claim every today: RegionList, code: Text {
+    if are_drop_days(days, kind, history, today) {
+      result.has(code)
+        == (signed_for.has(code) and not is_obsolete(entry, kind, code, history, today))
+    }
+  }
+
+  claim every code: Text, successor: Text {
+    if days.value.has(code)
+        and result.has(code)
+        and not days.value.has(successor)
+        and not signed_for.has(successor) {
+      result.dropped_held().has(code)
+    }
+  }
+
   Field {
     signed_for: Frozen.of(signed_for),
     obsolete: Frozen.of(Obsolete(entry, kind, days, history)),

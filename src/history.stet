@@ -48,8 +48,12 @@ pub fn Definition.defines(self, kind: Kind, name: Str) -> Bool {
   @region.kind == kind and @region.name == name
 }
 
+fn Definition.lists(self, kind: Kind, code: Str) -> Bool {
+  @defines(kind, kind.everything) and @region.members.has(code)
+}
+
 fn History.is_code(self, kind: Kind, name: Str) -> Bool {
-  @definitions.any(each => each.defines(kind, kind.everything) and each.region.members.has(name))
+  @definitions.any(each => each.lists(kind, name))
 }
 
 // Returns the position of the definition that's in force on `date`.
@@ -140,13 +144,19 @@ fn History.comes_after(self, ours: Int, theirs: Int) -> Bool {
 }
 
 // Returns the position of the last definition of WORLD or ALL that has `code`.
-fn History.find_last_listing(self, kind: Kind, code: Text) -> Int? {
+fn History.find_last_list_with(self, kind: Kind, code: Text) -> Int? {
+  claim (result is not none) == @ever_listed(kind, code)
+  claim if result is some(last) {
+    0 <= last < @definitions.size
+      and @definitions[last].lists(kind, code)
+      and every at, each in @definitions {
+        if each.lists(kind, code) { not @comes_after(at, last) }
+      }
+  }
+
   var last: Int? = none
   for at, definition in @definitions {
-    if not (definition.defines(kind, kind.everything) and definition.region.members.has(code)) {
-      continue
-    }
-
+    if not definition.lists(kind, code) { continue }
     if last is not some(found) or @comes_after(at, found) { last = at }
   }
 
@@ -161,9 +171,17 @@ pub fn History.dropped_on(self, kind: Kind, code: Text) -> Date? {
     }
   }
 
-  last = try @find_last_listing(kind, code)
+  last = try @find_last_list_with(kind, code)
   var next: Date? = none
   for at, definition in @definitions {
+    invariant every date: Date {
+      (next is some(day) and day <= date) == any done in 0..at {
+        @definitions[done].defines(kind, kind.everything)
+          and @comes_after(done, last)
+          and @definitions[done].since <= date
+      }
+    }
+
     if not (definition.defines(kind, kind.everything) and @comes_after(at, last)) { continue }
     next = min(next else definition.since, definition.since)
   }

@@ -11,14 +11,6 @@ pub fn Rights.has(self, right: Right) -> Bool {
   @languages.has(right.language) and @countries.has(right.country) and @editions.has(right.edition)
 }
 
-pub fn Rights.codes(self, kind: Kind) -> [Text] {
-  match kind {
-    :languages => @languages
-    :countries => @countries
-    :editions => @editions
-  }
-}
-
 // Every combination of the codes that are on today's list.
 pub fn listed_rights(today: RegionList) -> Rights {
   Rights {

@@ -6,6 +6,7 @@ pub type Scope = only(Set<Text>) | all_but(Set<Text>)
 pub fn nothing() -> Scope { :only(Set()) }
 pub fn everything() -> Scope { :all_but(Set()) }
 
+// `clashes` spends most of its time here, so this and `Field.has` are inlined.
 pub inline fn Scope.has(self, code: Str) -> Bool {
   match self {
     :only(codes) => codes.has(code)
