@@ -55,13 +55,21 @@ pub table DealFile | file_name: Str {
   offers           | "offers.txt"
 }
 
+// An interpolated name would count as data, and a link out of the folder would get other advice.
+fn DealFile.path(self, folder: Path) -> Path {
+  match self {
+    :deals => "{folder}/deals.txt"
+    :offers => "{folder}/offers.txt"
+  }
+}
+
 pub fn read_deals(folder: Path, file: DealFile, history: History, today: RegionList) -> List<Deal> {
   claim if succeeds {
     last io.read_text returned contents
       and identical(result, deals.read_all(contents, history, today))
   }
 
-  text = io.read_text("{folder}/{file.file_name}")
+  text = io.read_text(file.path(folder))
   in_file(file.file_name, () => deals.read_all(text, history, today))
 }
 
