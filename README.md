@@ -1,13 +1,22 @@
 # Foreign Rights Shorthand Reader
 
-`rights` reads a publisher's deals, with the regions that were in force when each was signed. It
-lists the languages, countries and editions that are still for sale, finds exclusive deals that
-clash, and checks offers before they're signed. It replaces the Python reader in
-legacy/rights_codes.py, which knows only today's regions. That module's `write_deal` still writes
-the lines.
+Before a book fair, a publisher's rights manager needs to know which languages, countries and
+editions of each book are still unsold. Past deals say that in shorthand, such as `WORLD ex (EU)`,
+and a region such as the EU has had different members over the years.
 
-Build it with `stet release -o out/rights`, which needs Python 3.11 or later and a C compiler. Ship
-all of out/.
+`rights` is a command that reads each deal with the regions that were in force when it was signed.
+It lists what's still for sale, finds exclusive deals that clash, and checks offers before they're
+signed. It replaces the Python reader in legacy/rights_codes.py, which knows only today's regions.
+That module's `write_deal` still writes the deals' lines.
+
+## Listing what's for sale
+Build the program with `stet release -o out/rights`, which needs Python 3.11 or later and a C
+compiler. To install it somewhere else, copy all of out/.
+
+An office keeps its files in one folder, and example/ is such a folder. Its deals for Winter Tides
+have sold Spanish and Portuguese in Latin America apart from Brazil, and the Nordic languages in
+digital editions. This command lists the rest. Each row stands for every combination of its
+languages, countries and editions, and is written in today's regions.
 
     $ out/rights available example --title "Winter Tides" --on 2027-01-09
     Available from 2027-01-09, as languages | countries | editions
@@ -17,11 +26,18 @@ all of out/.
       NORDIC | WORLD | PRINT
       es, pt | WORLD ex (LATAM ex (BR)) | ALL
 
+A book that has no deal yet has everything for sale. Leave out `--title` to list every book, and
+`--on` to list from today.
+
     $ out/rights available example --title "The Glass Orchard" --on 2027-01-09
     Available from 2027-01-09, as languages | countries | editions
 
     The Glass Orchard
       ALL | WORLD | ALL
+
+## The other commands
+`clashes` finds a right that has been sold twice, `check` says whether the offers can be signed, and
+`compare` shows where the old reader gets a deal wrong.
 
     $ out/rights clashes example
     The Salt Road: S1 (Ashgrove) and S3 (Cedar Street) both hold en | GB | hardback on 2021-09-01
@@ -69,9 +85,8 @@ Whatever meets it gets a line, with the rights that they have in common. An excl
 them, a non-exclusive deal `shares` them, and an offer `wants` them. A blocked offer is then told
 which of its rights are `free`, or that `nothing is free`, and the earliest start that would unblock
 it, if there is one. **Free means only that no exclusive deal holds the right on the offer's days.**
-Somebody may still share it or want it, or hold it from a later day. Last come the notes on codes that
-are no longer listed, which change no verdict: first those that the offer itself wants, and then
-`available`'s notes on the deals.
+Somebody may still share it or want it, or hold it from a later day. Last come the notes on dropped
+codes, which are described below and change no verdict.
 
 `check` refuses to report if an ID is used twice among the deals and offers, if any of their titles
 are near, or if today's list has edits that aren't recorded. With no offers, it prints `No offers.`
@@ -89,13 +104,16 @@ is a comment. A file may be a link to another in the folder, but a link to a mis
 
 The last three fields are shorthand: codes and regions with commas between them, each of which may
 have exceptions in `ex (…)`. So S3 has the world apart from the EU and ANZ, but does have Malta.
+`WORLD` and `ALL` take in every code, even one that's listed later. Any other name keeps the members
+that it had on the signing date.
 
 A deal names its book by title, and case, spaces and the style of quotation marks and dashes don't
 matter. Titles that otherwise differ only in punctuation or accents are *near*, as `L'Été` and
 `L'Ete` are. The files can't say whether those are one book, so `available` and `clashes` name them
-all, print no report and exit with 2. Spell them alike or, if they're different books, add a word
-such as the author's name. **Any other typo still makes a second book,** which offers what the first
-has sold. That includes `L` for `Ł` and `O` for `Ø`, whose strokes don't count as accents.
+all, print no report and exit with 2, whatever the deals' dates and terms and whichever title you
+asked for. Spell them alike or, if they're different books, add a word such as the author's name.
+**Any other typo still makes a second book,** whose list has what the first has sold. That includes
+`L` for `Ł` and `O` for `Ø`, whose strokes don't count as accents.
 
 A title is printed with a space for a tab, and without other control characters or direction marks,
 so you can paste it into a new deal. A title with nothing visible in it is refused.
@@ -112,7 +130,7 @@ read it, and they refuse a line with a `|` in it.
 `available` lists these new books after the others, in the file's order and spelling, and `check`
 takes offers for them. A title that's the same book as a deal's, or as an earlier line's, changes
 nothing, so you can leave it there after the first sale. If a new book's title is near a deal's,
-`available` names both, prints no report and exits with 2, since it would otherwise offer what that
+`available` names both, prints no report and exits with 2, since it would otherwise list what that
 deal has sold.
 
 **regions.txt** is today's list. `languages ALL`, `countries WORLD` and `editions ALL` list the
@@ -137,6 +155,12 @@ Rows are always written in today's regions. If a region's last definition starts
 date, `available` says so at the top. Spell that region out in a deal that's signed before then, or
 the deal gets its old members.
 
+## Dropped codes
+A code is *dropped* once it has left today's list, and the reports call it "no longer listed". It
+isn't for sale, but deals can still clash over it. The exception is a deal's `WORLD` or `ALL`, which
+leaves out a code that was dropped before signing and hasn't been listed since, unless the deal also
+names that code or a region that had it.
+
 **Successors are never worked out.** If GB is renamed UK, a deal for `GB` doesn't hold UK, and a deal
 for `WORLD ex (GB)` does. `available` has a note for each, so that you can check the contract.
 `check` has one for an offer that wants GB. If `mass-market` is folded into `paperback`, a deal for
@@ -148,96 +172,96 @@ for `WORLD ex (GB)` does. `available` has a note for each, so that you can check
   definitions too.
 - **`available` doesn't warn of a code that's still a region.** If `SD = SD SS` is retired from a later
   day, a deal for `SD` that's signed before then still takes in SS, which may be sold.
+- **Editing today's list can add or remove a clash over a dropped code,** since that list helps to
+  decide which codes `WORLD` and `ALL` leave out. `record` never removes one.
 - **A non-exclusive deal's dropped codes get no note.** If it has GB, which is renamed UK, an exclusive
   offer for UK is `clear`.
 - **An offer has the regions of its signing date, so keep that date current.** One that's dated before
   an edit to its regions may be `clear`, though it would be `blocked` if it were signed today.
 - **A link out of the folder is refused,** so two offices can't share a file that way.
 
-## What's proved
-The numbers are those of the rules in NOTES.md, and src/rules.stet has the claims for 1, 2, 4, 5, 10
-and 11. The proofs are about runs that finish. They rely on three jobs that are only tested: parsing a
-field of shorthand, parsing a line of regions.txt or history.txt, and deciding which titles are one
-book or near.
+## Speed
+With 40,000 deals for 2,000 books and 10,000 offers, `available` and `compare` take about two
+seconds, and the other commands take less. With 40,000 lines in books.txt as well, for 20,000 books
+in all, `available` takes three to four seconds. test/large.py prints these times for your machine.
 
-**Dropped codes are a special case.** In `clashes` and `check`, a deal's `WORLD` or `ALL` leaves out a
-code that was dropped before signing and hasn't been listed since, unless the deal has it by another
-name. The proofs of rules 4, 5 and 10 allow for that. That of rule 3 doesn't cover it, so editing
-today's list can add or remove a clash over such a code. `record` never removes one, as below.
+## What's proved, and what's only tested
+Stet's prover has shown that the following hold for every input, in any run that finishes. They take
+for granted that shorthand and regions are parsed correctly, and that the right titles are counted
+as one book or as near. Where they speak of clashes or offers, `WORLD` and `ALL` leave out the
+dropped codes that are described above.
 
-- **No line is skipped (7).** Each line of deals.txt or offers.txt that isn't blank or a one-line
-  comment becomes a deal or an offer with that line's fields, or else the file is refused. Each
-  such line of books.txt becomes a title, and the other two files give as many definitions as they
-  have such lines. That a good file is accepted is only tested, and so is which characters a title
-  loses as it's read.
-- **A deal covers just what its shorthand meant on its signing date (3),** by the history's
-  definitions for that date. Today's list plays no part. `WORLD` and `ALL` mean every code, even one
-  that's listed later. A well-formed deal is refused just when the history can't explain one of its
-  names.
-- **Later definitions keep an older deal (3).** If definitions are added with a date after a deal
-  was signed, a deal that could be read still can, and it covers the same rights.
-- **A book's rows offer just its unsold rights (1, 2).** Those are the rights on today's list that no
-  exclusive deal for the book holds on or after the report's date. A region in a row means what
-  today's list says. The step from a row's codes to its shorthand is checked on every run, as below.
-- **A deal's dropped codes are all found (13).** The codes that are worked out for its note have each
-  dropped code that it could clash over, in any field that lacks a code on today's list. That they
-  have no others, and that the note is printed, are only tested.
-- **Each book is listed once (12)** if it has a deal or a line in books.txt, unless `--title` names
-  another, and no other book is listed. Their order, and which spelling is shown, are only tested.
-- **Every clash is real (4).** It has two different exclusive deals for one book, and a country,
+- **No line is skipped.** Each line of deals.txt or offers.txt that isn't blank or a one-line comment
+  becomes a deal or an offer with that line's fields, or else the file is refused. Each such line of
+  books.txt becomes a title, and the other two files give as many definitions as they have such
+  lines. books.txt is passed over only if nothing has that name, not even a link.
+- **A deal's shorthand means what it did on the signing date,** by the history alone. A well-formed
+  deal is refused just when the history can't explain one of its names. Adding definitions with a
+  later date never changes that meaning, or gets the deal refused.
+- **A book's rows have just its unsold rights.** Those are the rights on today's list that no
+  exclusive deal for the book holds on or after the report's date. `available` writes every row
+  under its title.
+- **Each book is listed once** if it has a deal or a line in books.txt, unless `--title` names
+  another. No other book is listed.
+- **Every clash is real.** It has two different exclusive deals for one book, and a country,
   language, edition and date that both cover.
-- **No clash is missed (5)** over a code that's on today's list or was ever in the history. A renamed
-  code counts as another code, and just gets a note.
-- **Near titles stop the report (8).** No rows or clashes are worked out if two deals have near
-  titles, whatever their dates and terms, and whichever title was asked for. No rows are worked out
-  if a new book's title is near a deal's, either.
-- **Clear offers can all be signed (10).** No deal or other offer for the book has a right of a
-  clear offer on one of its days, unless neither is exclusive. That's over the same codes as in rule
-  5. No verdicts are worked out if a deal and an offer have the same ID, or any of their titles are
-  near.
-- **Each offer gets the verdict in the table above,** and everything that meets it is found, and
-  nothing else.
-- **A blocked offer's listed rights are held or free, and never both (11).** The free ones are just
-  its rights on today's list that no exclusive deal for the book has on any of its days. The day that
-  would unblock it is the first of its days on which all the deals that block it have ended.
-- **`available` writes every row under its title, and `clashes` a line for each clash,** with any
-  control characters replaced. What a clash's line says is only tested, and so is the whole text of
-  `check`'s report, including the verdicts and rights that it shows.
+- **No clash is missed** over a code that's on today's list or was ever in the history, and each gets
+  a line. A renamed code counts as another code.
+- **The codes for a deal's "holds" note are all found.** They include each dropped code that it could
+  clash over, in any field that lacks a code on today's list.
+- **Near titles stop the report.** No rows or clashes are worked out if two deals have near titles,
+  and no rows if a new book's title is near a deal's. No verdicts are worked out if any titles among
+  the deals and offers are near, or if a deal and an offer have the same ID.
+- **Each offer gets the verdict in the table above.** Everything that meets it is found, and nothing
+  else.
+- **Clear offers can all be signed.** No deal or other offer for the book has a right of a clear
+  offer on one of its days, unless neither is exclusive. That's over the same codes as for clashes.
+- **Each of a blocked offer's rights on today's list is held or free, and never both.** The free ones
+  are just those that no exclusive deal for the book has on any of its days. The day that would
+  unblock it is the first of its days on which all the deals that block it have ended.
 - **After a report, the exit code is 0 only if there's no clash,** or for `check`, if every offer is
-  clear. That a refusal exits with 2 is only tested. That lost output exits with 3 has no proof or test.
-- **books.txt is skipped only if nothing has that name,** not even a link.
+  clear.
 - **Only `record` changes a file,** and the history that it works out begins with all of the old one.
 
-## What's checked on every run
-It's proved that whatever passes these two checks is as described. That a right answer passes is only
-tested.
-- Each piece of shorthand in an availability list or in `check`'s report is read back, and has to
-  give just the codes on today's list that it was made from.
-- Before `record` saves (9), each deal that the old history can read has to cover the same rights
-  with the new one, as `expand` shows them, and keep each right that it could clash over. In any other
-  deal, each name that had a meaning has to keep it. That such a deal's `WORLD` or `ALL` loses no code,
-  that the check gets every deal on file, and that the checked history is the one that's saved, are
-  only tested.
+Two things are checked on every run, and it's proved that whatever passes is as described.
 
-## What's only tested
-- Parsing shorthand and regions, on examples and on generated shorthand.
-- Matching titles, on examples and on every space, invisible character, quotation mark, dash and
-  cased letter in Unicode. Telling which are near, on every punctuation mark, accent and accented
-  letter, and on random offices in test/titles.py.
-- Rule 14. test/pasting.py pastes back what each command prints, for titles with every character in
-  Unicode.
-- Rule 6, the comparison and all of the Python. Both readers get random deals, and a line with each
-  of about 3,500 typing slips.
-- Which lines `record` adds or shows in a refusal, and saving them. The tests kill it as it saves, and
-  run other commands beside it.
-- The lines of `check`'s report and their order, and its refusal of edits that aren't recorded.
-- That a new book's row is written as `ALL | WORLD | ALL`.
-- Links. test/links.py gives each command good and bad ones for each file that it reads.
-- Reading the command line, choosing the files and today's date, the headings and notes, and what
-  `expand` prints.
+- Each piece of shorthand in a list or in `check`'s report is read back, and has to give just the
+  codes on today's list that it was made from.
+- Before `record` saves, each deal that the old history can read has to cover the same rights with the
+  new one, as `expand` shows them, and keep each right that it could clash over. In any other deal,
+  each name that had a meaning has to keep it.
 
-test/model.py checks every command of the built program against a slow model, on random offices that
-add and drop codes and retire regions. It also sells each row that's offered, and signs each offer
-that's clear, which must make no clash. test/large.py runs 40,000 deals, 10,000 offers and 40,000
-titles, where each command takes about three seconds or less, and checks that sixty more regions
-don't slow `available` much.
+The rest is only tested.
+
+- **Reading.** The tests cover parsing shorthand and regions, accepting a good file, following good
+  and bad links, reading the command line, and choosing the files and today's date.
+- **Titles.** They cover which titles are one book or near, which characters a title loses as it's
+  read, and that a printed title names the same book when it's pasted back. For that they go through
+  Unicode's spaces, invisible characters, punctuation, accents and letters.
+- **What the reports say.** They cover the headings, the order and spelling of the books, a new book's
+  row of `ALL | WORLD | ALL`, the words of a clash's line, and all that `expand` prints. They cover
+  the whole text of `check`'s report, including the verdicts and rights that it shows, and that each
+  note is printed and names no code that it shouldn't.
+- **Refusals.** They cover that a refusal exits with 2, that `check` refuses edits that aren't
+  recorded, and that a right answer passes the two checks above.
+- **`record`.** They cover which lines it adds or shows in a refusal, that its check gets every deal on
+  file, that the `WORLD` or `ALL` of a deal that can't be read yet loses no code, and that the
+  checked history is the one that's saved. They also kill it as it saves, and run other commands
+  beside it.
+- **The old reader.** They cover `compare` and all of the Python, and that both readers agree on a deal
+  whose regions haven't changed. Both get random deals, and a line with each of about 3,500 typing
+  slips.
+
+test/model.py also checks every command against a slow model, on random offices that add and drop
+codes and retire regions. It sells each row that's listed and signs each offer that's clear, which
+must make no clash. test/large.py checks that sixty more regions don't slow `available` much. That
+lost output exits with 3 has no proof and no test.
+
+## Changing the program
+Run `stet prove` and `stet test --scripts` after a change. NOTES.md has the rules that must always
+hold, and src/rules.stet proves the main ones from the lines of the files to the results.
+
+src/office.stet reads the files. entries.stet parses a deal's line and expands it with the history,
+and deals.stet makes it the `Deal` that `available`, `clashes` and `check` all use. Their answers
+come from rights_list.stet, clash_list.stet and offer_check.stet, and reports.stet words them. The
+tests that run a whole command are in src/command_tests/.
