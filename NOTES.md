@@ -8,7 +8,7 @@
 5. No clash between two exclusive deals goes unreported.
 6. A deal whose regions haven't changed since signing reads just as it did in the old reader.
 7. A line that can't be understood stops the report. It is never skipped or guessed at.
-8. Punctuation or an accent in a title never gets a sold right offered, or a clash missed.
+8. Punctuation or an accent in a title never gets a sold right listed as available, or a clash missed.
 9. `record` never changes a deal on file, or makes a clash disappear.
 10. All the offers that `check` calls clear can be signed together, and none then overlaps anyone's exclusive rights, or sells as exclusive what someone shares.
 11. Each right of a blocked offer that's on today's list is either held or free, and never both.

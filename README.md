@@ -186,10 +186,10 @@ seconds, and the other commands take less. With 40,000 lines in books.txt as wel
 in all, `available` takes three to four seconds. test/large.py prints these times for your machine.
 
 ## What's proved, and what's only tested
-Stet's prover has shown that the following hold for every input, in any run that finishes. They take
-for granted that shorthand and regions are parsed correctly, and that the right titles are counted
-as one book or as near. Where they speak of clashes or offers, `WORLD` and `ALL` leave out the
-dropped codes that are described above.
+Stet's prover has shown that the following hold for every input, in any run that finishes. The
+proofs take for granted that shorthand and regions are parsed correctly, and that the right titles
+are counted as one book or as near. For clashes and offers, `WORLD` and `ALL` leave out the dropped
+codes that are described above.
 
 - **No line is skipped.** Each line of deals.txt or offers.txt that isn't blank or a one-line comment
   becomes a deal or an offer with that line's fields, or else the file is refused. Each such line of
